@@ -45,10 +45,15 @@ pub fn Entry.standing(self) -> Standing {
   }
 }
 
+// The batch whose answer the document is waiting for, if any.
+pub fn Entry.open_batch(self) -> Ordinal? {
+  if @standing() is :unanswered { @attempts.last()?.batch } else { none }
+}
+
 // Records that the document goes out in this batch.
 pub fn Entry.send(edit self, batch: Ordinal) {
   proved require @standing() is :queued
-  claim @standing() is :unanswered and @attempts.last()?.batch == batch
+  claim @open_batch() == batch
 
   @attempts.push(Attempt { batch })
 }

@@ -1,16 +1,25 @@
 // The outbox as a whole, and every change that a run can make to it. Nothing here uses a port.
 import bytes { Bytes }
-import ./documents { Document, Id }
+import ./documents { Document, Id, Ordinal }
 import ./entries { Entry, Refusal }
+import ./requests { Batch }
+import ./responses { Response }
+
+// What's remembered about a batch. Which documents it held is in their entries.
+pub data BatchRecord { last_request_at: Moment }
 
 pub type Outbox {
   pub readonly entries: Map<Id, Entry> = Map(),  // in the order of their arrival
+  pub readonly batches: List<BatchRecord> = [],  // batch 1 first
 }
   claim every id, entry in @entries { entry.document.id == id }
 
-  // No document is ever dropped.
+  // No document is ever dropped, and none loses its authorization.
   claim every method {
-    every id, _ in old @entries { @entries.has(id) }
+    every id, entry in old @entries {
+      @entries.get(id) is some(kept)
+        and (entry.authorization is none or kept.authorization == entry.authorization)
+    }
   }
 
 pub Outbox is Bytes { is_saved = true }
@@ -27,4 +36,55 @@ pub fn Outbox.add(edit self, take document: Document) {
   }
 
   @entries.put(document.id, Entry(document))
+}
+
+pub fn Outbox.hear(edit self, response: Response) {
+  edit entry = @entries.get(response.document) else fail Refusal.unknown_document
+  entry.hear(response)
+}
+
+pub fn Outbox.is_authorized(self, id: Str) -> Bool {
+  claim result == (@entries.get(id) is some(entry) and entry.authorization is not none)
+
+  @entries.get(id)?.standing() is some(:authorized)
+}
+
+// Whether the document may go in a batch now. A dependency that hasn't arrived yet holds it back.
+pub fn Outbox.is_ready(self, id: Str) -> Bool {
+  entry = @entries.get(id) else return false
+  entry.standing() is :queued and entry.document.depends_on.all(needed => @is_authorized(needed))
+}
+
+// The batches that still have an unanswered document.
+pub fn Outbox.open_batches(self) -> Set<Ordinal> {
+  Set.of(@entries.filter_map((_, entry) => entry.open_batch()))
+}
+
+// Puts these documents in a new batch.
+pub fn Outbox.open_batch(edit self, ids: [Id], now: Moment) -> Batch {
+  // The batch holds just these documents. Each was queued, with all that it needs authorized.
+  claim result.documents.size == ids.size
+  claim every i, document in result.documents {
+    (old @entries).get(ids[i]) is some(entry)
+      and document == entry.document
+      and entry.standing() is :queued
+      and every needed in document.depends_on { (old self).is_authorized(needed) }
+  }
+
+  // It has a new number, and is now the open batch of each of them. The rest are left alone.
+  claim result.batch == (old @batches).size + 1 and result.batch == @batches.size
+  claim every id in ids { @entries.get(id)?.open_batch() == result.batch }
+  claim every other: Id {
+    ids.has(other) or @entries.get(other) == (old @entries).get(other)
+  }
+
+  @batches.push(BatchRecord { last_request_at: now })
+  var batch = Batch { batch: @batches.size, written_at: now, documents: [] }
+  for id in ids {
+    if not @is_ready(id) { panic("only a document that's ready may be sent") }
+    @entries[id].send(batch.batch)
+    batch.documents.push(@entries[id].document)
+  }
+
+  batch
 }

@@ -1,5 +1,6 @@
 // Short ways to write the values that tests need.
 import ./documents { Document, Id }
+import ./outbox { Outbox }
 import ./responses { Response, Verdict }
 
 pub fn minute(count: Int) -> Moment { Moment.from_seconds(count * 60) }
@@ -11,4 +12,10 @@ pub fn document(id: Id, due: Int = 100, depends_on: List<Id> = []) -> Document {
 
 pub fn response(id: Id, batch: Int, outcome: Verdict) -> Response {
   Response { document: id, batch, outcome, detail: "{outcome.name} in {batch}" }
+}
+
+pub fn outbox_of(all: [Document]) -> Outbox {
+  var outbox = Outbox()
+  for one in all { outbox.add(one) }
+  outbox
 }
