@@ -1,35 +1,64 @@
-// The folder that holds an outbox. Its file `state` has everything that the outbox remembers.
+// The folder that holds an outbox:
+//   state      everything that the outbox remembers
+//   staged/    requests that aren't the sender's yet
+//   outgoing/  requests for the sender, which may remove them
+//
+// A run stages its requests, saves the state and then moves them to outgoing/. Saving the state is
+// what commits the run. So after a crash, a staged request that the state knows is still to be
+// moved, and any other never happened. A request is moved only once, whatever the sender removes.
 import bytes
 import error
 import io
 import ./outbox { Outbox }
+import ./requests { File, Name }
 
 // Makes an empty outbox. One that's already there is left as it is.
 pub fn create(dir: Path) {
   io.make_folders(dir)
-  _lock = io.lock("{dir}/")
+  _lock = lock(dir)
   save(dir, if io.exists("{dir}/state") { load(dir) } else { Outbox() })
 }
 
 // A missing state is an error. Starting afresh would send again what has already been sent.
 pub fn load(dir: Path) -> Outbox {
-  saved = io.read("{dir}/state") catch io.Error { reason: :missing, .. } {
-    fail error.other("{dir} has no outbox. To start one, use `outbox init`")
-  }
+  saved = io.read("{dir}/state") catch io.Error { reason: :missing, .. } { fail no_outbox(dir) }
 
   bytes.try_decode<Outbox>(saved) else fail error.other("the state in {dir} is damaged")
 }
 
-// Loads the outbox, changes it and saves it, while other runs wait.
-pub fn change(dir: Path, apply: fn(edit Outbox)) -> Outbox {
-  _lock = io.lock("{dir}/") catch io.Error { reason: :missing, .. } {
-    fail error.other("{dir} has no outbox. To start one, use `outbox init`")
+// Keeps other runs out until the result is dropped.
+pub fn lock(dir: Path) -> io.Lock {
+  io.lock("{dir}/") catch io.Error { reason: :missing, .. } { fail no_outbox(dir) }
+}
+
+// Clears up after a run that was cut short, given the state that it left. It keeps just the staged
+// requests that were committed, which the next commit hands over.
+pub fn recover(dir: Path, outbox: Outbox) {
+  io.make_folders("{dir}/staged")
+  io.make_folders("{dir}/outgoing")
+  for file_name in io.list_names("{dir}/staged") {
+    is_committed = Name.from_file_name(file_name) is some(name) and outbox.has_requested(name)
+    if not is_committed { io.remove("{dir}/staged/{file_name}") }
+  }
+}
+
+// Saves the outbox, and hands its new requests to the sender.
+pub fn commit(dir: Path, outbox: Outbox, files: [File]) {
+  // The sender gets nothing that the outbox could forget having sent.
+  claim before io.rename(_, _, _) { save(_, _) returned _ }
+
+  for file in files {
+    io.save("{dir}/staged/{file.name.file_name()}", file.contents)
   }
 
-  var outbox = load(dir)
-  apply(edit outbox)
   save(dir, outbox)
-  outbox
+  for file_name in io.list_names("{dir}/staged") {
+    io.rename("{dir}/staged/{file_name}", "{dir}/outgoing/{file_name}")
+  }
 }
 
 fn save(dir: Path, outbox: Outbox) { io.save("{dir}/state", bytes.encode(outbox)) }
+
+fn no_outbox(dir: Path) -> error.Error {
+  error.other("{dir} has no outbox. To start one, use `outbox init`")
+}

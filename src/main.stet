@@ -3,10 +3,13 @@ import cli
 import error
 import io
 import system
-import ./documents { Document, Id }
+import ./documents { Document, Id, Ordinal }
 import ./folder
 import ./inputs
+import ./packing
 import ./reports
+import ./responses { Response }
+import ./runs
 
 // Keeps electronic invoices in a durable outbox until the tax service has authorized them.
 type Command =
@@ -16,25 +19,42 @@ type Command =
 
 data RunOptions {
   documents: List<cli.File>,  // documents to add, in JSON Lines. May be repeated
+  responses: List<cli.File>,  // the tax service's responses, in JSON Lines. May be repeated
+  batch_size: Ordinal = 50,  // the most documents in one batch
+  max_open: Size?,  // the most batches that may be unanswered at once. 0 holds every document
+  now: Moment?,  // act as if it were this time, such as 2027-01-08T09:00:00-03:00
 }
 
 Command is cli.Cli
-RunOptions is cli.Cli { documents as "--documents FILE" }
+
+RunOptions is cli.Cli {
+  documents as "--documents FILE", responses as "--responses FILE", now as "--now TIME"
+}
 
 const exit_refused: u8 = 1  // Some lines of input were refused, and the rest of the run was done.
 const exit_failed: u8 = 2
 
-fn run(dir: Path, options: RunOptions) -> u8 {
-  documents = options.documents.flat_map(file => inputs.read_lines<Document>(file.path()))
-  var refusals = List<Text>()
-  _ = folder.change(dir, (edit outbox) => {
-    for document in documents {
-      outbox.add(document) catch e { refusals.push("document {document.id}: {e.message}") }
-    }
-  })
+fn read_input(options: RunOptions) -> runs.Input {
+  runs.Input {
+    documents: options.documents.flat_map(file => inputs.read_lines<Document>(file.path())),
+    responses: options.responses.flat_map(file => inputs.read_lines<Response>(file.path())),
+    limits: packing.Limits { batch_size: options.batch_size, max_open: options.max_open },
+  }
+}
 
-  for refusal in refusals { Log.line("outbox: refused {system.unquoted_line(refusal)}") }
-  if refusals.is_empty() { 0 } else { exit_refused }
+fn run(dir: Path, options: RunOptions) -> u8 {
+  input = read_input(options)
+  lock = folder.lock(dir)
+  now = options.now else Clock.now()
+  var outbox = folder.load(dir)
+  folder.recover(dir, outbox)
+  output = runs.perform(edit outbox, input, now)
+  folder.commit(dir, outbox, output.files())
+  _ = take lock  // A slow reader of the summary shouldn't hold up other runs.
+
+  for refusal in output.refusals { Log.line("outbox: refused {system.unquoted_line(refusal)}") }
+  io.write_stdout(reports.summary(outbox, output))
+  if output.refusals.is_empty() { 0 } else { exit_refused }
 }
 
 fn show_status(dir: Path, ids: [Id]) {

@@ -1,14 +1,23 @@
 // These tests run the real main on a simulated machine.
-import server/scenarios { CommandResult, run_command, write_file }
+import server/scenarios {
+  CommandResult, check_all_or_nothing, check_concurrent, read_file, run_command, write_file,
+}
 
 const sale = """
   \{"id":"inv-1","kind":"invoice","deadline":"2027-01-09T09:00:00-03:00","content":"<NFe/>"}
   \{"id":"ret-1","kind":"return","deadline":"2027-01-10T12:00:00Z","depends_on":["inv-1"],"content":"r"}
   """
 
+const granted = `{"document":"inv-1","batch":1,"outcome":"authorized","detail":"135270000000001"}`
+
+// The arguments for a run at this time of day.
+fn run_at(time: Str, options: Str = "") -> Text {
+  "run box --now 2027-01-08T{time}:00Z {options}".trim()
+}
+
 // Runs a scene on a machine that has an empty outbox in the folder `box`.
 fn with_outbox(scene: fn()) {
-  scenarios.run(main, autostart: false, files: [("sale", sale)], () => {
+  scenarios.run(main, autostart: false, files: [("sale", sale), ("granted", granted)], () => {
     expect run_command("init box") == CommandResult {}
     scene()
   })
@@ -20,9 +29,9 @@ test "documents are remembered, and giving them twice changes nothing" with scen
       expect run_command("run box --documents sale").exit_code == 0
       expect run_command("init box") == CommandResult {}
       expect run_command("status box").stdout == """
-        DOCUMENT  KIND     DEADLINE              STANDING
-        inv-1     invoice  2027-01-09T12:00:00Z  ready
-        ret-1     return   2027-01-10T12:00:00Z  ready
+        DOCUMENT  KIND     DEADLINE              STANDING    DETAIL
+        inv-1     invoice  2027-01-09T12:00:00Z  unanswered  batch 1
+        ret-1     return   2027-01-10T12:00:00Z  waiting     needs inv-1 (unanswered)
 
         """
     }
@@ -67,4 +76,48 @@ test "a missing or damaged outbox is never taken for an empty one" with scenario
     expect run_command(each("run box", "status box", "init box"))
       == CommandResult { exit_code: 2, stderr: "outbox: the state in box is damaged\n" }
   })
+}
+
+test "a return is sent once its invoice is authorized" with scenarios {
+  with_outbox(() => {
+    expect run_command(run_at("10:00", "--documents sale")).stdout
+      == "batch 1: 1 document\n0 ready, 1 waiting, 1 unanswered, 0 authorized, 0 rejected\n"
+    expect read_file("box/outgoing/batch-000002.json") is none
+
+    expect run_command(run_at("10:01", "--responses granted")).stdout
+      == "batch 2: 1 document\n0 ready, 0 waiting, 1 unanswered, 1 authorized, 0 rejected\n"
+    expect read_file("box/outgoing/batch-000002.json")
+      == `{"batch":2,"written_at":"2027-01-08T10:01:00.000Z","documents":[{"id":"ret-1",`
+        + `"kind":"return","revision":1,"deadline":"2027-01-10T12:00:00.000Z",`
+        + `"depends_on":["inv-1"],"content":"r"}]}`
+        + "\n"
+    expect run_command("status box inv-1").stdout.ends_with("batch 1: 135270000000001\n")
+  })
+}
+
+test "a response can't authorize a document that wasn't sent yet" with scenarios {
+  with_outbox(() => {
+    result = run_command(run_at("10:00", "--documents sale --responses granted"))
+    expect result.exit_code == 1
+    expect result.stderr
+      == "outbox: refused the response about inv-1 in batch 1: the outbox has no such document\n"
+  })
+}
+
+test "whatever fails, a run happens completely or not at all" with scenarios {
+  with_outbox(() => {
+    write_file("more", sale.replace("-1", "-2"))
+    command = run_at("10:00", "--documents sale --documents more --batch-size 1")
+    check_all_or_nothing(command, reads: ["status box"])
+  })
+}
+
+test "two commands at once act as if one ran after the other" with scenarios {
+  other = each(
+    run_at("10:01", "--responses granted"),
+    run_at("10:01", "--documents sale"),
+    "status box",
+    "init box",
+  )
+  with_outbox(() => check_concurrent(run_at("10:00", "--documents sale"), other))
 }

@@ -2,7 +2,7 @@
 import bytes { Bytes }
 import ./documents { Document, Id, Ordinal }
 import ./entries { Entry, Refusal }
-import ./requests { Batch }
+import ./requests { Batch, Name }
 import ./responses { Response }
 
 // What's remembered about a batch. Which documents it held is in their entries.
@@ -59,6 +59,9 @@ pub fn Outbox.is_ready(self, id: Str) -> Bool {
 pub fn Outbox.open_batches(self) -> Set<Ordinal> {
   Set.of(@entries.filter_map((_, entry) => entry.open_batch()))
 }
+
+// Whether some run has made this request.
+pub fn Outbox.has_requested(self, name: Name) -> Bool { name.batch <= @batches.size }
 
 // Puts these documents in a new batch.
 pub fn Outbox.open_batch(edit self, ids: [Id], now: Moment) -> Batch {

@@ -2,17 +2,68 @@
 import time
 import unicode
 import ./documents { Id }
+import ./entries { Entry }
 import ./outbox { Outbox }
+import ./runs
+
+// A standing, with the queued documents split by whether their dependencies are authorized.
+type ShownStanding = ready | waiting | unanswered | authorized | rejected
+
+// What a run wrote, and how the documents stand after it.
+pub fn summary(outbox: Outbox, output: runs.Output) -> Text {
+  var text = ""
+  for batch in output.batches {
+    text += "batch {batch.batch}: {batch.documents.size.with_noun("document", "documents")}\n"
+  }
+
+  shown = outbox.entries.map((_, entry) => standing(outbox, entry))
+  counts = ShownStanding.all.map(kind => "{shown.count(each => each == kind)} {kind.name}")
+  "{text}{counts.join(", ")}\n"
+}
 
 // A table with a row for each of these documents.
 pub fn status(outbox: Outbox, ids: [Id]) -> Text {
-  var rows: List<List<Text>> = [["DOCUMENT", "KIND", "DEADLINE", "STANDING"]]
+  var rows: List<List<Text>> = [["DOCUMENT", "KIND", "DEADLINE", "STANDING", "DETAIL"]]
   for id in ids {
-    document = outbox.entries[id].document
-    rows.push([document.id, document.kind.label(), timestamp(document.deadline), "ready"])
+    entry = outbox.entries[id]
+    deadline = time.format(entry.document.deadline).replace(".000Z", "Z")
+    rows.push([
+      id,
+      entry.document.kind.label(),
+      deadline,
+      standing(outbox, entry).name,
+      detail(outbox, entry),
+    ])
   }
 
   unicode.format_table(rows, [])
 }
 
-fn timestamp(moment: Moment) -> Text { time.format(moment).replace(".000Z", "Z") }
+fn standing(outbox: Outbox, entry: Entry) -> ShownStanding {
+  match entry.standing() {
+    :queued => if outbox.is_ready(entry.document.id) { :ready } else { :waiting }
+    :unanswered => :unanswered
+    :authorized => :authorized
+    :rejected => :rejected
+  }
+}
+
+fn detail(outbox: Outbox, entry: Entry) -> Text {
+  if entry.authorization is some(granted) { return in_batch(granted.batch, granted.protocol) }
+  if entry.standing() is :queued { return unmet_dependencies(outbox, entry) }
+  latest = entry.attempts.last() else panic("a document that isn't queued has been sent")
+  in_batch(latest.batch, if latest.outcome is :rejected(reason) { reason } else { "" })
+}
+
+fn in_batch(batch: Int, said: Str) -> Text {
+  if said.is_empty() { "batch {batch}" } else { "batch {batch}: {said}" }
+}
+
+fn unmet_dependencies(outbox: Outbox, entry: Entry) -> Text {
+  unmet = entry.document.depends_on.filter(id => not outbox.is_authorized(id)).map(id => {
+    needed = outbox.entries.get(id) else return "{id} (not in the outbox)"
+    "{id} ({standing(outbox, needed).name})"
+  })
+
+  if unmet.is_empty() { "" } else { "needs {unmet.join(", ")}" }
+}

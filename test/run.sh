@@ -27,6 +27,7 @@ expect_text err 'has no outbox'
 
 expect_exit 0 "$PROGRAM" init box
 expect_exit 0 "$PROGRAM" run box --documents sale
+expect_text box/outgoing/batch-000001.json '<NFe/>'
 expect_exit 0 "$PROGRAM" status box
 expect_text out inv-1
 
