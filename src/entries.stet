@@ -5,10 +5,16 @@ import ./responses { Response }
 
 pub type Standing = queued | unanswered | authorized | rejected
 
-pub type Outcome = unknown | rejected(reason: Text)
+pub type Outcome = unknown | not_received | rejected(reason: Text)
 
-// One sending of the document.
-pub data Attempt { batch: Ordinal, outcome: Outcome = :unknown }
+// One sending of the document. Its requests are numbered: 0 is the batch, and then come the
+// queries.
+pub data Attempt {
+  batch: Ordinal,
+  outcome: Outcome = :unknown,
+  as_of: Size = 0,       // the request whose answer gave that outcome
+  last_query: Size = 0,  // the latest request that named the document
+}
 
 pub data Authorization { batch: Ordinal, protocol: Text }
 
@@ -19,6 +25,11 @@ pub type Entry {
 }
   // The document is in at most one open batch: every batch before its latest has an outcome.
   claim every i in 1..@attempts.size { @attempts[i - 1].outcome is not :unknown }
+
+  // A sending counts as lost only on the answer to a query that was really made.
+  claim every sent in @attempts {
+    if sent.outcome is :not_received { 1 <= sent.as_of <= sent.last_query }
+  }
 
   // An authorization is final.
   claim every method {
@@ -32,6 +43,8 @@ pub table Refusal  | message: Str {
   conflict         | "it differs from the document in the outbox"
   unknown_document | "the outbox has no such document"
   never_sent       | "the document wasn't in that batch"
+  never_queried    | "no such query has asked about the document"
+  needs_query      | "only the answer to a query can say not_received"
 }
 
 pub fn Entry.new(take document: Document) -> Entry { Entry { document } }
@@ -41,6 +54,7 @@ pub fn Entry.standing(self) -> Standing {
   latest = @attempts.last() else return :queued
   match latest.outcome {
     :unknown => :unanswered
+    :not_received => :queued
     :rejected(_) => :rejected
   }
 }
@@ -58,6 +72,15 @@ pub fn Entry.send(edit self, batch: Ordinal) {
   @attempts.push(Attempt { batch })
 }
 
+// Records that this query asks about the document's latest sending.
+pub fn Entry.ask(edit self, query: Ordinal) {
+  claim @standing() == (old self).standing()
+
+  edit latest = @attempts.last() else panic("only a document that was sent is queried")
+  if query <= latest.last_query { panic("a batch's queries are numbered in order") }
+  latest.last_query = query
+}
+
 // Applies a response about this document. One that's late or repeated changes nothing.
 pub fn Entry.hear(edit self, response: Response) {
   claim if fails { self == old self }
@@ -67,12 +90,40 @@ pub fn Entry.hear(edit self, response: Response) {
     response.outcome is :authorized and (old @attempts).any(sent => sent.batch == response.batch)
   }
 
-  index = @attempts.find_where(sent => sent.batch == response.batch) else fail Refusal.never_sent
-  if @standing() is not :unanswered { return }
-  match response.outcome {
-    :authorized => {
+  // An unanswered document is queued again only if a query about its open batch didn't find it.
+  claim if (old self).open_batch() is some(batch) and @standing() is :queued {
+    response.batch == batch and response.query >= 1 and response.outcome is :not_received
+  }
+
+  index =
+    @attempts.find_last_where(sent => sent.batch == response.batch) else fail Refusal.never_sent
+  if response.query > @attempts[index].last_query { fail Refusal.never_queried }
+  if response.outcome is :not_received and response.query == 0 { fail Refusal.needs_query }
+
+  if @authorization is not none { return }
+  if response.outcome is :authorized {
+    // It counts even if the batch was given up as lost, since sending again would only duplicate
+    // it.
+    if @standing() is not :rejected {
       @authorization = Authorization { batch: response.batch, protocol: response.detail }
     }
-    :rejected => @attempts[index].outcome = :rejected(response.detail)
+  } else if index == @attempts.size - 1 {
+    @attempts[index].hear(response)
   }
+}
+
+fn Attempt.hear(edit self, response: Response) {
+  is_newer = response.query > @as_of
+  outcome: Outcome = match (@outcome, response.outcome) {
+    // A rejection ends the wait even if a later query was told "processing".
+    (:unknown, :rejected) => :rejected(response.detail)
+    (_, :rejected) if is_newer => :rejected(response.detail)
+    (:rejected(_), _) => return
+    (_, :processing) if is_newer => :unknown
+    (_, :not_received) if is_newer => :not_received
+    else => return
+  }
+
+  @outcome = outcome
+  @as_of = response.query
 }

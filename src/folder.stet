@@ -31,15 +31,21 @@ pub fn lock(dir: Path) -> io.Lock {
   io.lock("{dir}/") catch io.Error { reason: :missing, .. } { fail no_outbox(dir) }
 }
 
-// Clears up after a run that was cut short, given the state that it left. It keeps just the staged
-// requests that were committed, which the next commit hands over.
-pub fn recover(dir: Path, outbox: Outbox) {
+// Clears up after a run that was cut short, given the state that it left. It keeps and returns just
+// the staged requests that were committed, which the next commit hands over.
+pub fn recover(dir: Path, outbox: Outbox) -> List<Name> {
   io.make_folders("{dir}/staged")
   io.make_folders("{dir}/outgoing")
+  var committed = List<Name>()
   for file_name in io.list_names("{dir}/staged") {
-    is_committed = Name.from_file_name(file_name) is some(name) and outbox.has_requested(name)
-    if not is_committed { io.remove("{dir}/staged/{file_name}") }
+    if Name.from_file_name(file_name) is some(name) and outbox.has_requested(name) {
+      committed.push(name)
+    } else {
+      io.remove("{dir}/staged/{file_name}")
+    }
   }
+
+  committed
 }
 
 // Saves the outbox, and hands its new requests to the sender.

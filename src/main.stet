@@ -22,6 +22,7 @@ data RunOptions {
   responses: List<cli.File>,  // the tax service's responses, in JSON Lines. May be repeated
   batch_size: Ordinal = 50,  // the most documents in one batch
   max_open: Size?,  // the most batches that may be unanswered at once. 0 holds every document
+  query_after: Duration = 5m,  // how long to wait for an answer before each status query
   now: Moment?,  // act as if it were this time, such as 2027-01-08T09:00:00-03:00
 }
 
@@ -39,6 +40,7 @@ fn read_input(options: RunOptions) -> runs.Input {
     documents: options.documents.flat_map(file => inputs.read_lines<Document>(file.path())),
     responses: options.responses.flat_map(file => inputs.read_lines<Response>(file.path())),
     limits: packing.Limits { batch_size: options.batch_size, max_open: options.max_open },
+    query_after: options.query_after,
   }
 }
 
@@ -47,7 +49,7 @@ fn run(dir: Path, options: RunOptions) -> u8 {
   lock = folder.lock(dir)
   now = options.now else Clock.now()
   var outbox = folder.load(dir)
-  folder.recover(dir, outbox)
+  for held_up in folder.recover(dir, outbox) { outbox.restart_wait(held_up.batch, now) }
   output = runs.perform(edit outbox, input, now)
   folder.commit(dir, outbox, output.files())
   _ = take lock  // A slow reader of the summary shouldn't hold up other runs.

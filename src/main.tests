@@ -1,6 +1,7 @@
 // These tests run the real main on a simulated machine.
 import server/scenarios {
-  CommandResult, check_all_or_nothing, check_concurrent, read_file, run_command, write_file,
+  CommandResult, check_all_or_nothing, check_concurrent, read_file, remove_file, run_command,
+  write_file,
 }
 
 const sale = """
@@ -106,8 +107,11 @@ test "a response can't authorize a document that wasn't sent yet" with scenarios
 
 test "whatever fails, a run happens completely or not at all" with scenarios {
   with_outbox(() => {
-    write_file("more", sale.replace("-1", "-2"))
-    command = run_at("10:00", "--documents sale --documents more --batch-size 1")
+    _ = run_command(run_at("10:00", "--documents sale"))
+    write_file("more", "{sale.replace("-1", "-2")}\n{sale.replace("-1", "-3")}")
+
+    // It writes two batches and a query.
+    command = run_at("10:05", "--documents more --batch-size 1")
     check_all_or_nothing(command, reads: ["status box"])
   })
 }
@@ -120,4 +124,56 @@ test "two commands at once act as if one ran after the other" with scenarios {
     "init box",
   )
   with_outbox(() => check_concurrent(run_at("10:00", "--documents sale"), other))
+}
+
+test "after an outage, a document is queried and only then sent again" with scenarios {
+  with_outbox(() => {
+    _ = run_command(run_at("10:00", "--documents sale"))
+    expect run_command(run_at("10:04")).stdout.starts_with("0 ready")
+    expect run_command(run_at("10:05")).stdout.starts_with("query 1 about batch 1: 1 document\n0 ")
+    expect read_file("box/outgoing/query-000001-001.json")
+      == `{"batch":1,"query":1,"written_at":"2027-01-08T10:05:00.000Z","documents":["inv-1"]}`
+        + "\n"
+    expect run_command("status box inv-1").stdout.ends_with("batch 1: 1 query so far\n")
+
+    write_file("lost", `{"document":"inv-1","batch":1,"query":1,"outcome":"not_received"}`)
+    expect run_command(run_at("10:30", "--responses lost")).stdout.starts_with("batch 2: 1 ")
+
+    // The same answer says nothing about the new batch.
+    expect run_command(run_at("10:31", "--responses lost")).stdout.starts_with("0 ready")
+  })
+}
+
+test "a lost document isn't sent again if the same run hears that it arrived" with scenarios {
+  with_outbox(() => {
+    _ = run_command(run_at("10:00", "--documents sale"))
+    _ = run_command(run_at("10:05"))
+    write_file("lost", `{"document":"inv-1","batch":1,"query":1,"outcome":"not_received"}`)
+    write_file("refused", granted.replace("authorized", "rejected"))
+    files = each("lost --responses refused", "refused --responses lost")
+    expect run_command(run_at("10:06", "--responses {files}")).stdout
+      == "0 ready, 1 waiting, 0 unanswered, 0 authorized, 1 rejected\n"
+  })
+}
+
+test "a crash's committed batch is handed over with a full wait, and its others are dropped"
+    with scenarios {
+  with_outbox(() => {
+    _ = run_command(run_at("10:00", "--documents sale"))
+    batch = read_file("box/outgoing/batch-000001.json") else panic("the batch is missing")
+    remove_file("box/outgoing/batch-000001.json")
+    for name in ["batch-000001", "batch-000002", "query-000001-001"] {
+      write_file("box/staged/{name}.json", batch)
+    }
+
+    expect run_command(run_at("11:00")).stdout.starts_with("0 ready")
+    expect read_file("box/outgoing/batch-000001.json") == batch
+    expect read_file("box/outgoing/batch-000002.json") is none
+    expect read_file("box/outgoing/query-000001-001.json") is none
+
+    // Once the sender has taken the batch, it doesn't come back.
+    remove_file("box/outgoing/batch-000001.json")
+    expect run_command(run_at("11:05")).stdout.starts_with("query 1 about batch 1")
+    expect read_file("box/outgoing/batch-000001.json") is none
+  })
 }

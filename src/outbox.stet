@@ -2,11 +2,11 @@
 import bytes { Bytes }
 import ./documents { Document, Id, Ordinal }
 import ./entries { Entry, Refusal }
-import ./requests { Batch, Name }
+import ./requests { Batch, Name, Query }
 import ./responses { Response }
 
 // What's remembered about a batch. Which documents it held is in their entries.
-pub data BatchRecord { last_request_at: Moment }
+pub data BatchRecord { last_request_at: Moment, query_count: Size = 0 }
 
 pub type Outbox {
   pub readonly entries: Map<Id, Entry> = Map(),  // in the order of their arrival
@@ -61,10 +61,15 @@ pub fn Outbox.open_batches(self) -> Set<Ordinal> {
 }
 
 // Whether some run has made this request.
-pub fn Outbox.has_requested(self, name: Name) -> Bool { name.batch <= @batches.size }
+pub fn Outbox.has_requested(self, name: Name) -> Bool {
+  @batches.get(name.batch - 1) is some(record) and name.query <= record.query_count
+}
 
 // Puts these documents in a new batch.
 pub fn Outbox.open_batch(edit self, ids: [Id], now: Moment) -> Batch {
+  proved require every id in ids { @is_ready(id) }
+  proved require ids.all_distinct(id => id)
+
   // The batch holds just these documents. Each was queued, with all that it needs authorized.
   claim result.documents.size == ids.size
   claim every i, document in result.documents {
@@ -81,13 +86,24 @@ pub fn Outbox.open_batch(edit self, ids: [Id], now: Moment) -> Batch {
     ids.has(other) or @entries.get(other) == (old @entries).get(other)
   }
 
+  documents = ids.map(id => @entries[id].document)
   @batches.push(BatchRecord { last_request_at: now })
-  var batch = Batch { batch: @batches.size, written_at: now, documents: [] }
-  for id in ids {
-    if not @is_ready(id) { panic("only a document that's ready may be sent") }
-    @entries[id].send(batch.batch)
-    batch.documents.push(@entries[id].document)
-  }
+  batch = @batches.size
+  for id in ids { @entries[id].send(batch) }
+  Batch { batch, written_at: now, documents }
+}
 
-  batch
+// Makes the next query about a batch, for these of its documents.
+pub fn Outbox.query(edit self, batch: Ordinal, take ids: List<Id>, now: Moment) -> Query {
+  edit record = @batches[batch - 1]
+  record.query_count += 1
+  record.last_request_at = now
+  query = record.query_count
+  for id in ids { @entries[id].ask(query) }
+  Query { batch, query, written_at: now, documents: ids }
+}
+
+// Starts the wait for an answer again, for a request that only now reaches the sender.
+pub fn Outbox.restart_wait(edit self, batch: Ordinal, now: Moment) {
+  @batches[batch - 1].last_request_at = now
 }

@@ -10,12 +10,25 @@ pub data Limits {
 
 // Packs the documents that are ready into new batches, the most urgent first.
 pub fn pack(edit outbox: Outbox, limits: Limits, now: Moment) -> List<Batch> {
+  // Nothing that's ready is held back, except by the limit on open batches.
+  claim if limits.max_open is none {
+    every id, _ in (old outbox).entries {
+      if (old outbox).is_ready(id) { outbox.entries.get(id)?.open_batch() is not none }
+    }
+  }
+
   already_open = outbox.open_batches().size
   queue = ready_by_urgency(outbox)
-  var batches = List<Batch>()
-  for ids in queue.chunks(limits.batch_size) {
+  var batches = List<Batch>(), start = 0
+  while start < queue.size {
+    invariant 0 <= start <= queue.size
+    invariant every i in start..queue.size { outbox.is_ready(queue[i]) }
+    invariant every i in 0..start { outbox.entries.get(queue[i])?.open_batch() is not none }
+
     if limits.max_open is some(most) and already_open + batches.size >= most { break }
-    batches.push(outbox.open_batch(ids, now))
+    end = start + min(limits.batch_size, queue.size - start)
+    batches.push(outbox.open_batch(queue[start..end], now))
+    start = end
   }
 
   batches
@@ -23,6 +36,13 @@ pub fn pack(edit outbox: Outbox, limits: Limits, now: Moment) -> List<Batch> {
 
 // Documents that are equally urgent stay in the order of their arrival.
 fn ready_by_urgency(outbox: Outbox) -> List<Id> {
+  claim every id in result { outbox.is_ready(id) }
+  claim every id, _ in outbox.entries {
+    if outbox.is_ready(id) { result.has(id) }
+  }
+
+  claim result.all_distinct(id => id)
+
   ready = outbox.entries.keys().filter(id => outbox.is_ready(id))
   ready.sorted_by(id => outbox.entries[id].document.deadline)
 }

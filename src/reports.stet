@@ -16,6 +16,11 @@ pub fn summary(outbox: Outbox, output: runs.Output) -> Text {
     text += "batch {batch.batch}: {batch.documents.size.with_noun("document", "documents")}\n"
   }
 
+  for query in output.queries {
+    count = query.documents.size.with_noun("document", "documents")
+    text += "query {query.query} about batch {query.batch}: {count}\n"
+  }
+
   shown = outbox.entries.map((_, entry) => standing(outbox, entry))
   counts = ShownStanding.all.map(kind => "{shown.count(each => each == kind)} {kind.name}")
   "{text}{counts.join(", ")}\n"
@@ -52,7 +57,9 @@ fn detail(outbox: Outbox, entry: Entry) -> Text {
   if entry.authorization is some(granted) { return in_batch(granted.batch, granted.protocol) }
   if entry.standing() is :queued { return unmet_dependencies(outbox, entry) }
   latest = entry.attempts.last() else panic("a document that isn't queued has been sent")
-  in_batch(latest.batch, if latest.outcome is :rejected(reason) { reason } else { "" })
+  if latest.outcome is :rejected(reason) { return in_batch(latest.batch, reason) }
+  queries = latest.last_query.with_noun("query", "queries")
+  in_batch(latest.batch, if latest.last_query == 0 { "" } else { "{queries} so far" })
 }
 
 fn in_batch(batch: Int, said: Str) -> Text {

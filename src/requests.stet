@@ -1,13 +1,17 @@
 // What a run hands to the sender, for the tax service.
 import json { Json }
-import ./documents { Document, Ordinal }
+import ./documents { Document, Id, Ordinal }
 
 pub data Batch { batch: Ordinal, written_at: Moment, documents: List<Document> }
 
-pub Batch is Json
+// Asks what became of these documents of a batch. Each batch's queries are numbered from 1.
+pub data Query { batch: Ordinal, query: Ordinal, written_at: Moment, documents: List<Id> }
 
-// Says which request a file holds.
-pub data Name { batch: Ordinal }
+pub Batch is Json
+pub Query is Json
+
+// Says which request a file holds. As in a response, query 0 is the batch itself.
+pub data Name { batch: Ordinal, query: Size = 0 }
 
 pub data File { name: Name, contents: Text }
 
@@ -15,11 +19,25 @@ pub fn Batch.file(self) -> File {
   File { name: Name { batch: @batch }, contents: json.encode(self) + "\n" }
 }
 
-pub fn Name.file_name(self) -> Text { "batch-{@batch.zero_pad(6)}.json" }
+pub fn Query.file(self) -> File {
+  File { name: Name { batch: @batch, query: @query }, contents: json.encode(self) + "\n" }
+}
+
+// Every batch's name sorts before any query's, so that a query doesn't overtake its batch.
+pub fn Name.file_name(self) -> Text {
+  batch = @batch.zero_pad(6)
+  if @query == 0 { "batch-{batch}.json" } else { "query-{batch}-{@query.zero_pad(3)}.json" }
+}
 
 pub fn Name.from_file_name(text: Str) -> Name? {
-  digits = try (try text.strip_suffix(".json")).strip_prefix("batch-")
-  Name { batch: try Ordinal.of(try digits.to_int()) }
+  match (try text.strip_suffix(".json")).split('-').list() {
+    ["batch", batch] => Name { batch: try Ordinal.of(try batch.to_int()) }
+    ["query", batch, query] => Name {
+      batch: try Ordinal.of(try batch.to_int()),
+      query: try Size.of(try query.to_int()),
+    }
+    else => none
+  }
 }
 
 test "a file's name reads back" (name: Name) {

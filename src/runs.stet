@@ -2,16 +2,22 @@
 import ./documents { Document }
 import ./outbox { Outbox }
 import ./packing
-import ./requests { Batch, File }
+import ./querying
+import ./requests { Batch, File, Query }
 import ./responses { Response }
 
-pub data Input { documents: List<Document>, responses: List<Response>, limits: packing.Limits }
+pub data Input {
+  documents: List<Document>,
+  responses: List<Response>,
+  limits: packing.Limits,
+  query_after: Duration,
+}
 
-pub data Output { batches: List<Batch>, refusals: List<Text> }
+pub data Output { batches: List<Batch>, queries: List<Query>, refusals: List<Text> }
 
 pub fn perform(edit outbox: Outbox, input: Input, now: Moment) -> Output {
   var refusals = List<Text>()
-  for response in input.responses {
+  for response in responses.in_order(input.responses) {
     outbox.hear(response) catch e {
       refusals.push("the response about {response.document} in batch {response.batch}: {e.message}")
     }
@@ -21,7 +27,11 @@ pub fn perform(edit outbox: Outbox, input: Input, now: Moment) -> Output {
     outbox.add(document) catch e { refusals.push("document {document.id}: {e.message}") }
   }
 
-  Output { batches: packing.pack(edit outbox, input.limits, now), refusals }
+  // The queries come first, so that a batch is never queried in the run that writes it.
+  queries = querying.query_due(edit outbox, input.query_after, now)
+  Output { batches: packing.pack(edit outbox, input.limits, now), queries, refusals }
 }
 
-pub fn Output.files(self) -> List<File> { @batches.map(batch => batch.file()) }
+pub fn Output.files(self) -> List<File> {
+  @batches.map(batch => batch.file()) + @queries.map(query => query.file())
+}

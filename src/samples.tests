@@ -10,8 +10,8 @@ pub fn document(id: Id, due: Int = 100, depends_on: List<Id> = []) -> Document {
   Document { id, kind: :invoice, deadline: minute(due), depends_on, content: "<{id}/>" }
 }
 
-pub fn response(id: Id, batch: Int, outcome: Verdict) -> Response {
-  Response { document: id, batch, outcome, detail: "{outcome.name} in {batch}" }
+pub fn response(id: Id, batch: Int, outcome: Verdict, query: Size = 0) -> Response {
+  Response { document: id, batch, query, outcome, detail: "{outcome.name} in {batch}" }
 }
 
 pub fn outbox_of(all: [Document]) -> Outbox {

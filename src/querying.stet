@@ -1,0 +1,26 @@
+// Chooses which batches to ask about.
+import ./documents { Id, Ordinal }
+import ./outbox { Outbox }
+import ./requests { Query }
+
+// Makes a query for each batch that has gone unanswered for `wait` since its latest request.
+pub fn query_due(edit outbox: Outbox, wait: Duration, now: Moment) -> List<Query> {
+  var unanswered = Map<Ordinal, List<Id>>()
+  for id, entry in outbox.entries {
+    if entry.open_batch() is some(batch) { unanswered.get_or_insert(batch, []).push(id) }
+  }
+
+  var queries = List<Query>()
+  for batch in unanswered.keys().sorted() {
+    if is_due(outbox.batches[batch - 1].last_request_at, wait, now) {
+      queries.push(outbox.query(batch, unanswered[batch], now))
+    }
+  }
+
+  queries
+}
+
+// A request that's dated far ahead was made under a wrong clock, and mustn't wait for that date.
+fn is_due(requested_at: Moment, wait: Duration, now: Moment) -> Bool {
+  now - requested_at >= wait or requested_at - now >= wait
+}
