@@ -11,12 +11,13 @@ pub type Outcome = unknown | not_received | rejected(reason: Text)
 // queries.
 pub data Attempt {
   batch: Ordinal,
+  revision: Ordinal,
   outcome: Outcome = :unknown,
   as_of: Size = 0,       // the request whose answer gave that outcome
   last_query: Size = 0,  // the latest request that named the document
 }
 
-pub data Authorization { batch: Ordinal, protocol: Text }
+pub data Authorization { batch: Ordinal, revision: Ordinal, protocol: Text }
 
 pub type Entry {
   pub readonly document: Document,
@@ -39,12 +40,14 @@ pub type Entry {
 pub Entry is Bytes
 
 // Why a line of input was refused. The rest of the run goes on without it.
-pub table Refusal  | message: Str {
-  conflict         | "it differs from the document in the outbox"
-  unknown_document | "the outbox has no such document"
-  never_sent       | "the document wasn't in that batch"
-  never_queried    | "no such query has asked about the document"
-  needs_query      | "only the answer to a query can say not_received"
+pub table Refusal    | message: Str {
+  conflict           | "it differs from the same revision in the outbox"
+  already_authorized | "it's authorized, so it can't be revised"
+  outcome_unknown    | "it can't be revised until its outcome is known"
+  unknown_document   | "the outbox has no such document"
+  never_sent         | "the document wasn't in that batch"
+  never_queried      | "no such query has asked about the document"
+  needs_query        | "only the answer to a query can say not_received"
 }
 
 pub fn Entry.new(take document: Document) -> Entry { Entry { document } }
@@ -55,7 +58,7 @@ pub fn Entry.standing(self) -> Standing {
   match latest.outcome {
     :unknown => :unanswered
     :not_received => :queued
-    :rejected(_) => :rejected
+    :rejected(_) => if latest.revision < @document.revision { :queued } else { :rejected }
   }
 }
 
@@ -64,12 +67,29 @@ pub fn Entry.open_batch(self) -> Ordinal? {
   if @standing() is :unanswered { @attempts.last()?.batch } else { none }
 }
 
+// Takes the document again. A higher revision replaces it, and an earlier one changes nothing.
+pub fn Entry.revise(edit self, take document: Document) {
+  claim @document == old @document or @document == old document
+  claim @attempts == old @attempts and @authorization == old @authorization
+
+  // What the service has, or may have, is never replaced.
+  claim if (old self).standing() is :authorized | :unanswered { self == old self }
+
+  if document.revision < @document.revision or document == @document { return }
+  if document.revision == @document.revision { fail Refusal.conflict }
+  match @standing() {
+    :authorized => fail Refusal.already_authorized
+    :unanswered => fail Refusal.outcome_unknown
+    :queued | :rejected => @document = document
+  }
+}
+
 // Records that the document goes out in this batch.
 pub fn Entry.send(edit self, batch: Ordinal) {
   proved require @standing() is :queued
   claim @open_batch() == batch
 
-  @attempts.push(Attempt { batch })
+  @attempts.push(Attempt { batch, revision: @document.revision })
 }
 
 // Records that this query asks about the document's latest sending.
@@ -90,9 +110,14 @@ pub fn Entry.hear(edit self, response: Response) {
     response.outcome is :authorized and (old @attempts).any(sent => sent.batch == response.batch)
   }
 
-  // An unanswered document is queued again only if a query about its open batch didn't find it.
+  // An unanswered document is queued again only by an answer about its open batch: a query didn't
+  // find it, or the service rejected a revision that has since been replaced.
   claim if (old self).open_batch() is some(batch) and @standing() is :queued {
-    response.batch == batch and response.query >= 1 and response.outcome is :not_received
+    response.batch == batch and match response.outcome {
+      :not_received => response.query >= 1
+      :rejected => @attempts.last() is some(latest) and latest.revision < @document.revision
+      :authorized | :processing => false
+    }
   }
 
   index =
@@ -105,7 +130,11 @@ pub fn Entry.hear(edit self, response: Response) {
     // It counts even if the batch was given up as lost, since sending again would only duplicate
     // it.
     if @standing() is not :rejected {
-      @authorization = Authorization { batch: response.batch, protocol: response.detail }
+      @authorization = Authorization {
+        batch: response.batch,
+        revision: @attempts[index].revision,
+        protocol: response.detail,
+      }
     }
   } else if index == @attempts.size - 1 {
     @attempts[index].hear(response)

@@ -78,3 +78,27 @@ test "a rejected document isn't queued again by a query that doesn't find it" {
   entry.hear(response("a", 1, :not_received, query: 2))
   expect entry.standing() == :rejected
 }
+
+fn revision(number: Ordinal) -> Document {
+  Document { ..document("a"), revision: number, content: "revision {number}" }
+}
+
+test "a higher revision queues a rejected document, and old input can't take that back" {
+  var entry = sent()
+  entry.hear(response("a", 1, :rejected))
+  entry.revise(document("a"))
+  expect entry.standing() == :rejected
+  expect entry.revise(revision(1)) fails :conflict
+
+  entry.revise(revision(2))
+  entry.revise(document("a"))
+  entry.hear(response("a", 1, :rejected))
+  expect entry.standing() == :queued and entry.document == revision(2)
+}
+
+test "a document that the service has, or may have, can't be revised" {
+  var entry = sent()
+  expect entry.revise(revision(2)) fails :outcome_unknown
+  entry.hear(response("a", 1, :authorized))
+  expect entry.revise(revision(2)) fails :already_authorized
+}

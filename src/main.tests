@@ -177,3 +177,17 @@ test "a crash's committed batch is handed over with a full wait, and its others 
     expect read_file("box/outgoing/batch-000001.json") is none
   })
 }
+
+test "status says so when the revision that was authorized isn't the latest" with scenarios {
+  with_outbox(() => {
+    _ = run_command(run_at("10:00", "--documents sale"))
+    _ = run_command(run_at("10:05"))
+    write_file("lost", `{"document":"inv-1","batch":1,"query":1,"outcome":"not_received"}`)
+    write_file("revised", sale.replace(`"<NFe/>"`, `"mended","revision":2`))
+    expect run_command(run_at("10:06", "--documents revised --responses lost")).exit_code == 0
+    expect read_file("box/outgoing/batch-000002.json") is some(batch) and batch.contains("mended")
+
+    _ = run_command(run_at("10:07", "--responses granted"))
+    expect run_command("status box inv-1").stdout.ends_with("(for revision 1, and not 2)\n")
+  })
+}

@@ -26,15 +26,11 @@ pub Outbox is Bytes { is_saved = true }
 
 pub fn Outbox.new() -> Outbox { Outbox {} }
 
-// Takes in a document. Giving the same one again changes nothing, so a run can be repeated.
+// Takes in a new document, or a new revision of one. Giving the same one again changes nothing.
 pub fn Outbox.add(edit self, take document: Document) {
   claim if succeeds { @entries.has((old document).id) }
 
-  if @entries.get(document.id) is some(entry) {
-    if entry.document != document { fail Refusal.conflict }
-    return
-  }
-
+  if edit @entries.get(document.id) is some(entry) { return entry.revise(document) }
   @entries.put(document.id, Entry(document))
 }
 

@@ -54,7 +54,12 @@ fn standing(outbox: Outbox, entry: Entry) -> ShownStanding {
 }
 
 fn detail(outbox: Outbox, entry: Entry) -> Text {
-  if entry.authorization is some(granted) { return in_batch(granted.batch, granted.protocol) }
+  if entry.authorization is some(granted) {
+    text = in_batch(granted.batch, granted.protocol)
+    if granted.revision == entry.document.revision { return text }
+    return "{text} (for revision {granted.revision}, and not {entry.document.revision})"
+  }
+
   if entry.standing() is :queued { return unmet_dependencies(outbox, entry) }
   latest = entry.attempts.last() else panic("a document that isn't queued has been sent")
   if latest.outcome is :rejected(reason) { return in_batch(latest.batch, reason) }

@@ -23,6 +23,7 @@ pub fn perform(edit outbox: Outbox, input: Input, now: Moment) -> Output {
     }
   }
 
+  // These come after the responses, so that a rejection and its revision can arrive together.
   for document in input.documents {
     outbox.add(document) catch e { refusals.push("document {document.id}: {e.message}") }
   }
