@@ -15,6 +15,10 @@ pub data Attempt {
   outcome: Outcome = :unknown,
   as_of: Size = 0,       // the request whose answer gave that outcome
   last_query: Size = 0,  // the latest request that named the document
+
+  // Set while a late authorization contradicts this rejection. Only a query after this one can say
+  // which of the two is right.
+  disputed_after: Size? = none,
 }
 
 pub data Authorization { batch: Ordinal, revision: Ordinal, protocol: Text }
@@ -67,19 +71,33 @@ pub fn Entry.open_batch(self) -> Ordinal? {
   if @standing() is :unanswered { @attempts.last()?.batch } else { none }
 }
 
+pub fn Entry.is_disputed(self) -> Bool {
+  @standing() is :rejected
+    and @attempts.last() is some(latest)
+    and latest.disputed_after is not none
+}
+
+// The batch to ask about, if the document's outcome is in doubt.
+pub fn Entry.batch_to_query(self) -> Ordinal? {
+  if @is_disputed() { @attempts.last()?.batch } else { @open_batch() }
+}
+
 // Takes the document again. A higher revision replaces it, and an earlier one changes nothing.
 pub fn Entry.revise(edit self, take document: Document) {
   claim @document == old @document or @document == old document
   claim @attempts == old @attempts and @authorization == old @authorization
 
   // What the service has, or may have, is never replaced.
-  claim if (old self).standing() is :authorized | :unanswered { self == old self }
+  claim if (old self).standing() is :authorized | :unanswered or (old self).is_disputed() {
+    self == old self
+  }
 
   if document.revision < @document.revision or document == @document { return }
   if document.revision == @document.revision { fail Refusal.conflict }
   match @standing() {
     :authorized => fail Refusal.already_authorized
     :unanswered => fail Refusal.outcome_unknown
+    :rejected if @is_disputed() => fail Refusal.outcome_unknown
     :queued | :rejected => @document = document
   }
 }
@@ -101,7 +119,7 @@ pub fn Entry.ask(edit self, query: Ordinal) {
   latest.last_query = query
 }
 
-// Applies a response about this document. One that's late or repeated changes nothing.
+// Applies a response about this document. It may be late, repeated or out of order.
 pub fn Entry.hear(edit self, response: Response) {
   claim if fails { self == old self }
 
@@ -120,28 +138,42 @@ pub fn Entry.hear(edit self, response: Response) {
     }
   }
 
+  // A rejection gives way only to an authorization, and not to one from an earlier request.
+  claim if (old self).standing() is :rejected and (old @attempts).last() is some(rejection) {
+    is_late = response.batch < rejection.batch
+      or (response.batch == rejection.batch and response.query < rejection.as_of)
+    if is_late or response.outcome is not :authorized { @standing() is :rejected }
+  }
+
+  // Any other authorization takes effect.
+  claim if succeeds and response.outcome is :authorized {
+    @standing() is :authorized or ((old self).standing() is :rejected and @is_disputed())
+  }
+
   index =
     @attempts.find_last_where(sent => sent.batch == response.batch) else fail Refusal.never_sent
   if response.query > @attempts[index].last_query { fail Refusal.never_queried }
   if response.outcome is :not_received and response.query == 0 { fail Refusal.needs_query }
 
   if @authorization is not none { return }
-  if response.outcome is :authorized {
-    // It counts even if the batch was given up as lost, since sending again would only duplicate
-    // it.
-    if @standing() is not :rejected {
-      @authorization = Authorization {
-        batch: response.batch,
-        revision: @attempts[index].revision,
-        protocol: response.detail,
-      }
-    }
-  } else if index == @attempts.size - 1 {
-    @attempts[index].hear(response)
+  is_rejected = @standing() is :rejected
+  revision = @attempts[index].revision
+  edit latest = @attempts[@attempts.size - 1]
+  if response.outcome is not :authorized {
+    if response.batch == latest.batch { latest.hear(response) }
+  } else if is_rejected and (response.batch, response.query) < (latest.batch, latest.as_of) {
+    latest.disputed_after = latest.disputed_after else latest.last_query
+  } else {
+    // It counts even if its batch was given up as lost, since another sending would be a duplicate.
+    @authorization = Authorization { batch: response.batch, revision, protocol: response.detail }
   }
 }
 
+// Applies a response about this sending, other than an authorization.
 fn Attempt.hear(edit self, response: Response) {
+  is_after_dispute = @disputed_after is some(query) and response.query > query
+  if is_after_dispute and response.outcome is not :processing { @disputed_after = none }
+
   is_newer = response.query > @as_of
   outcome: Outcome = match (@outcome, response.outcome) {
     // A rejection ends the wait even if a later query was told "processing".

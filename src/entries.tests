@@ -102,3 +102,48 @@ test "a document that the service has, or may have, can't be revised" {
   entry.hear(response("a", 1, :authorized))
   expect entry.revise(revision(2)) fails :already_authorized
 }
+
+// An entry that was given up as lost in batch 1, and rejected in batch 2. Then batch 1's
+// authorization turned up.
+fn disputed() -> Entry {
+  var entry = queried()
+  entry.hear(response("a", 1, :not_received, query: 1))
+  entry.send(2)
+  entry.ask(1)
+  entry.hear(response("a", 2, :rejected))
+  entry.hear(response("a", 1, :authorized))
+  entry
+}
+
+test "a late authorization leaves a later rejection standing, and has it queried" {
+  var entry = disputed()
+  expect entry.standing() == :rejected and entry.batch_to_query() == 2
+  expect entry.revise(revision(2)) fails :outcome_unknown
+
+  // This query was made before the dispute began.
+  entry.hear(response("a", 2, :rejected, query: 1))
+  expect entry.is_disputed()
+}
+
+test "a new query settles a dispute" {
+  (verdict, standing, is_disputed) = each<(responses.Verdict, Standing, Bool)>(
+    (:authorized, :authorized, false),
+    (:rejected, :rejected, false),
+    (:not_received, :rejected, false),
+    (:processing, :rejected, true),
+  )
+
+  var entry = disputed()
+  entry.ask(2)
+  entry.hear(response("a", 1, :authorized))  // Hearing it again doesn't void the query.
+  entry.hear(response("a", 2, verdict, query: 2))
+  expect entry.standing() == standing and entry.is_disputed() == is_disputed
+}
+
+test "within one batch, an authorization overturns a rejection unless it's the earlier answer" {
+  var entry = queried()
+  entry.hear(response("a", 1, :rejected, query: 1))
+  query = each(0, 1, 2)
+  entry.hear(response("a", 1, :authorized, query))
+  expect entry.standing() == if query == 0 { :rejected } else { :authorized }
+}

@@ -3,17 +3,17 @@ import ./documents { Id, Ordinal }
 import ./outbox { Outbox }
 import ./requests { Query }
 
-// Makes a query for each batch that has gone unanswered for `wait` since its latest request.
+// Makes a query for each batch that still has a document in doubt, `wait` after its latest request.
 pub fn query_due(edit outbox: Outbox, wait: Duration, now: Moment) -> List<Query> {
-  var unanswered = Map<Ordinal, List<Id>>()
+  var in_doubt = Map<Ordinal, List<Id>>()
   for id, entry in outbox.entries {
-    if entry.open_batch() is some(batch) { unanswered.get_or_insert(batch, []).push(id) }
+    if entry.batch_to_query() is some(batch) { in_doubt.get_or_insert(batch, []).push(id) }
   }
 
   var queries = List<Query>()
-  for batch in unanswered.keys().sorted() {
+  for batch in in_doubt.keys().sorted() {
     if is_due(outbox.batches[batch - 1].last_request_at, wait, now) {
-      queries.push(outbox.query(batch, unanswered[batch], now))
+      queries.push(outbox.query(batch, in_doubt[batch], now))
     }
   }
 

@@ -31,3 +31,11 @@ test "a clock that was set back a little delays a query, and one that was far ah
   expect asked(edit outbox, 99) == ""
   expect asked(edit outbox, 1) == "1.1 a b, 2.1 c"
 }
+
+test "a disputed rejection is queried, and a plain one isn't" {
+  var outbox = waiting()
+  expect asked(edit outbox, 105) == "1.1 a b"
+  for id in ["a", "b"] { outbox.hear(response(id, 1, :rejected, query: 1)) }
+  outbox.hear(response("b", 1, :authorized))
+  expect asked(edit outbox, 110) == "1.2 b, 2.1 c"
+}

@@ -62,7 +62,11 @@ fn detail(outbox: Outbox, entry: Entry) -> Text {
 
   if entry.standing() is :queued { return unmet_dependencies(outbox, entry) }
   latest = entry.attempts.last() else panic("a document that isn't queued has been sent")
-  if latest.outcome is :rejected(reason) { return in_batch(latest.batch, reason) }
+  if latest.outcome is :rejected(reason) {
+    doubt = if entry.is_disputed() { " (disputed by a late authorization)" } else { "" }
+    return in_batch(latest.batch, reason) + doubt
+  }
+
   queries = latest.last_query.with_noun("query", "queries")
   in_batch(latest.batch, if latest.last_query == 0 { "" } else { "{queries} so far" })
 }
