@@ -1,4 +1,5 @@
 // Chooses which documents go in which batch.
+import ./dependencies
 import ./documents { Id, Ordinal }
 import ./outbox { Outbox }
 import ./requests { Batch }
@@ -44,5 +45,6 @@ fn ready_by_urgency(outbox: Outbox) -> List<Id> {
   claim result.all_distinct(id => id)
 
   ready = outbox.entries.keys().filter(id => outbox.is_ready(id))
-  ready.sorted_by(id => outbox.entries[id].document.deadline)
+  urgencies = dependencies.urgencies(outbox)
+  ready.sorted_by(id => urgencies[outbox.entries.position(id) else panic("it's one of the keys")])
 }

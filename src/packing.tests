@@ -43,3 +43,22 @@ test "a batch counts against the limit until its last document is answered" {
   outbox.hear(response("b", 1, :authorized))
   expect packed(edit outbox, max_open: 1) == "urgent c"
 }
+
+test "a document is as urgent as anything that's waiting for it" {
+  var outbox = outbox_of([
+    document("other", 70),
+    document("cancellation", 60, ["correction"]),
+    document("correction", 900, ["invoice"]),
+    document("invoice", 800),
+    document("first", 55),
+  ])
+
+  expect packed(edit outbox) == "first invoice, other"
+}
+
+test "documents that depend on each other wait, and don't stop the rest" {
+  var outbox = outbox_of([document("a", 1, ["b"]), document("b", 2, ["a", "c"]), document("c")])
+  expect packed(edit outbox) == "c"
+  outbox.hear(response("c", 1, :authorized))
+  expect packed(edit outbox) == ""
+}
