@@ -1,6 +1,22 @@
 // Which documents are holding up which. Dependencies may form a cycle, or name a missing document.
 import graph { Graph }
+import json { Json }
+import ./documents { Id, Kind, Ordinal }
 import ./outbox { Outbox }
+
+// A rejected document that others are waiting for.
+pub data Blocker {
+  document: Id,
+  kind: Kind,
+  revision: Ordinal,
+  batch: Ordinal,
+  reason: Text,
+  disputed: Bool,
+  earliest_deadline: Moment,  // of the documents that it blocks
+  blocks: List<Id>,           // directly or not, by deadline
+}
+
+pub Blocker is Json
 
 // Has a node for each position in the outbox's entries, and an edge from each document that isn't
 // authorized to each queued one that depends on it.
@@ -30,4 +46,55 @@ pub fn urgencies(outbox: Outbox) -> List<Moment> {
   holding_up(outbox).first_goal(by_deadline).map(rank => {
     deadline_at(outbox, by_deadline[rank else panic("every node reaches itself")])
   })
+}
+
+// The rejections that are blocking other documents, the most urgent first.
+pub fn blockers(outbox: Outbox) -> List<Blocker> {
+  edges = holding_up(outbox)
+  var found = List<Blocker>(), is_marked = List.filled(outbox.entries.size, false)
+  for position in 0..outbox.entries.size {
+    entry = outbox.entries.value_at(position)
+    if entry.standing() is not :rejected or edges.successors(position).is_empty() { continue }
+
+    // Sharing the marks keeps each search as cheap as what it finds.
+    reached = edges.mark_reached(edit is_marked, [position], (_, _) => true)
+    for node in reached { is_marked[node] = false }
+    blocked = reached[1..].sorted_by(node => (deadline_at(outbox, node), node))
+
+    latest = entry.attempts.last() else panic("a rejected document has been sent")
+    :rejected(reason) = latest.outcome else panic("its latest sending was rejected")
+    found.push(Blocker {
+      document: entry.document.id,
+      kind: entry.document.kind,
+      revision: latest.revision,
+      batch: latest.batch,
+      reason,
+      disputed: entry.is_disputed(),
+      earliest_deadline: deadline_at(outbox, blocked[0]),
+      blocks: blocked.map(node => outbox.entries.key_at(node)),
+    })
+  }
+
+  found.sorted_by(blocker => blocker.earliest_deadline)
+}
+
+// The documents that depend on themselves by way of others. Only a revision can free them.
+pub fn on_cycles(outbox: Outbox) -> List<Id> {
+  var ids = List<Id>()
+  for position, cycle in holding_up(outbox).cycles() {
+    if cycle is not none { ids.push(outbox.entries.key_at(position)) }
+  }
+
+  ids
+}
+
+// The ids that queued documents depend on, and that the outbox hasn't been given.
+pub fn missing(outbox: Outbox) -> List<Id> {
+  var ids = Set<Id>()
+  for _, entry in outbox.entries {
+    if entry.standing() is not :queued { continue }
+    ids.extend(entry.document.depends_on.filter(id => not outbox.entries.has(id)))
+  }
+
+  ids.keys()
 }

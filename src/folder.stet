@@ -1,7 +1,8 @@
 // The folder that holds an outbox:
-//   state      everything that the outbox remembers
-//   staged/    requests that aren't the sender's yet
-//   outgoing/  requests for the sender, which may remove them
+//   state          everything that the outbox remembers
+//   staged/        requests that aren't the sender's yet
+//   outgoing/      requests for the sender, which may remove them
+//   blocking.json  the rejections that are blocking other documents, as of the latest run
 //
 // A run stages its requests, saves the state and then moves them to outgoing/. Saving the state is
 // what commits the run. So after a crash, a staged request that the state knows is still to be
@@ -9,6 +10,8 @@
 import bytes
 import error
 import io
+import json
+import ./dependencies { Blocker }
 import ./outbox { Outbox }
 import ./requests { File, Name }
 
@@ -61,6 +64,10 @@ pub fn commit(dir: Path, outbox: Outbox, files: [File]) {
   for file_name in io.list_names("{dir}/staged") {
     io.rename("{dir}/staged/{file_name}", "{dir}/outgoing/{file_name}")
   }
+}
+
+pub fn list_blockers(dir: Path, blockers: List<Blocker>) {
+  io.save("{dir}/blocking.json", json.pretty(json.encode(blockers)) + "\n")
 }
 
 fn save(dir: Path, outbox: Outbox) { io.save("{dir}/state", bytes.encode(outbox)) }

@@ -52,6 +52,7 @@ fn run(dir: Path, options: RunOptions) -> u8 {
   for held_up in folder.recover(dir, outbox) { outbox.restart_wait(held_up.batch, now) }
   output = runs.perform(edit outbox, input, now)
   folder.commit(dir, outbox, output.files())
+  folder.list_blockers(dir, output.blockers)
   _ = take lock  // A slow reader of the summary shouldn't hold up other runs.
 
   for refusal in output.refusals { Log.line("outbox: refused {system.unquoted_line(refusal)}") }

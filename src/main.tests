@@ -152,7 +152,7 @@ test "a lost document isn't sent again if the same run hears that it arrived" wi
     write_file("refused", granted.replace("authorized", "rejected"))
     files = each("lost --responses refused", "refused --responses lost")
     expect run_command(run_at("10:06", "--responses {files}")).stdout
-      == "0 ready, 1 waiting, 0 unanswered, 0 authorized, 1 rejected\n"
+      == "blocking rejections: inv-1\n0 ready, 1 waiting, 0 unanswered, 0 authorized, 1 rejected\n"
   })
 }
 
@@ -189,5 +189,33 @@ test "status says so when the revision that was authorized isn't the latest" wit
 
     _ = run_command(run_at("10:07", "--responses granted"))
     expect run_command("status box inv-1").stdout.ends_with("(for revision 1, and not 2)\n")
+  })
+}
+
+test "a rejection is listed as blocking until its document is revised" with scenarios {
+  with_outbox(() => {
+    _ = run_command(run_at("10:00", "--documents sale"))
+    write_file("refused", `{"document":"inv-1","batch":1,"outcome":"rejected","detail":"bad NCM"}`)
+    _ = run_command(run_at("10:01", "--responses refused"))
+    expect read_file("box/blocking.json")?.words().list().join("")
+      == `[{"document":"inv-1","kind":"invoice","revision":1,"batch":1,"reason":"badNCM",`
+        + `"disputed":false,"earliest_deadline":"2027-01-10T12:00:00.000Z","blocks":["ret-1"]}]`
+
+    write_file("revised", sale.replace(`"<NFe/>"`, `"mended","revision":2`))
+    expect run_command(run_at("10:02", "--documents revised")).stdout.starts_with("batch 2: ")
+    expect read_file("box/blocking.json") == "[]\n"
+  })
+}
+
+test "a run names the dependencies that can't be met" with scenarios {
+  with_outbox(() => {
+    needs = `"depends_on":["ret-1","a","b","c","d","e\u001b","f"],"content":"<`
+    write_file("stuck", sale.replace(`"content":"<`, needs))
+    expect run_command(run_at("10:00", "--documents stuck")).stdout == """
+      needed, but not in the outbox: a, b, c, d, e\u{FFFD} and 1 more
+      in a cycle of dependencies: inv-1, ret-1
+      0 ready, 2 waiting, 0 unanswered, 0 authorized, 0 rejected
+
+      """
   })
 }

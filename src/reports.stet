@@ -1,6 +1,8 @@
 // What the commands print for people.
+import printf
 import time
 import unicode
+import ./dependencies
 import ./documents { Id }
 import ./entries { Entry }
 import ./outbox { Outbox }
@@ -21,9 +23,21 @@ pub fn summary(outbox: Outbox, output: runs.Output) -> Text {
     text += "query {query.query} about batch {query.batch}: {count}\n"
   }
 
+  text += named("blocking rejections", output.blockers.map(blocker => blocker.document))
+  text += named("needed, but not in the outbox", dependencies.missing(outbox))
+  text += named("in a cycle of dependencies", dependencies.on_cycles(outbox))
+
   shown = outbox.entries.map((_, entry) => standing(outbox, entry))
   counts = ShownStanding.all.map(kind => "{shown.count(each => each == kind)} {kind.name}")
   "{text}{counts.join(", ")}\n"
+}
+
+// A line that names the first few of these documents, or nothing if there are none.
+fn named(title: Str, ids: [Id]) -> Text {
+  if ids.is_empty() { return "" }
+  first = ids.first_items(5)
+  rest = if first.size < ids.size { " and {ids.size - first.size} more" } else { "" }
+  "{title}: {printf.replace_control_chars(first.join(", "))}{rest}\n"
 }
 
 // A table with a row for each of these documents.

@@ -1,4 +1,5 @@
 // One run, as a change to the outbox. Nothing here uses a port.
+import ./dependencies { Blocker }
 import ./documents { Document }
 import ./outbox { Outbox }
 import ./packing
@@ -13,7 +14,12 @@ pub data Input {
   query_after: Duration,
 }
 
-pub data Output { batches: List<Batch>, queries: List<Query>, refusals: List<Text> }
+pub data Output {
+  batches: List<Batch>,
+  queries: List<Query>,
+  blockers: List<Blocker>,
+  refusals: List<Text>,
+}
 
 pub fn perform(edit outbox: Outbox, input: Input, now: Moment) -> Output {
   var refusals = List<Text>()
@@ -30,7 +36,8 @@ pub fn perform(edit outbox: Outbox, input: Input, now: Moment) -> Output {
 
   // The queries come first, so that a batch is never queried in the run that writes it.
   queries = querying.query_due(edit outbox, input.query_after, now)
-  Output { batches: packing.pack(edit outbox, input.limits, now), queries, refusals }
+  batches = packing.pack(edit outbox, input.limits, now)
+  Output { batches, queries, blockers: dependencies.blockers(outbox), refusals }
 }
 
 pub fn Output.files(self) -> List<File> {
