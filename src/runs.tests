@@ -1,0 +1,147 @@
+// Runs the outbox against a tax service whose requests and responses are lost, delayed, reordered
+// and repeated. The rules are checked from outside, by what went in and what came out.
+import random
+import ./documents { Id }
+import ./responses { Verdict }
+import ./samples { document, minute, response }
+
+const ids: List<Id> = ["a", "b", "c", "d", "e", "f"]
+
+// One document's part of a batch or a query.
+data Question { id: Id, batch: Int, query: Size }
+
+type World {
+  rng: random.Rng,
+  outbox: Outbox = Outbox(),
+  clock: Int = 0,
+  questions: List<Question> = [],          // on their way to the service
+  verdicts: Map<Id, Verdict> = Map(),      // the service's own records
+  answers: List<Response> = [],            // all that the service has said
+  heard: List<Response> = [],              // what the outbox has been given of that
+  last_sent: Map<Id, (Int, Int)> = Map(),  // the batch and the revision
+}
+
+// Depends only on earlier ids, so that every document can be authorized in the end.
+fn World.draft(edit self, index: Int) -> Document {
+  var needs = List<Id>()
+  for id in ids[..index] {
+    if @rng.below(4) == 0 { needs.push(id) }
+  }
+
+  revision = (@outbox.entries.get(ids[index])?.document.revision else 0) + 1
+  Document { ..document(ids[index], @rng.below(5), needs), revision }
+}
+
+// The service decides on a batch's document as told, unless it has authorized it already.
+fn World.serve(edit self, question: Question, decision: Verdict) {
+  Question { id, batch, query } = question
+  if query == 0 and @verdicts.get(id) != :authorized { @verdicts[id] = decision }
+  if query > 0 and @verdicts.get(id) == :processing { @verdicts[id] = decision }
+  @answers.push(response(id, batch, @verdicts.get(id) else :not_received, query))
+}
+
+fn World.has_heard(self, id: Str, verdict: Verdict, batch: Int? = none) -> Bool {
+  @heard.any(said => {
+    said.document == id and said.outcome == verdict and (batch is none or said.batch == batch)
+  })
+}
+
+// The earliest deadline of a document and of all that's queued behind it.
+fn urgency(outbox: Outbox, id: Str) -> Moment {
+  var earliest = outbox.entries[id].document.deadline
+  for other, entry in outbox.entries {
+    if entry.standing() is :queued and entry.document.depends_on.any(needed => needed == id) {
+      earliest = min(earliest, urgency(outbox, other))
+    }
+  }
+
+  earliest
+}
+
+fn World.check_sending(self, sent: Document) {
+  expect sent.depends_on.all(needed => @has_heard(needed, :authorized))
+  (batch, revision) = @last_sent.get(sent.id) else return
+  expect @has_heard(sent.id, :not_received, batch)
+    or (@has_heard(sent.id, :rejected, batch) and sent.revision > revision)
+}
+
+fn World.run(edit self, given: List<Document>, responses: List<Response>, max_open: Size?) {
+  @clock += 3
+  @heard.extend(responses)
+  limits = packing.Limits { batch_size: 2, max_open }
+  input = Input { documents: given, responses, limits, query_after: 5m }
+  output = perform(edit @outbox, input, minute(@clock))
+  expect output.refusals.all(refusal => refusal.contains("can't be revised"))
+
+  var urgencies = List<Moment>()
+  for batch in output.batches {
+    expect 1 <= batch.documents.size <= 2
+    for sent in batch.documents {
+      @check_sending(sent)
+      @last_sent[sent.id] = (batch.batch, sent.revision)
+      @questions.push(Question { id: sent.id, batch: batch.batch, query: 0 })
+      urgencies.push(urgency(@outbox, sent.id))
+    }
+  }
+
+  for query in output.queries {
+    for id in query.documents {
+      expect @last_sent[id].0 == query.batch
+      @questions.push(Question { id, batch: query.batch, query: query.query })
+    }
+  }
+
+  expect urgencies.is_sorted()
+  for id, entry in @outbox.entries {
+    if @outbox.is_ready(id) {
+      expect max_open is not none and urgencies.all(sent => sent <= urgency(@outbox, id))
+    }
+
+    if entry.standing() is :authorized { expect @verdicts.get(id) == :authorized }
+    if @has_heard(id, :authorized) {
+      expect entry.standing() is :authorized or entry.is_disputed()
+    }
+  }
+
+  // Running again with the same files sends nothing.
+  var again = copy @outbox
+  expect perform(edit again, input, minute(@clock)).files() == []
+}
+
+fn World.take_troubled_step(edit self) {
+  match @rng.below(8) {
+    0 => @run([@draft(@rng.below(ids.size))], [], none)
+    1 | 2 | 3 => {
+      var arrived = List<Response>()
+      for _ in 0..@rng.below(4) {
+        if @rng.choice(@answers.last_items(12)) is some(answer) { arrived.push(answer) }
+      }
+
+      @run([], arrived, if @rng.below(2) == 0 { none } else { @rng.below(3) })
+    }
+    else => if not @questions.is_empty() {
+      question = @questions.remove(@rng.below(@questions.size))
+      is_lost = @rng.below(4) == 0
+      if not is_lost { @serve(question, Verdict.all[@rng.below(3)]) }
+    }
+  }
+}
+
+// The service authorizes all that it's sent, and the provider mends whatever was rejected.
+fn World.take_calm_step(edit self) {
+  seen = @answers.size
+  for question in replace(edit @questions, []) { @serve(question, :authorized) }
+  var given = List<Document>()
+  for index, id in ids {
+    if @outbox.entries.get(id)?.standing() is none | some(:rejected) { given.push(@draft(index)) }
+  }
+
+  @run(given, copy @answers[seen..], none)
+}
+
+test "the rules hold through any outage, and everything is authorized after it" (seed: u64) {
+  var world = World { rng: random.new(seed) }
+  for _ in 0..120 { world.take_troubled_step() }
+  for _ in 0..30 { world.take_calm_step() }
+  expect ids.all(id => world.outbox.is_authorized(id))
+}
