@@ -43,6 +43,8 @@ fn deadline_at(outbox: Outbox, position: Int) -> Moment {
 pub fn urgencies(outbox: Outbox) -> List<Moment> {
   positions = List.filled_by(outbox.entries.size, position => position)
   by_deadline = positions.sorted_by(position => deadline_at(outbox, position))
+
+  // allow(slow-guard): it's one more pass over a list that has just been sorted
   holding_up(outbox).first_goal(by_deadline).map(rank => {
     deadline_at(outbox, by_deadline[rank else panic("every node reaches itself")])
   })

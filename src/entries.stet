@@ -1,5 +1,6 @@
 // What the outbox remembers about one document, and how each event changes that.
 import bytes { Bytes }
+import xxh
 import ./documents { Document, Ordinal }
 import ./responses { Response }
 
@@ -21,7 +22,15 @@ pub data Attempt {
   disputed_after: Size? = none,
 }
 
-pub data Authorization { batch: Ordinal, revision: Ordinal, protocol: Text }
+pub data Authorization {
+  batch: Ordinal,
+  revision: Ordinal,
+  protocol: Text,
+
+  // The content is dropped once it's authorized, or every run would load all that was ever sent.
+  // This still tells a repeat of the document from a different one.
+  content_hash: u64,
+}
 
 pub type Entry {
   pub readonly document: Document,
@@ -92,7 +101,7 @@ pub fn Entry.revise(edit self, take document: Document) {
     self == old self
   }
 
-  if document.revision < @document.revision or document == @document { return }
+  if document.revision < @document.revision or @holds(document) { return }
   if document.revision == @document.revision { fail Refusal.conflict }
   match @standing() {
     :authorized => fail Refusal.already_authorized
@@ -100,6 +109,12 @@ pub fn Entry.revise(edit self, take document: Document) {
     :rejected if @is_disputed() => fail Refusal.outcome_unknown
     :queued | :rejected => @document = document
   }
+}
+
+fn Entry.holds(self, document: Document) -> Bool {
+  granted = @authorization else return document == @document
+  Document { ..document, content: "" } == @document
+    and xxh.xxh64(document.content) == granted.content_hash
 }
 
 // Records that the document goes out in this batch.
@@ -122,6 +137,7 @@ pub fn Entry.ask(edit self, query: Ordinal) {
 // Applies a response about this document. It may be late, repeated or out of order.
 pub fn Entry.hear(edit self, response: Response) {
   claim if fails { self == old self }
+  claim if @authorization is none { @document == old @document }
 
   // Only the service's own word, about a batch that held the document, authorizes it.
   claim if @authorization != old @authorization {
@@ -165,7 +181,14 @@ pub fn Entry.hear(edit self, response: Response) {
     latest.disputed_after = latest.disputed_after else latest.last_query
   } else {
     // It counts even if its batch was given up as lost, since another sending would be a duplicate.
-    @authorization = Authorization { batch: response.batch, revision, protocol: response.detail }
+    @authorization = Authorization {
+      batch: response.batch,
+      revision,
+      protocol: response.detail,
+      content_hash: xxh.xxh64(@document.content),
+    }
+
+    @document.content = ""
   }
 }
 

@@ -147,3 +147,12 @@ test "within one batch, an authorization overturns a rejection unless it's the e
   entry.hear(response("a", 1, :authorized, query))
   expect entry.standing() == if query == 0 { :rejected } else { :authorized }
 }
+
+test "an authorized document's content is dropped, and a different one is still noticed" {
+  var entry = sent()
+  entry.hear(response("a", 1, :authorized))
+  expect entry.document.content == ""
+  entry.revise(document("a"))
+  expect entry.revise(revision(1)) fails :conflict
+  expect entry.revise(document("a", due: 1)) fails :conflict
+}
