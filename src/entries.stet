@@ -50,6 +50,11 @@ pub type Entry {
     if old @authorization is not none { @authorization == old @authorization }
   }
 
+  // Nothing but a response takes a document out of its open batch.
+  claim every method except [hear] {
+    if (old self).open_batch() is some(batch) { @open_batch() == batch }
+  }
+
 pub Entry is Bytes
 
 // Why a line of input was refused. The rest of the run goes on without it.
@@ -66,6 +71,17 @@ pub table Refusal    | message: Str {
 pub fn Entry.new(take document: Document) -> Entry { Entry { document } }
 
 pub fn Entry.standing(self) -> Standing {
+  claim (result is :authorized) == (@authorization is not none)
+  claim (result is :unanswered)
+    == (@authorization is none and @attempts.any(sent => sent.outcome is :unknown))
+
+  // A document that was sent is queued only if a query didn't find it, or it was rejected and
+  // revised.
+  claim if result is :queued and @attempts.last() is some(sent) {
+    (sent.outcome is :not_received and 1 <= sent.as_of <= sent.last_query)
+      or (sent.outcome is :rejected(_) and sent.revision < @document.revision)
+  }
+
   if @authorization is not none { return :authorized }
   latest = @attempts.last() else return :queued
   match latest.outcome {
@@ -161,7 +177,14 @@ pub fn Entry.hear(edit self, response: Response) {
     if is_late or response.outcome is not :authorized { @standing() is :rejected }
   }
 
-  // Any other authorization takes effect.
+  // "Not received" doesn't undo the answer to a later query, nor touch a later batch.
+  claim if response.outcome is :not_received and (old @attempts).last() is some(sent) {
+    if response.batch != sent.batch or response.query <= sent.as_of {
+      @standing() == (old self).standing()
+    }
+  }
+
+  // An authorization is never ignored.
   claim if succeeds and response.outcome is :authorized {
     @standing() is :authorized or ((old self).standing() is :rejected and @is_disputed())
   }

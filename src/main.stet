@@ -32,6 +32,16 @@ RunOptions is cli.Cli {
   documents as "--documents FILE", responses as "--responses FILE", now as "--now TIME"
 }
 
+// Only src/folder.stet writes, so its order of saving and handing over holds for the whole program.
+claim never uses files except [
+  files.read,
+  folder.create,
+  folder.lock,
+  folder.recover,
+  folder.commit,
+  folder.list_blockers,
+]
+
 const exit_refused: u8 = 1  // Some lines of input were refused, and the rest of the run was done.
 const exit_failed: u8 = 2
 

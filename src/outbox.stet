@@ -22,6 +22,13 @@ pub type Outbox {
     }
   }
 
+  // A document is only ever sent when it's ready.
+  claim every method {
+    every id, entry in old @entries {
+      @entries.get(id)?.attempts.size == entry.attempts.size or (old self).is_ready(id)
+    }
+  }
+
 pub Outbox is Bytes { is_saved = true }
 
 pub fn Outbox.new() -> Outbox { Outbox {} }
@@ -35,6 +42,10 @@ pub fn Outbox.add(edit self, take document: Document) {
 }
 
 pub fn Outbox.hear(edit self, response: Response) {
+  claim every other: Id {
+    other == response.document or @entries.get(other) == (old @entries).get(other)
+  }
+
   edit entry = @entries.get(response.document) else fail Refusal.unknown_document
   entry.hear(response)
 }

@@ -11,6 +11,8 @@ pub data Limits {
 
 // Packs the documents that are ready into new batches, the most urgent first.
 pub fn pack(edit outbox: Outbox, limits: Limits, now: Moment) -> List<Batch> {
+  claim every batch in result { 1 <= batch.documents.size <= limits.batch_size }
+
   // Nothing that's ready is held back, except by the limit on open batches.
   claim if limits.max_open is none {
     every id, _ in (old outbox).entries {
