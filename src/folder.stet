@@ -53,9 +53,6 @@ pub fn recover(dir: Path, outbox: Outbox) -> List<Name> {
 
 // Saves the outbox, and hands its new requests to the sender.
 pub fn commit(dir: Path, outbox: Outbox, files: [File]) {
-  // The sender gets nothing that the outbox could forget having sent.
-  claim before io.rename(_, _, _) { save(_, _) returned _ }
-
   for file in files {
     io.save("{dir}/staged/{file.name.file_name()}", file.contents)
   }

@@ -18,8 +18,8 @@ type Command =
   | status(folder: cli.File, ids: List<Id>)  // show the standing of these documents, or of all
 
 data RunOptions {
-  documents: List<cli.File>,  // documents to add, in JSON Lines. May be repeated
-  responses: List<cli.File>,  // the tax service's responses, in JSON Lines. May be repeated
+  documents: List<cli.File>,  // documents to add, in JSON Lines
+  responses: List<cli.File>,  // the tax service's responses, in JSON Lines
   batch_size: Ordinal = 50,  // the most documents in one batch
   max_open: Size?,  // the most batches that may be unanswered at once. 0 holds every document
   query_after: Duration = 5m,  // how long to wait for an answer before each status query
@@ -32,7 +32,9 @@ RunOptions is cli.Cli {
   documents as "--documents FILE", responses as "--responses FILE", now as "--now TIME"
 }
 
-// Only src/folder.stet writes, so its order of saving and handing over holds for the whole program.
+// The sender gets nothing that the outbox could forget having sent.
+claim before io.rename(_, _, _) { folder.save(_, _) returned _ }
+
 claim never uses files except [
   files.read,
   folder.create,
