@@ -24,3 +24,28 @@ SPEC.md is a short brief. These were decided without the owner.
 5. A document that could be sent is never passed over for a less urgent one.
 6. A crash or a second run at the same time never loses an accepted document, and never hands the
    sender the same batch twice.
+
+## Other rules
+- A document is as urgent as the earliest deadline among it and all that's waiting for it, however
+  indirectly. Ties go by first arrival.
+- Dependencies are only those that the provider lists. None is inferred from a document's kind, and
+  an authorized cancellation doesn't change its invoice's standing.
+- A dependency that isn't in the outbox, or a cycle, makes a document wait, and each run names them.
+  A document that lists itself is malformed, as is a line with an unknown field.
+- A document leaves its batch as soon as it's authorized, rejected or not received. A batch is open
+  until all of its documents have left.
+- "Late" goes by the request that a response answers, by batch and then by query, and never by clocks.
+- A rejection ends the wait for its batch even if a later query was answered with `processing`.
+- An authorization from a batch that was given up as lost still counts, unless the document now
+  stands rejected. If it was revised meanwhile, `status` says which revision was authorized.
+- A run applies authorizations, then rejections, `processing` and `not_received`, whatever the order
+  of the files. It takes the new documents after those.
+- The same document again, or an earlier revision, changes nothing. A different one with the same id
+  and revision is refused. So is a revision of one that's authorized, unanswered or disputed, and the
+  outbox doesn't keep it for later.
+- A response is refused if the outbox never made that request about that document.
+- Queries are repeated without limit, and don't count against `--max-open`. A request that's dated
+  more than `--query-after` ahead of the clock is queried at once.
+- A request that a crash held up gets its full wait from the run that hands it over.
+- The outbox isn't an archive: it drops a document's content once it's authorized.
+- A folder with a missing or unreadable state is an error, and is never taken for an empty outbox.
