@@ -49,3 +49,5 @@ SPEC.md is a short brief. These were decided without the owner.
 - A request that a crash held up gets its full wait from the run that hands it over.
 - The outbox isn't an archive: it drops a document's content once it's authorized.
 - A folder with a missing or unreadable state is an error, and is never taken for an empty outbox.
+- The state has a checksum, which catches accidents and not forgery. A state from the first release
+  has none: it's read as it is, and gets one at the next run. That release can't read it afterwards.

@@ -7,13 +7,13 @@
 // A run stages its requests, saves the state and then moves them to outgoing/. Saving the state is
 // what commits the run. So after a crash, a staged request that the state knows is still to be
 // moved, and any other never happened. A request is moved only once, whatever the sender removes.
-import bytes
 import error
 import io
 import json
 import ./dependencies { Blocker }
 import ./outbox { Outbox }
 import ./requests { File, Name }
+import ./state_file
 
 // Makes an empty outbox. One that's already there is left as it is.
 pub fn create(dir: Path) {
@@ -26,7 +26,7 @@ pub fn create(dir: Path) {
 pub fn load(dir: Path) -> Outbox {
   saved = io.read("{dir}/state") catch io.Error { reason: :missing, .. } { fail no_outbox(dir) }
 
-  bytes.try_decode<Outbox>(saved) else fail error.other("the state in {dir} is damaged")
+  state_file.decode(saved) else fail error.other("the state in {dir} is damaged")
 }
 
 // Keeps other runs out until the result is dropped.
@@ -67,7 +67,7 @@ pub fn list_blockers(dir: Path, blockers: List<Blocker>) {
   io.save("{dir}/blocking.json", json.pretty(json.encode(blockers)) + "\n")
 }
 
-fn save(dir: Path, outbox: Outbox) { io.save("{dir}/state", bytes.encode(outbox)) }
+fn save(dir: Path, outbox: Outbox) { io.save("{dir}/state", state_file.encode(outbox)) }
 
 fn no_outbox(dir: Path) -> error.Error {
   error.other("{dir} has no outbox. To start one, use `outbox init`")

@@ -1,7 +1,8 @@
 // These tests run the real main on a simulated machine.
+import codec
 import server/scenarios {
-  CommandResult, check_all_or_nothing, check_concurrent, read_file, remove_file, run_command,
-  write_file,
+  CommandResult, check_all_or_nothing, check_concurrent, read_file, read_file_bytes, remove_file,
+  run_command, write_file,
 }
 
 const sale = """
@@ -76,6 +77,40 @@ test "a missing or damaged outbox is never taken for an empty one" with scenario
     write_file("box/state", "junk")
     expect run_command(each("run box", "status box", "init box"))
       == CommandResult { exit_code: 2, stderr: "outbox: the state in box is damaged\n" }
+  })
+}
+
+// Changes the content of inv-1 inside the state.
+fn alter_saved_invoice() {
+  saved = read_file_bytes("box/state") else panic("the state is missing")
+  write_file("box/state", saved.replace("<NFe/>", "<NFx/>"))
+}
+
+test "a document that was altered inside the state isn't sent" with scenarios {
+  with_outbox(() => {
+    _ = run_command(run_at("10:00", "--documents sale --max-open 0"))
+    alter_saved_invoice()
+    expect run_command(run_at("10:01"))
+      == CommandResult { exit_code: 2, stderr: "outbox: the state in box is damaged\n" }
+    expect read_file("box/outgoing/batch-000001.json") is none
+  })
+}
+
+// What the first release saved once it had taken `sale`, in Base64. It has no checksum.
+const first_release_state =
+  "gg/dq+2hAn4Q6BoAHgAo3ASMZAZkRWludi0xg3MbiMb33aEGUw6dRRFsCIGOufjFAADgwMwE"
+    + "AQHghlA7FkaJS3xT2F2OucCAO2AeANDaz6FkBkY8TkZlLz5FaW52LTEBRXJldC0xg3MbiMb3"
+    + "3WDghlA7FkaJS3xT2F2OucBRN2FFaW52LTEeADCy7bVkBkFyRXJldC0xAQ=="
+
+test "the first release's state is still read, and the next run gives it a checksum"
+    with scenarios {
+  with_outbox(() => {
+    write_file("box/state", codec.from_base64(first_release_state) else panic("it's Base64"))
+    expect run_command(run_at("10:01")).stdout
+      == "0 ready, 1 waiting, 1 unanswered, 0 authorized, 0 rejected\n"
+
+    alter_saved_invoice()
+    expect run_command("status box").exit_code == 2
   })
 }
 
