@@ -49,5 +49,8 @@ SPEC.md is a short brief. These were decided without the owner.
 - A request that a crash held up gets its full wait from the run that hands it over.
 - The outbox isn't an archive: it drops a document's content once it's authorized.
 - A folder with a missing or unreadable state is an error, and is never taken for an empty outbox.
+  `init` refuses one that has no state but has `staged/`, `blocking.json` or a request in `outgoing/`.
+- A run fails if `outgoing/` has a request that the state doesn't know, as after restoring a backup.
+  Once the sender has taken those files, an old state can't be told from the latest.
 - The state has a checksum, which catches accidents and not forgery. A state from the first release
   has none: it's read as it is, and gets one at the next run. That release can't read it afterwards.

@@ -19,12 +19,29 @@ import ./state_file
 pub fn create(dir: Path) {
   io.make_folders(dir)
   _lock = lock(dir)
-  save(dir, if io.exists("{dir}/state") { load(dir) } else { Outbox() })
+  save(dir, if has_held_outbox(dir) { load(dir) } else { Outbox() })
+}
+
+// An empty outgoing/ doesn't count, since it may have been set up for the sender.
+fn has_held_outbox(dir: Path) -> Bool {
+  io.exists("{dir}/state")
+    or io.exists("{dir}/staged")
+    or io.exists("{dir}/blocking.json")
+    or not waiting_requests(dir).is_empty()
+}
+
+// The requests that the sender hasn't taken yet.
+fn waiting_requests(dir: Path) -> List<Name> {
+  if not io.exists("{dir}/outgoing") { return [] }
+  io.list_names("{dir}/outgoing").filter_map(file_name => Name.from_file_name(file_name))
 }
 
 // A missing state is an error. Starting afresh would send again what has already been sent.
 pub fn load(dir: Path) -> Outbox {
-  saved = io.read("{dir}/state") catch io.Error { reason: :missing, .. } { fail no_outbox(dir) }
+  saved = io.read("{dir}/state") catch io.Error { reason: :missing, .. } {
+    if not has_held_outbox(dir) { fail no_outbox(dir) }
+    fail error.other("the state in {dir} is missing. Put it back, or documents may be sent twice")
+  }
 
   state_file.decode(saved) else fail error.other("the state in {dir} is damaged")
 }
@@ -37,6 +54,11 @@ pub fn lock(dir: Path) -> io.Lock {
 // Clears up after a run that was cut short, given the state that it left. It keeps and returns just
 // the staged requests that were committed, which the next commit hands over.
 pub fn recover(dir: Path, outbox: Outbox) -> List<Name> {
+  // Such a state would use the request's number again, and overwrite its file.
+  if waiting_requests(dir).first_where(name => not outbox.has_requested(name)) is some(unknown) {
+    fail error.other("the state in {dir} is older than outgoing/{unknown.file_name()}")
+  }
+
   io.make_folders("{dir}/staged")
   io.make_folders("{dir}/outgoing")
   var committed = List<Name>()

@@ -80,6 +80,52 @@ test "a missing or damaged outbox is never taken for an empty one" with scenario
   })
 }
 
+test "an outbox that lost its state can't be run or started afresh" with scenarios {
+  with_outbox(() => {
+    _ = run_command(run_at("10:00", "--documents sale"))
+    remove_file("box/state")
+    is_taken = each(false, true)
+    if is_taken { remove_file("box/outgoing/batch-000001.json") }
+
+    stderr = "outbox: the state in box is missing. Put it back, or documents may be sent twice\n"
+    for command in ["run box", "init box", "status box", "run box --documents sale"] {
+      expect run_command(command) == CommandResult { exit_code: 2, stderr }
+    }
+
+    expect read_file_bytes("box/state") is none
+    expect (read_file("box/outgoing/batch-000001.json") is none) == is_taken
+  })
+}
+
+test "init refuses a folder with any trace of a run, and accepts other files" with scenarios {
+  (file, exit_code) = each(
+    ("outgoing/batch-000001.json", 2),
+    ("outgoing/query-000001-001.json", 2),
+    ("staged/batch-000001.json", 2),
+    ("blocking.json", 2),
+    ("outgoing/.keep", 0),
+    ("documents.jsonl", 0),
+  )
+
+  scenarios.run(main, autostart: false, files: [("box/{file}", "")], () => {
+    expect run_command("init box").exit_code == exit_code
+  })
+}
+
+test "a state from an old backup doesn't overwrite a waiting batch" with scenarios {
+  with_outbox(() => {
+    backup = read_file_bytes("box/state") else panic("the state is missing")
+    _ = run_command(run_at("10:00", "--documents sale"))
+    waiting = read_file("box/outgoing/batch-000001.json")
+    write_file("box/state", backup)
+
+    stderr = "outbox: the state in box is older than outgoing/batch-000001.json\n"
+    expect run_command(run_at("10:01", "--documents sale"))
+      == CommandResult { exit_code: 2, stderr }
+    expect read_file("box/outgoing/batch-000001.json") == waiting
+  })
+}
+
 // Changes the content of inv-1 inside the state.
 fn alter_saved_invoice() {
   saved = read_file_bytes("box/state") else panic("the state is missing")
