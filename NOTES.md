@@ -38,8 +38,11 @@ SPEC.md is a short brief. These were decided without the owner.
 - A rejection ends the wait for its batch even if a later query was answered with `processing`.
 - An authorization from a batch that was given up as lost still counts, unless the document now
   stands rejected. If it was revised meanwhile, `status` says which revision was authorized.
-- A run applies authorizations, then rejections, `processing` and `not_received`, whatever the order
-  of the files. It takes the new documents after those.
+- A run applies rejections, then authorizations, `processing` and `not_received`, whatever the order
+  of the files. So an authorization can be late for a rejection in the same run. Of several
+  authorizations, it keeps the answer to the latest request. It takes the new documents after those.
+- A late authorization disputes a rejection each time that it's given, even if a query has settled
+  that dispute. So leave old responses out of later runs.
 - The same document again, or an earlier revision, changes nothing. A different one with the same id
   and revision is refused. So is a revision of one that's authorized, unanswered or disputed, and the
   outbox doesn't keep it for later.

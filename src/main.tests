@@ -237,6 +237,23 @@ test "a lost document isn't sent again if the same run hears that it arrived" wi
   })
 }
 
+test "a late authorization doesn't undo a rejection that arrives in the same run" with scenarios {
+  with_outbox(() => {
+    _ = run_command(run_at("10:00", "--documents sale"))
+    _ = run_command(run_at("10:05"))
+    write_file("refused", `{"document":"inv-1","batch":1,"query":1,"outcome":"rejected"}`)
+    files = each("granted --responses refused", "refused --responses granted")
+    expect run_command(run_at("10:06", "--responses {files}")).stdout
+      == "blocking rejections: inv-1\n0 ready, 1 waiting, 0 unanswered, 0 authorized, 1 rejected\n"
+    expect run_command("status box inv-1").stdout.ends_with("(disputed by a late authorization)\n")
+
+    // The next query settles it.
+    expect run_command(run_at("10:10")).stdout.starts_with("query 2 about batch 1")
+    write_file("settled", `{"document":"inv-1","batch":1,"query":2,"outcome":"authorized"}`)
+    expect run_command(run_at("10:11", "--responses settled")).stdout.starts_with("batch 2: ")
+  })
+}
+
 test "a crash's committed batch is handed over with a full wait, and its others are dropped"
     with scenarios {
   with_outbox(() => {
