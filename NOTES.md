@@ -13,6 +13,9 @@ SPEC.md is a short brief. These were decided without the owner.
 - **What if an earlier request turns out to have authorized a document that was later rejected?** A
   late response may not undo the rejection, but the document may really be authorized. So it stays
   rejected, and is queried until a newer answer settles it.
+- **Does a rejection still count as confirmed once the document is revised?** It doesn't here. A late
+  authorization of the old revision is then accepted with no query, and `status` names that revision.
+  Ignoring it would risk a duplicate, but accepting it releases the documents that depend on it.
 - **How is a rejection mended?** The provider gives the document again with a higher revision.
 
 ## Rules that must always hold

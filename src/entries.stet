@@ -137,8 +137,22 @@ fn Entry.holds(self, document: Document) -> Bool {
 pub fn Entry.send(edit self, batch: Ordinal) {
   proved require @standing() is :queued
   claim @open_batch() == batch
+  claim @is_after_sending(old self, batch)
 
   @attempts.push(Attempt { batch, revision: @document.revision })
+}
+
+// Whether this is `before` with one more sending, in this batch, and no other change.
+pub spec fn Entry.is_after_sending(self, before: Entry, batch: Int) -> Bool {
+  @document == before.document
+    and @authorization == before.authorization
+    and @attempts.size == before.attempts.size + 1
+    and (every i, sent in before.attempts { @attempts[i] == sent })
+    and @attempts.last() is some(latest)
+    and latest.batch == batch
+    and latest.revision == @document.revision
+    and latest.outcome is :unknown
+    and latest.last_query == 0
 }
 
 // Records that this query asks about the document's latest sending.
@@ -213,6 +227,16 @@ pub fn Entry.hear(edit self, response: Response) {
 
     @document.content = ""
   }
+}
+
+// The entry after any response, which may be refused or be about another document. It's for claims.
+pub fn Entry.having_heard(self, response: Response) -> Entry {
+  var entry = copy self
+  if response.document == @document.id {
+    entry.hear(response) catch _ {}
+  }
+
+  entry
 }
 
 // Applies a response about this sending, other than an authorization.

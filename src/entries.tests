@@ -148,6 +148,15 @@ test "within one batch, an authorization overturns a rejection unless it's the e
   expect entry.standing() == if query == 0 { :rejected } else { :authorized }
 }
 
+test "once a rejected document is revised, a late authorization of the old revision counts" {
+  var entry = queried()
+  entry.hear(response("a", 1, :rejected, query: 1))
+  entry.revise(revision(2))
+  if each(false, true) { entry.send(2) }
+  entry.hear(response("a", 1, :authorized))
+  expect entry.authorization?.revision == 1
+}
+
 test "an authorized document's content is dropped, and a different one is still noticed" {
   var entry = sent()
   entry.hear(response("a", 1, :authorized))

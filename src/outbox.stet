@@ -42,6 +42,7 @@ pub fn Outbox.add(edit self, take document: Document) {
 }
 
 pub fn Outbox.hear(edit self, response: Response) {
+  claim every id, entry in old @entries { @entries.get(id) == entry.having_heard(response) }
   claim every other: Id {
     other == response.document or @entries.get(other) == (old @entries).get(other)
   }
@@ -89,6 +90,10 @@ pub fn Outbox.open_batch(edit self, ids: [Id], now: Moment) -> Batch {
   // It has a new number, and is now the open batch of each of them. The rest are left alone.
   claim result.batch == (old @batches).size + 1 and result.batch == @batches.size
   claim every id in ids { @entries.get(id)?.open_batch() == result.batch }
+  claim every id in ids {
+    @entries.get(id) is some(entry) and entry.is_after_sending((old @entries)[id], result.batch)
+  }
+
   claim every other: Id {
     ids.has(other) or @entries.get(other) == (old @entries).get(other)
   }

@@ -20,6 +20,16 @@ pub fn pack(edit outbox: Outbox, limits: Limits, now: Moment) -> List<Batch> {
     }
   }
 
+  // An entry is left alone, or else it was ready and is sent once.
+  claim every id, _ in outbox.entries { (old outbox).entries.has(id) }
+  claim every id, before in (old outbox).entries {
+    outbox.entries.get(id) is some(after)
+      and (after == before
+        or ((old outbox).is_ready(id)
+          and after.open_batch() is some(batch)
+          and after.is_after_sending(before, batch)))
+  }
+
   already_open = outbox.open_batches().size
   queue = ready_by_urgency(outbox)
   var batches = List<Batch>(), start = 0
@@ -27,6 +37,13 @@ pub fn pack(edit outbox: Outbox, limits: Limits, now: Moment) -> List<Batch> {
     invariant 0 <= start <= queue.size
     invariant every i in start..queue.size { outbox.is_ready(queue[i]) }
     invariant every i in 0..start { outbox.entries.get(queue[i])?.open_batch() is not none }
+    invariant every id, before in (old outbox).entries {
+      outbox.entries.get(id) is some(after)
+        and (after == before
+          or ((old outbox).is_ready(id)
+            and after.open_batch() is some(batch)
+            and after.is_after_sending(before, batch)))
+    }
 
     if limits.max_open is some(most) and already_open + batches.size >= most { break }
     end = start + min(limits.batch_size, queue.size - start)

@@ -2,9 +2,17 @@
 import ./documents { Id, Ordinal }
 import ./outbox { Outbox }
 import ./requests { Query }
+import ./rules
 
 // Makes a query for each batch that still has a document in doubt, `wait` after its latest request.
 pub fn query_due(edit outbox: Outbox, wait: Duration, now: Moment) -> List<Query> {
+  claim every id, _ in outbox.entries { (old outbox).entries.has(id) }
+  claim every id, before in (old outbox).entries {
+    outbox.entries.get(id) is some(after)
+      and rules.keeps_answers(before, after)
+      and after.attempts.size == before.attempts.size
+  }
+
   var in_doubt = Map<Ordinal, List<Id>>()
   for id, entry in outbox.entries {
     if entry.batch_to_query() is some(batch) { in_doubt.get_or_insert(batch, []).push(id) }

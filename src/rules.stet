@@ -1,0 +1,97 @@
+// The terms in which the claims about a whole run are stated. None of this is built.
+//
+// `before` and `after` are one document's entry at the start and the end of a run, and `heard` is
+// all of that run's responses, in any order.
+part proofs/responses
+
+import ./entries { Attempt, Entry }
+import ./responses { Response }
+
+// Whether it answers a request that was really made about the document's latest sending.
+pub spec fn answers(said: Response, entry: Entry) -> Bool {
+  said.document == entry.document.id
+    and entry.attempts.last() is some(sent)
+    and said.batch == sent.batch
+    and said.query <= sent.last_query
+}
+
+// Whether it's a rejection that counts: of the revision that the outbox still holds, and not older
+// than a query that didn't find the document.
+pub spec fn rejects(said: Response, entry: Entry) -> Bool {
+  said.outcome is :rejected
+    and answers(said, entry)
+    and entry.attempts.last() is some(sent)
+    and sent.revision >= entry.document.revision
+    and (sent.outcome is not :not_received or said.query > sent.as_of)
+}
+
+// Whether a later request was answered with a rejection, in this run or an earlier one.
+pub spec fn is_late(said: Response, before: Entry, heard: [Response]) -> Bool {
+  (before.standing() is :rejected
+      and before.attempts.last() is some(sent)
+      and said.is_before(sent.batch, sent.as_of))
+    or any other in heard {
+      rejects(other, before) and said.is_before(other.batch, other.query)
+    }
+}
+
+// A document becomes authorized only by an authorization of it, about a batch that held it, that
+// isn't late. And any that answers its latest sending and isn't late does authorize it.
+pub spec fn authorizes_rightly(before: Entry, after: Entry, heard: [Response]) -> Bool {
+  if before.authorization is not none { return after.authorization == before.authorization }
+  if after.authorization is some(granted) {
+    any said in heard {
+      said.outcome is :authorized
+        and said.document == before.document.id
+        and said.batch == granted.batch
+        and before.attempts.any(sent => sent.batch == said.batch)
+        and not is_late(said, before, heard)
+    }
+  } else {
+    every said in heard {
+      if said.outcome is :authorized and answers(said, before) { is_late(said, before, heard) }
+    }
+  }
+}
+
+// Whether a query didn't find the document, and no answer to that query or a later one says that
+// the service has it.
+pub spec fn is_lost(before: Entry, heard: [Response]) -> Bool {
+  any said in heard {
+    said.outcome is :not_received
+      and said.query >= 1
+      and answers(said, before)
+      and every other in heard {
+        if answers(other, before) and other.query >= said.query { other.outcome is :not_received }
+      }
+  }
+}
+
+// The latest sending's outcome is only ever what the service said about it. A rejection stays.
+pub spec fn settles_rightly(before: Entry, after: Entry, heard: [Response]) -> Bool {
+  was = before.attempts.last() else return true
+  now = after.attempts.get(before.attempts.size - 1) else return false
+  match now.outcome {
+    :rejected(_) => was.outcome is :rejected(_)
+      or any said in heard { said.outcome is :rejected and answers(said, before) }
+    :not_received =>
+      was.outcome is :not_received or (was.outcome is :unknown and is_lost(before, heard))
+    :unknown => was.outcome is not :rejected(_)
+  }
+}
+
+// Whether they have the same sendings and queries, whatever their outcomes.
+pub spec fn has_same_requests(before: Entry, after: Entry) -> Bool {
+  after.attempts.size == before.attempts.size and every i, sent in before.attempts {
+    after.attempts[i].batch == sent.batch
+      and after.attempts[i].revision == sent.revision
+      and after.attempts[i].last_query == sent.last_query
+  }
+}
+
+// Whether all that the service has said about the document is left as it was.
+pub spec fn keeps_answers(before: Entry, after: Entry) -> Bool {
+  after.authorization == before.authorization
+    and after.attempts.size >= before.attempts.size
+    and every i, sent in before.attempts { after.attempts[i].outcome == sent.outcome }
+}
