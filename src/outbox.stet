@@ -73,6 +73,16 @@ pub fn Outbox.has_requested(self, name: Name) -> Bool {
   @batches.get(name.batch - 1) is some(record) and name.query <= record.query_count
 }
 
+// Whether the outbox is waiting for this batch's answer about each of its documents, just as they
+// are in it.
+pub spec fn Outbox.knows_batch(self, batch: Batch) -> Bool {
+  batch.batch <= @batches.size and every document in batch.documents {
+    @entries.get(document.id) is some(entry)
+      and entry.document == document
+      and entry.open_batch() == batch.batch
+  }
+}
+
 // Puts these documents in a new batch.
 pub fn Outbox.open_batch(edit self, ids: [Id], now: Moment) -> Batch {
   proved require every id in ids { @is_ready(id) }

@@ -20,15 +20,9 @@ pub fn pack(edit outbox: Outbox, limits: Limits, now: Moment) -> List<Batch> {
     }
   }
 
-  // An entry is left alone, or else it was ready and is sent once.
+  claim outbox.batches.size == (old outbox).batches.size + result.size
   claim every id, _ in outbox.entries { (old outbox).entries.has(id) }
-  claim every id, before in (old outbox).entries {
-    outbox.entries.get(id) is some(after)
-      and (after == before
-        or ((old outbox).is_ready(id)
-          and after.open_batch() is some(batch)
-          and after.is_after_sending(before, batch)))
-  }
+  claim is_packed(old outbox, outbox, result)
 
   already_open = outbox.open_batches().size
   queue = ready_by_urgency(outbox)
@@ -37,13 +31,8 @@ pub fn pack(edit outbox: Outbox, limits: Limits, now: Moment) -> List<Batch> {
     invariant 0 <= start <= queue.size
     invariant every i in start..queue.size { outbox.is_ready(queue[i]) }
     invariant every i in 0..start { outbox.entries.get(queue[i])?.open_batch() is not none }
-    invariant every id, before in (old outbox).entries {
-      outbox.entries.get(id) is some(after)
-        and (after == before
-          or ((old outbox).is_ready(id)
-            and after.open_batch() is some(batch)
-            and after.is_after_sending(before, batch)))
-    }
+    invariant outbox.batches.size == (old outbox).batches.size + batches.size
+    invariant is_packed(old outbox, outbox, batches)
 
     if limits.max_open is some(most) and already_open + batches.size >= most { break }
     end = start + min(limits.batch_size, queue.size - start)
@@ -52,6 +41,22 @@ pub fn pack(edit outbox: Outbox, limits: Limits, now: Moment) -> List<Batch> {
   }
 
   batches
+}
+
+// Whether `after` is `before` with these batches sent, each of documents that were ready.
+pub spec fn is_packed(before: Outbox, after: Outbox, batches: [Batch]) -> Bool {
+  (every i, batch in batches {
+    batch.batch == before.batches.size + 1 + i
+      and after.knows_batch(batch)
+      and batch.documents.all_distinct(document => document.id)
+      and every document in batch.documents { before.is_ready(document.id) }
+  })
+    and every id, was in before.entries {
+      after.entries.get(id) is some(entry)
+        and (entry == was or any batch in batches {
+          batch.documents.has(entry.document) and entry.is_after_sending(was, batch.batch)
+        })
+    }
 }
 
 // Documents that are equally urgent stay in the order of their arrival.

@@ -6,11 +6,13 @@ import ./rules
 
 // Makes a query for each batch that still has a document in doubt, `wait` after its latest request.
 pub fn query_due(edit outbox: Outbox, wait: Duration, now: Moment) -> List<Query> {
+  claim outbox.batches.size == (old outbox).batches.size
   claim every id, _ in outbox.entries { (old outbox).entries.has(id) }
   claim every id, before in (old outbox).entries {
     outbox.entries.get(id) is some(after)
       and rules.keeps_answers(before, after)
       and after.attempts.size == before.attempts.size
+      and after.document == before.document
   }
 
   var in_doubt = Map<Ordinal, List<Id>>()

@@ -4,6 +4,7 @@
 // all of that run's responses, in any order.
 part proofs/responses
 
+import ./documents { Document }
 import ./entries { Attempt, Entry }
 import ./responses { Response }
 
@@ -80,6 +81,17 @@ pub spec fn settles_rightly(before: Entry, after: Entry, heard: [Response]) -> B
   }
 }
 
+// Whether a run may send this revision of the document without risking a duplicate.
+pub spec fn may_send(document: Document, before: Entry, heard: [Response]) -> Bool {
+  if before.authorization is not none { return false }
+  was = before.attempts.last() else return true
+  is_rejected = was.outcome is :rejected(_)
+    or any said in heard { said.outcome is :rejected and answers(said, before) }
+  was.outcome is :not_received
+    or (was.outcome is :unknown and is_lost(before, heard))
+    or (is_rejected and document.revision > was.revision)
+}
+
 // Whether they have the same sendings and queries, whatever their outcomes.
 pub spec fn has_same_requests(before: Entry, after: Entry) -> Bool {
   after.attempts.size == before.attempts.size and every i, sent in before.attempts {
@@ -93,5 +105,9 @@ pub spec fn has_same_requests(before: Entry, after: Entry) -> Bool {
 pub spec fn keeps_answers(before: Entry, after: Entry) -> Bool {
   after.authorization == before.authorization
     and after.attempts.size >= before.attempts.size
-    and every i, sent in before.attempts { after.attempts[i].outcome == sent.outcome }
+    and every i, sent in before.attempts {
+      after.attempts[i].outcome == sent.outcome
+        and after.attempts[i].batch == sent.batch
+        and after.attempts[i].revision == sent.revision
+    }
 }

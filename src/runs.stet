@@ -36,14 +36,87 @@ pub fn perform(edit outbox: Outbox, input: Input, now: Moment) -> Output {
     (old outbox).entries.has(id) or after.standing() is :queued | :unanswered
   }
 
+  // Each batch has a new number, and is the one open batch of each of its documents. So no document
+  // is in two of them.
+  claim outbox.batches.size == (old outbox).batches.size + result.batches.size
+  claim every i, batch in result.batches {
+    batch.batch == (old outbox).batches.size + 1 + i
+      and outbox.knows_batch(batch)
+      and batch.documents.all_distinct(document => document.id)
+      and 1 <= batch.documents.size <= input.limits.batch_size
+  }
+
+  // Nothing is sent before its dependencies are authorized, or while its outcome is unknown.
+  claim every batch in result.batches {
+    every document in batch.documents {
+      (every needed in document.depends_on { outbox.is_authorized(needed) })
+        and if (old outbox).entries.get(document.id) is some(before) {
+          rules.may_send(document, before, input.responses)
+        }
+    }
+  }
+
+  // A sending is recorded only if it's in one of those batches.
+  claim every id, after in outbox.entries {
+    after.attempts.size == ((old outbox).entries.get(id)?.attempts.size else 0)
+      or any batch in result.batches { batch.documents.has(after.document) }
+  }
+
+  // What's waiting to be authorized is just as the provider gave it, and is never an older
+  // revision.
+  claim every id, after in outbox.entries {
+    before = (old outbox).entries.get(id)
+    after.document.revision >= (before?.document.revision else 1)
+      and (after.authorization is not none
+        or after.document == before?.document
+        or input.documents.has(after.document))
+  }
+
+  claim if input.limits.max_open is none {
+    every id, _ in outbox.entries { not outbox.is_ready(id) }
+  }
+
   var refusals = take_responses(edit outbox, input.responses)
+  spec answered = outbox
 
   // These come after the responses, so that a rejection and its revision can arrive together.
   refusals += take_documents(edit outbox, input.documents)
 
   // The queries come first, so that a batch is never queried in the run that writes it.
   queries = querying.query_due(edit outbox, input.query_after, now)
+
+  spec unpacked = outbox
+  prove every id, entry in unpacked.entries {
+    entry.authorization is not none
+      or entry.document == (old outbox).entries.get(id)?.document
+      or input.documents.has(entry.document)
+  }
+
+  prove every id, before in (old outbox).entries {
+    unpacked.entries.get(id) is some(entry)
+      and entry.attempts.size == before.attempts.size
+      and rules.keeps_answers(answered.entries[id], entry)
+  }
+
+  prove every id, before in (old outbox).entries {
+    unpacked.entries.get(id) is some(entry)
+      and if entry.standing() is :queued { rules.may_send(entry.document, before, input.responses) }
+  }
+
   batches = packing.pack(edit outbox, input.limits, now)
+  prove every id, entry in unpacked.entries {
+    outbox.entries.get(id) is some(after)
+      and after.document == entry.document
+      and after.authorization == entry.authorization
+  }
+
+  prove every id: Text { outbox.is_authorized(id) == unpacked.is_authorized(id) }
+  prove every batch in batches {
+    every document in batch.documents {
+      unpacked.is_ready(document.id) and unpacked.entries[document.id].document == document
+    }
+  }
+
   Output { batches, queries, blockers: dependencies.blockers(outbox), refusals }
 }
 
@@ -56,6 +129,8 @@ fn take_responses(edit outbox: Outbox, given: [Response]) -> List<Text> {
       and rules.authorizes_rightly(before, after, given)
       and rules.settles_rightly(before, after, given)
       and rules.has_same_requests(before, after)
+      and after.document.revision == before.document.revision
+      and (after.authorization is not none or after.document == before.document)
   }
 
   heard = responses.in_order(given)
@@ -98,10 +173,13 @@ fn take_documents(edit outbox: Outbox, given: [Document]) -> List<Text> {
     outbox.entries.get(id) is some(after)
       and after.attempts == before.attempts
       and after.authorization == before.authorization
+      and after.document.revision >= before.document.revision
+      and (after.document == before.document or given.has(after.document))
   }
 
   claim every id, after in outbox.entries {
-    (old outbox).entries.has(id) or (after.attempts.is_empty() and after.authorization is none)
+    (old outbox).entries.has(id)
+      or (after.attempts.is_empty() and after.authorization is none and given.has(after.document))
   }
 
   var refusals = List<Text>()
