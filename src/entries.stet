@@ -158,10 +158,23 @@ pub spec fn Entry.is_after_sending(self, before: Entry, batch: Int) -> Bool {
 // Records that this query asks about the document's latest sending.
 pub fn Entry.ask(edit self, query: Ordinal) {
   claim @standing() == (old self).standing()
+  claim @is_after_asking(old self, query)
 
   edit latest = @attempts.last() else panic("only a document that was sent is queried")
   if query <= latest.last_query { panic("a batch's queries are numbered in order") }
   latest.last_query = query
+}
+
+// Whether this is `before` with this query made about its latest sending, and no other change.
+pub spec fn Entry.is_after_asking(self, before: Entry, query: Ordinal) -> Bool {
+  @document == before.document
+    and @authorization == before.authorization
+    and @attempts.size == before.attempts.size
+    and (every i in 0..@attempts.size - 1 { @attempts[i] == before.attempts[i] })
+    and before.attempts.last() is some(was)
+    and @attempts.last() is some(latest)
+    and latest.last_query == query
+    and Attempt { ..latest, last_query: was.last_query } == was
 }
 
 // Applies a response about this document. It may be late, repeated or out of order.

@@ -83,6 +83,15 @@ pub spec fn Outbox.knows_batch(self, batch: Batch) -> Bool {
   }
 }
 
+// Whether it's the latest query about its batch, and about each of its documents.
+pub spec fn Outbox.knows_query(self, query: Query) -> Bool {
+  @batches.get(query.batch - 1)?.query_count == query.query and every id in query.documents {
+    @entries.get(id) is some(entry)
+      and entry.batch_to_query() == query.batch
+      and entry.attempts.last()?.last_query == query.query
+  }
+}
+
 // Puts these documents in a new batch.
 pub fn Outbox.open_batch(edit self, ids: [Id], now: Moment) -> Batch {
   proved require every id in ids { @is_ready(id) }
@@ -117,11 +126,41 @@ pub fn Outbox.open_batch(edit self, ids: [Id], now: Moment) -> Batch {
 
 // Makes the next query about a batch, for these of its documents.
 pub fn Outbox.query(edit self, batch: Ordinal, take ids: List<Id>, now: Moment) -> Query {
+  proved require every id in ids { @entries.get(id)?.batch_to_query() == batch }
+
+  claim result.batch == batch and result.documents == old ids and @knows_query(result)
+  claim @batches.size == (old @batches).size
+  claim every i, record in old @batches {
+    if i == batch - 1 { result.query == record.query_count + 1 } else { @batches[i] == record }
+  }
+
+  claim every id, _ in @entries { (old @entries).has(id) }
+  claim every id, before in old @entries {
+    @entries.get(id) is some(entry)
+      and if (old ids).has(id) {
+        entry.is_after_asking(before, result.query)
+      } else {
+        entry == before
+      }
+  }
+
   edit record = @batches[batch - 1]
   record.query_count += 1
   record.last_request_at = now
   query = record.query_count
-  for id in ids { @entries[id].ask(query) }
+  for at, id in ids {
+    invariant every other, before in old @entries {
+      @entries.get(other) is some(entry)
+        and if ids[..at].has(other) {
+          entry.is_after_asking(before, query)
+        } else {
+          entry == before
+        }
+    }
+
+    @entries[id].ask(query)
+  }
+
   Query { batch, query, written_at: now, documents: ids }
 }
 

@@ -2,17 +2,77 @@
 import ./documents { Id, Ordinal }
 import ./outbox { Outbox }
 import ./requests { Query }
-import ./rules
 
 // Makes a query for each batch that still has a document in doubt, `wait` after its latest request.
 pub fn query_due(edit outbox: Outbox, wait: Duration, now: Moment) -> List<Query> {
   claim outbox.batches.size == (old outbox).batches.size
   claim every id, _ in outbox.entries { (old outbox).entries.has(id) }
-  claim every id, before in (old outbox).entries {
-    outbox.entries.get(id) is some(after)
-      and rules.keeps_answers(before, after)
-      and after.attempts.size == before.attempts.size
-      and after.document == before.document
+  claim is_queried(old outbox, outbox, result)
+
+  // Once the wait is over, no document in doubt goes without a query.
+  claim every id, entry in (old outbox).entries {
+    if entry.batch_to_query() is some(batch)
+        and (old outbox).batches.get(batch - 1) is some(record)
+        and now - record.last_request_at >= wait {
+      any query in result { query.batch == batch and query.documents.has(id) }
+    }
+  }
+
+  in_doubt = documents_in_doubt(outbox)
+  batches = in_doubt.keys().sorted()
+  var queries = List<Query>()
+  for at, batch in batches {
+    invariant outbox.batches.size == (old outbox).batches.size
+    invariant is_queried(old outbox, outbox, queries)
+    invariant every query in queries { batches[..at].has(query.batch) }
+    invariant every i, record in (old outbox).batches {
+      batches[..at].has(i + 1) or outbox.batches[i] == record
+    }
+
+    invariant every id, entry in (old outbox).entries {
+      outbox.entries.get(id)?.batch_to_query() == entry.batch_to_query()
+    }
+
+    invariant every done in batches[..at] {
+      if (old outbox).batches.get(done - 1) is some(record)
+          and now - record.last_request_at >= wait {
+        any query in queries { query.batch == done and query.documents == in_doubt[done] }
+      }
+    }
+
+    if is_due(outbox.batches[batch - 1].last_request_at, wait, now) {
+      queries.push(outbox.query(batch, in_doubt[batch], now))
+    }
+  }
+
+  queries
+}
+
+// Whether `after` is `before` with these queries made, at most one about each batch.
+pub spec fn is_queried(before: Outbox, after: Outbox, queries: [Query]) -> Bool {
+  queries.all_distinct(query => query.batch)
+    and (every query in queries {
+      after.knows_query(query)
+        and before.batches.get(query.batch - 1)?.query_count == query.query - 1
+    })
+    and every id, was in before.entries {
+      after.entries.get(id) is some(entry)
+        and (entry == was or any query in queries {
+          query.documents.has(id)
+            and was.batch_to_query() == query.batch
+            and entry.is_after_asking(was, query.query)
+        })
+    }
+}
+
+// The documents whose outcome is in doubt, by the batch to ask about.
+fn documents_in_doubt(outbox: Outbox) -> Map<Ordinal, List<Id>> {
+  claim every batch, ids in result {
+    every id in ids { outbox.entries.get(id)?.batch_to_query() == batch }
+  }
+
+  claim every id, entry in outbox.entries {
+    if entry.batch_to_query() is some(batch) { result.get(batch) is some(ids) and ids.has(id) }
   }
 
   var in_doubt = Map<Ordinal, List<Id>>()
@@ -20,14 +80,7 @@ pub fn query_due(edit outbox: Outbox, wait: Duration, now: Moment) -> List<Query
     if entry.batch_to_query() is some(batch) { in_doubt.get_or_insert(batch, []).push(id) }
   }
 
-  var queries = List<Query>()
-  for batch in in_doubt.keys().sorted() {
-    if is_due(outbox.batches[batch - 1].last_request_at, wait, now) {
-      queries.push(outbox.query(batch, in_doubt[batch], now))
-    }
-  }
-
-  queries
+  in_doubt
 }
 
 // A request that's dated far ahead was made under a wrong clock, and mustn't wait for that date.

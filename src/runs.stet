@@ -76,6 +76,31 @@ pub fn perform(edit outbox: Outbox, input: Input, now: Moment) -> Output {
     every id, _ in outbox.entries { not outbox.is_ready(id) }
   }
 
+  // Each query has a new number, and a document counts as queried only if one of them names it.
+  claim result.queries.all_distinct(query => query.batch)
+  claim every query in result.queries {
+    outbox.knows_query(query)
+      and (old outbox).batches.get(query.batch - 1)?.query_count == query.query - 1
+  }
+
+  claim every id, after in outbox.entries {
+    every i, sent in after.attempts {
+      sent.last_query == ((old outbox).entries.get(id)?.attempts.get(i)?.last_query else 0)
+        or any query in result.queries {
+          query.batch == sent.batch and query.query == sent.last_query and query.documents.has(id)
+        }
+    }
+  }
+
+  // Once the wait is over, no document in doubt goes without a query.
+  claim every id, after in outbox.entries {
+    if after.batch_to_query() is some(batch)
+        and (old outbox).batches.get(batch - 1) is some(record)
+        and now - record.last_request_at >= input.query_after {
+      any query in result.queries { query.batch == batch and query.documents.has(id) }
+    }
+  }
+
   var refusals = take_responses(edit outbox, input.responses)
   spec answered = outbox
 
