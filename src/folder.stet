@@ -54,6 +54,11 @@ pub fn lock(dir: Path) -> io.Lock {
 // Clears up after a run that was cut short, given the state that it left. It keeps and returns just
 // the staged requests that were committed, which the next commit hands over.
 pub fn recover(dir: Path, outbox: Outbox) -> List<Name> {
+  claim never uses files except [files.read, io.make_folders, io.remove]
+  claim if succeeds {
+    every name in result { outbox.has_requested(name) }
+  }
+
   // Such a state would use the request's number again, and overwrite its file.
   if waiting_requests(dir).first_where(name => not outbox.has_requested(name)) is some(unknown) {
     fail error.other("the state in {dir} is older than outgoing/{unknown.file_name()}")
@@ -63,7 +68,9 @@ pub fn recover(dir: Path, outbox: Outbox) -> List<Name> {
   io.make_folders("{dir}/outgoing")
   var committed = List<Name>()
   for file_name in io.list_names("{dir}/staged") {
-    if Name.from_file_name(file_name) is some(name) and outbox.has_requested(name) {
+    if Name.from_file_name(file_name) is some(name)
+        and name.file_name() == file_name
+        and outbox.has_requested(name) {
       committed.push(name)
     } else {
       io.remove("{dir}/staged/{file_name}")
@@ -73,23 +80,52 @@ pub fn recover(dir: Path, outbox: Outbox) -> List<Name> {
   committed
 }
 
-// Saves the outbox, and hands its new requests to the sender.
-pub fn commit(dir: Path, outbox: Outbox, files: [File]) {
-  for file in files {
-    io.save("{dir}/staged/{file.name.file_name()}", file.contents)
+// Saves the outbox, and hands the sender the requests that were held up, and then the new ones.
+pub fn commit(dir: Path, outbox: Outbox, held_up: [Name], files: [File]) {
+  proved require every name in held_up { outbox.has_requested(name) }
+  proved require every file in files { outbox.has_requested(file.name) }
+
+  // Once the state knows a request, a crash can't lose its file.
+  claim before save(_, _) {
+    every file in files { stage(dir, file) returned _ }
   }
 
-  save(dir, outbox)
-  for file_name in io.list_names("{dir}/staged") {
-    io.rename("{dir}/staged/{file_name}", "{dir}/outgoing/{file_name}")
+  claim if succeeds {
+    (every name in held_up { hand_over(dir, name) returned _ })
+      and every file in files { hand_over(dir, file.name) returned _ }
   }
+
+  for file in files { stage(dir, file) }
+  save(dir, outbox)
+  for name in held_up { hand_over(dir, name) }
+  for file in files { hand_over(dir, file.name) }
+}
+
+fn stage(dir: Path, file: File) {
+  claim if succeeds {
+    any io.save(_, data, _) returned _ { data == file.contents.bytes }
+  }
+
+  io.save("{dir}/staged/{file.name.file_name()}", file.contents)
+}
+
+fn hand_over(dir: Path, name: Name) {
+  claim if succeeds { io.rename returned _ }
+
+  io.rename("{dir}/staged/{name.file_name()}", "{dir}/outgoing/{name.file_name()}")
 }
 
 pub fn list_blockers(dir: Path, blockers: List<Blocker>) {
   io.save("{dir}/blocking.json", json.pretty(json.encode(blockers)) + "\n")
 }
 
-fn save(dir: Path, outbox: Outbox) { io.save("{dir}/state", state_file.encode(outbox)) }
+fn save(dir: Path, outbox: Outbox) {
+  claim if succeeds {
+    any io.save(_, data, durable) returned _ { durable and data == state_file.encode(outbox) }
+  }
+
+  io.save("{dir}/state", state_file.encode(outbox))
+}
 
 fn no_outbox(dir: Path) -> error.Error {
   error.other("{dir} has no outbox. To start one, use `outbox init`")

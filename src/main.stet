@@ -35,12 +35,56 @@ RunOptions is cli.Cli {
 // The sender gets nothing that the outbox could forget having sent.
 claim before io.rename(_, _, _) { folder.save(_, _) returned _ }
 
+claim never uses io.rename except [folder.hand_over]
+
+claim before folder.hand_over(dir, name) {
+  last folder.save(saved_in, saved) returned _ and saved_in == dir and saved.has_requested(name)
+}
+
+// A run starts from the state that was loaded and the input that was read, and happens once.
+claim before runs.perform(outbox, input, _) {
+  not runs.perform called
+    and (last folder.load returned loaded and outbox.entries == loaded.entries)
+    and (last read_input returned given and input == given)
+}
+
+// Nothing that the run wrote, or that a crash held up, is left out.
+claim before folder.commit(_, _, held_up, files) {
+  (last folder.recover returned recovered and held_up == recovered)
+    and (last runs.perform returned output and files == output.files())
+}
+
+// The files that are staged are the run's requests, and no earlier run has used their numbers.
+claim before folder.stage(_, file) {
+  last runs.perform returned output
+    and output.files().has(file)
+    and last folder.load returned loaded
+    and not loaded.has_requested(file.name)
+}
+
+// What's saved is just what the run left, which knows each of its requests, document by document.
+// With no run, it's what was loaded, unless the folder has never held an outbox.
+claim before folder.save(_, saved) {
+  if runs.perform called {
+    any runs.perform(left, _, _) returned output {
+      identical(saved, left)
+        and (every batch in output.batches { saved.knows_batch(batch) })
+        and every query in output.queries { saved.knows_query(query) }
+    }
+  } else {
+    (last folder.load returned loaded and identical(saved, loaded))
+      or last folder.has_held_outbox returned false
+  }
+}
+
 claim never uses files except [
   files.read,
-  folder.create,
+  io.make_folders,
   folder.lock,
   folder.recover,
-  folder.commit,
+  folder.stage,
+  folder.save,
+  folder.hand_over,
   folder.list_blockers,
 ]
 
@@ -61,9 +105,10 @@ fn run(dir: Path, options: RunOptions) -> u8 {
   lock = folder.lock(dir)
   now = options.now else Clock.now()
   var outbox = folder.load(dir)
-  for held_up in folder.recover(dir, outbox) { outbox.restart_wait(held_up.batch, now) }
+  held_up = folder.recover(dir, outbox)
+  for name in held_up { outbox.restart_wait(name.batch, now) }
   output = runs.perform(edit outbox, input, now)
-  folder.commit(dir, outbox, output.files())
+  folder.commit(dir, outbox, held_up, output.files())
   folder.list_blockers(dir, output.blockers)
   _ = take lock  // A slow reader of the summary shouldn't hold up other runs.
 

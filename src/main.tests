@@ -260,7 +260,7 @@ test "a crash's committed batch is handed over with a full wait, and its others 
     _ = run_command(run_at("10:00", "--documents sale"))
     batch = read_file("box/outgoing/batch-000001.json") else panic("the batch is missing")
     remove_file("box/outgoing/batch-000001.json")
-    for name in ["batch-000001", "batch-000002", "query-000001-001"] {
+    for name in ["batch-000001", "batch-000002", "query-000001-001", "batch-1"] {
       write_file("box/staged/{name}.json", batch)
     }
 
@@ -268,6 +268,7 @@ test "a crash's committed batch is handed over with a full wait, and its others 
     expect read_file("box/outgoing/batch-000001.json") == batch
     expect read_file("box/outgoing/batch-000002.json") is none
     expect read_file("box/outgoing/query-000001-001.json") is none
+    expect read_file("box/outgoing/batch-1.json") is none
 
     // Once the sender has taken the batch, it doesn't come back.
     remove_file("box/outgoing/batch-000001.json")

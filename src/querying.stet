@@ -7,6 +7,10 @@ import ./requests { Query }
 pub fn query_due(edit outbox: Outbox, wait: Duration, now: Moment) -> List<Query> {
   claim outbox.batches.size == (old outbox).batches.size
   claim every id, _ in outbox.entries { (old outbox).entries.has(id) }
+  claim every i, record in (old outbox).batches {
+    outbox.batches[i].query_count >= record.query_count
+  }
+
   claim is_queried(old outbox, outbox, result)
 
   // Once the wait is over, no document in doubt goes without a query.

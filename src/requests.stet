@@ -16,10 +16,14 @@ pub data Name { batch: Ordinal, query: Size = 0 }
 pub data File { name: Name, contents: Text }
 
 pub fn Batch.file(self) -> File {
+  claim result.name == Name { batch: @batch } and json.means(result.contents, self)
+
   File { name: Name { batch: @batch }, contents: json.encode(self) + "\n" }
 }
 
 pub fn Query.file(self) -> File {
+  claim result.name == Name { batch: @batch, query: @query } and json.means(result.contents, self)
+
   File { name: Name { batch: @batch, query: @query }, contents: json.encode(self) + "\n" }
 }
 

@@ -77,6 +77,10 @@ pub fn perform(edit outbox: Outbox, input: Input, now: Moment) -> Output {
   }
 
   // Each query has a new number, and a document counts as queried only if one of them names it.
+  claim every i, record in (old outbox).batches {
+    outbox.batches[i].query_count >= record.query_count
+  }
+
   claim result.queries.all_distinct(query => query.batch)
   claim every query in result.queries {
     outbox.knows_query(query)
@@ -135,6 +139,11 @@ pub fn perform(edit outbox: Outbox, input: Input, now: Moment) -> Output {
       and after.authorization == entry.authorization
   }
 
+  prove every id, entry in unpacked.entries {
+    if entry.batch_to_query() is not none { outbox.entries.get(id) == entry }
+  }
+
+  prove every query in queries { outbox.knows_query(query) }
   prove every id: Text { outbox.is_authorized(id) == unpacked.is_authorized(id) }
   prove every batch in batches {
     every document in batch.documents {
@@ -216,5 +225,13 @@ fn take_documents(edit outbox: Outbox, given: [Document]) -> List<Text> {
 }
 
 pub fn Output.files(self) -> List<File> {
+  claim result.size == @batches.size + @queries.size
+  claim every i, batch in @batches { result[i] == batch.file() }
+  claim every i, query in @queries { result[@batches.size + i] == query.file() }
+  claim every file in result {
+    @batches.any(batch => file.name.batch == batch.batch and file.name.query == 0)
+      or @queries.any(query => file.name.batch == query.batch and file.name.query == query.query)
+  }
+
   @batches.map(batch => batch.file()) + @queries.map(query => query.file())
 }
