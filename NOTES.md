@@ -17,6 +17,10 @@ SPEC.md is a short brief. These were decided without the owner.
   authorization of the old revision is then accepted with no query, and `status` names that revision.
   Ignoring it would risk a duplicate, but accepting it releases the documents that depend on it.
 - **How is a rejection mended?** The provider gives the document again with a higher revision.
+- **May the folder be on a disk with no journal?** Rule 6 takes it that it isn't. There, a power cut
+  can undo half of a move. If the sender takes the file before the next run, that run can't tell it
+  from one that never moved, and hands it over again. Dropping every held-up batch would close this,
+  but each would then wait for a query after any crash.
 
 ## Rules that must always hold
 1. A document whose outcome is unknown is never sent again until a status query has found that the

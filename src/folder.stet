@@ -54,23 +54,32 @@ pub fn lock(dir: Path) -> io.Lock {
 // Clears up after a run that was cut short, given the state that it left. It keeps and returns just
 // the staged requests that were committed, which the next commit hands over.
 pub fn recover(dir: Path, outbox: Outbox) -> List<Name> {
-  claim never uses files except [files.read, io.make_folders, io.remove]
+  claim never uses files except [files.read, io.make_folders, io.remove, io.sync]
   claim if succeeds {
     every name in result { outbox.has_requested(name) }
   }
 
+  waiting = Set.of(waiting_requests(dir))
+
   // Such a state would use the request's number again, and overwrite its file.
-  if waiting_requests(dir).first_where(name => not outbox.has_requested(name)) is some(unknown) {
+  if waiting.keys().first_where(name => not outbox.has_requested(name)) is some(unknown) {
     fail error.other("the state in {dir} is older than outgoing/{unknown.file_name()}")
   }
 
   io.make_folders("{dir}/staged")
   io.make_folders("{dir}/outgoing")
+
+  // Finishes a move that was cut short, or a later power cut could bring its file back to staged/.
+  io.sync("{dir}/outgoing")
+  io.sync("{dir}/staged")
+
   var committed = List<Name>()
   for file_name in io.list_names("{dir}/staged") {
+    // A power cut during a move can leave a file in both folders.
     if Name.from_file_name(file_name) is some(name)
         and name.file_name() == file_name
-        and outbox.has_requested(name) {
+        and outbox.has_requested(name)
+        and not waiting.has(name) {
       committed.push(name)
     } else {
       io.remove("{dir}/staged/{file_name}")

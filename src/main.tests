@@ -1,9 +1,13 @@
 // These tests run the real main on a simulated machine.
 import codec
+import file_details
+import json
+import tasks
 import server/scenarios {
   CommandResult, check_all_or_nothing, check_concurrent, read_file, read_file_bytes, remove_file,
-  run_command, write_file,
+  run_command, write_file, main_host, power_loss,
 }
+import ./requests { Batch, Name }
 
 const sale = """
   \{"id":"inv-1","kind":"invoice","deadline":"2027-01-09T09:00:00-03:00","content":"<NFe/>"}
@@ -197,6 +201,59 @@ test "whatever fails, a run happens completely or not at all" with scenarios {
   })
 }
 
+// Plays the sender: takes the batches out of outgoing/, and returns each as in "1: inv-1".
+fn take_batches() -> List<Text> {
+  var taken = List<Text>()
+  for number in 1..=6 {
+    path = "box/outgoing/{Name { batch: number }.file_name()}"
+    contents = read_file(path) else continue
+    remove_file(path)
+    batch = json.decode<Batch>(contents)
+    taken.push("{batch.batch}: {batch.documents.map(sent => sent.id).join(" ")}")
+  }
+
+  taken
+}
+
+test "after a kill or a failing disk, a sender that kept working has each document once"
+    with scenarios {
+  with_outbox(() => {
+    write_file("more", sale.replace("-1", "-2"))
+    command = run_at("10:00", "--documents sale --documents more --batch-size 1")
+
+    // The sender looks while the run is going, and again after it. The fake disk's power cut can
+    // undo half of a move, and once the sender has the file, no run can tell that from a kill
+    // before the move (NOTES.md). So the power fails only afterwards.
+    taken = simulate(except: [:power_loss], () => tasks.map_index(2, task => {
+      if task == 0 { _ = run_command(command) } else { _ = tasks.sleep(1ms) }
+      take_batches()
+    }))
+
+    expect run_command(command).exit_code == 0
+    expect (taken[0] + taken[1] + take_batches()).sorted() == ["1: inv-1", "2: inv-2"]
+
+    power_loss()
+    expect run_command(run_at("10:01")).stdout
+      == "0 ready, 2 waiting, 2 unanswered, 0 authorized, 0 rejected\n"
+    expect take_batches() == []
+  })
+}
+
+test "three runs at once lose no document, and send each one once" with scenarios {
+  with_outbox(() => {
+    for index in 0..3 { write_file("sale{index}", sale.replace(`-1"`, "-{index}\"")) }
+    results = simulate(only: [], () => tasks.map_index(3, index => {
+      run_command(run_at("10:00", "--documents sale{index} --documents sale"))
+    }))
+
+    expect results.all(result => result.exit_code == 0)
+    sent = take_batches().flat_map(batch => batch.words().list()[1..].map(id => "{id}"))
+    expect sent.sorted() == ["inv-0", "inv-1", "inv-2"]
+    expect run_command(run_at("10:01")).stdout
+      == "0 ready, 3 waiting, 3 unanswered, 0 authorized, 0 rejected\n"
+  })
+}
+
 test "two commands at once act as if one ran after the other" with scenarios {
   other = each(
     run_at("10:01", "--responses granted"),
@@ -274,6 +331,23 @@ test "a crash's committed batch is handed over with a full wait, and its others 
     remove_file("box/outgoing/batch-000001.json")
     expect run_command(run_at("11:05")).stdout.starts_with("query 1 about batch 1")
     expect read_file("box/outgoing/batch-000001.json") is none
+  })
+}
+
+test "a batch that a power cut left in both folders is handed over once" with scenarios {
+  with_outbox(() => {
+    _ = run_command(run_at("10:00", "--documents sale"))
+    batch = read_file("box/outgoing/batch-000001.json") else panic("the batch is missing")
+    remove_file("box/outgoing/batch-000001.json")
+    write_file("box/staged/batch-000001.json", batch)
+    main_host().run_function(() => {
+      file_details.make_hard_link("box/staged/batch-000001.json", "box/outgoing/batch-000001.json")
+    })
+
+    for expected in ["1: inv-1", ""] {
+      expect run_command(run_at("10:01")).exit_code == 0
+      expect take_batches().join(", ") == expected
+    }
   })
 }
 
