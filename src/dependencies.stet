@@ -41,6 +41,8 @@ fn deadline_at(outbox: Outbox, position: Int) -> Moment {
 // For each entry, the earliest deadline among it and all that's waiting for it, however indirectly.
 // So an invoice that's due next week goes first if its cancellation is due in an hour.
 pub fn urgencies(outbox: Outbox) -> List<Moment> {
+  claim result.size == outbox.entries.size
+
   positions = List.filled_by(outbox.entries.size, position => position)
   by_deadline = positions.sorted_by(position => deadline_at(outbox, position))
 

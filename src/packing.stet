@@ -20,6 +20,28 @@ pub fn pack(edit outbox: Outbox, limits: Limits, now: Moment) -> List<Batch> {
     }
   }
 
+  claim if limits.max_open is some(most) {
+    room = max(most - (old outbox).open_batches().size, 0)
+    result.size <= room
+      and (result.size == room or every id, _ in (old outbox).entries {
+        if (old outbox).is_ready(id) { outbox.entries.get(id)?.open_batch() is not none }
+      })
+  }
+
+  // No document that's ready is passed over for a less urgent one: it's in the same batch as that
+  // one, or an earlier batch.
+  claim if dependencies.urgencies(old outbox) returns urgencies {
+    every batch in result {
+      every sent in batch.documents {
+        every id, _ in (old outbox).entries {
+          if (old outbox).is_ready(id) and is_more_urgent(id, sent.id, old outbox, urgencies) {
+            outbox.entries.get(id)?.open_batch() is some(number) and number <= batch.batch
+          }
+        }
+      }
+    }
+  }
+
   claim outbox.batches.size == (old outbox).batches.size + result.size
   claim (old outbox).batches.is_prefix_of(outbox.batches)
   claim every id, _ in outbox.entries { (old outbox).entries.has(id) }
@@ -34,6 +56,19 @@ pub fn pack(edit outbox: Outbox, limits: Limits, now: Moment) -> List<Batch> {
     invariant every i in 0..start { outbox.entries.get(queue[i])?.open_batch() is not none }
     invariant outbox.batches.size == (old outbox).batches.size + batches.size
     invariant is_packed(old outbox, outbox, batches)
+    invariant every batch in batches {
+      every sent in batch.documents {
+        any j in 0..start {
+          queue[j] == sent.id and every i in 0..j {
+            outbox.entries.get(queue[i])?.open_batch() is some(number) and number <= batch.batch
+          }
+        }
+      }
+    }
+
+    invariant every i in 0..start {
+      outbox.entries.get(queue[i])?.open_batch() is some(number) and number <= outbox.batches.size
+    }
 
     if limits.max_open is some(most) and already_open + batches.size >= most { break }
     end = start + min(limits.batch_size, queue.size - start)
@@ -60,6 +95,14 @@ pub spec fn is_packed(before: Outbox, after: Outbox, batches: [Batch]) -> Bool {
     }
 }
 
+spec fn is_more_urgent(id: Id, than: Id, outbox: Outbox, urgencies: [Moment]) -> Bool {
+  outbox.entries.position(id) is some(one)
+    and urgencies.get(one) is some(due)
+    and outbox.entries.position(than) is some(other)
+    and urgencies.get(other) is some(other_due)
+    and due < other_due
+}
+
 // Documents that are equally urgent stay in the order of their arrival.
 fn ready_by_urgency(outbox: Outbox) -> List<Id> {
   claim every id in result { outbox.is_ready(id) }
@@ -68,6 +111,11 @@ fn ready_by_urgency(outbox: Outbox) -> List<Id> {
   }
 
   claim result.all_distinct(id => id)
+  claim if dependencies.urgencies(outbox) returns urgencies {
+    every j in 0..result.size {
+      every i in 0..j { not is_more_urgent(result[j], result[i], outbox, urgencies) }
+    }
+  }
 
   ready = outbox.entries.keys().filter(id => outbox.is_ready(id))
   urgencies = dependencies.urgencies(outbox)

@@ -56,6 +56,11 @@ pub fn perform(edit outbox: Outbox, input: Input, now: Moment) -> Output {
     }
   }
 
+  // So `pack`'s claims about urgency and the limit on open batches hold for the run.
+  claim any packing.pack(_, limits, _) returned packed {
+    limits == input.limits and result.batches == packed
+  }
+
   // A sending is recorded only if it's in one of those batches.
   claim every id, after in outbox.entries {
     after.attempts.size == ((old outbox).entries.get(id)?.attempts.size else 0)
