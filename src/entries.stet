@@ -45,6 +45,9 @@ pub type Entry {
     if sent.outcome is :not_received { 1 <= sent.as_of <= sent.last_query }
   }
 
+  // A document never goes back to a revision before one that was sent.
+  claim every sent in @attempts { sent.revision <= @document.revision }
+
   // An authorization is final.
   claim every method {
     if old @authorization is not none { @authorization == old @authorization }
@@ -74,6 +77,11 @@ pub fn Entry.standing(self) -> Standing {
   claim (result is :authorized) == (@authorization is not none)
   claim (result is :unanswered)
     == (@authorization is none and @attempts.any(sent => sent.outcome is :unknown))
+  claim (result is :rejected)
+    == (@authorization is none
+      and @attempts.last() is some(sent)
+      and sent.outcome is :rejected(_)
+      and sent.revision >= @document.revision)
 
   // A document that was sent is queued only if a query didn't find it, or it was rejected and
   // revised.
@@ -93,6 +101,14 @@ pub fn Entry.standing(self) -> Standing {
 
 // The batch whose answer the document is waiting for, if any.
 pub fn Entry.open_batch(self) -> Ordinal? {
+  claim if @authorization is none {
+    every sent in @attempts {
+      if sent.outcome is :unknown { result == sent.batch }
+    }
+  }
+
+  claim (result is none) == (@standing() is not :unanswered)
+
   if @standing() is :unanswered { @attempts.last()?.batch } else { none }
 }
 
@@ -104,6 +120,13 @@ pub fn Entry.is_disputed(self) -> Bool {
 
 // The batch to ask about, if the document's outcome is in doubt.
 pub fn Entry.batch_to_query(self) -> Ordinal? {
+  claim match @standing() {
+    :unanswered => result == @open_batch()
+    :rejected => @attempts.last() is some(sent)
+      and if sent.disputed_after is none { result is none } else { result == sent.batch }
+    :queued | :authorized => result is none
+  }
+
   if @is_disputed() { @attempts.last()?.batch } else { @open_batch() }
 }
 
@@ -115,6 +138,13 @@ pub fn Entry.revise(edit self, take document: Document) {
   // What the service has, or may have, is never replaced.
   claim if (old self).standing() is :authorized | :unanswered or (old self).is_disputed() {
     self == old self
+  }
+
+  // Anything else can be mended.
+  claim if (old self).standing() is :queued | :rejected
+      and not (old self).is_disputed()
+      and (old document).revision > (old @document).revision {
+    succeeds and @document == old document and @standing() is :queued
   }
 
   if document.revision < @document.revision or @holds(document) { return }

@@ -59,12 +59,23 @@ pub fn Outbox.is_authorized(self, id: Str) -> Bool {
 
 // Whether the document may go in a batch now. A dependency that hasn't arrived yet holds it back.
 pub fn Outbox.is_ready(self, id: Str) -> Bool {
+  claim result
+    == (@entries.get(id) is some(entry)
+      and entry.standing() is :queued
+      and every needed in entry.document.depends_on {
+        @entries.get(needed)?.authorization is not none
+      })
+
   entry = @entries.get(id) else return false
   entry.standing() is :queued and entry.document.depends_on.all(needed => @is_authorized(needed))
 }
 
 // The batches that still have an unanswered document.
 pub fn Outbox.open_batches(self) -> Set<Ordinal> {
+  claim every batch: Ordinal {
+    result.has(batch) == any _, entry in @entries { entry.open_batch() == batch }
+  }
+
   Set.of(@entries.filter_map((_, entry) => entry.open_batch()))
 }
 

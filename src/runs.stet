@@ -137,6 +137,16 @@ pub fn perform(edit outbox: Outbox, input: Input, now: Moment) -> Output {
       and if entry.standing() is :queued { rules.may_send(entry.document, before, input.responses) }
   }
 
+  // Only the queries have changed what counts as queried.
+  prove every id, entry in unpacked.entries {
+    every i, sent in entry.attempts {
+      sent.last_query == ((old outbox).entries.get(id)?.attempts.get(i)?.last_query else 0)
+        or any query in queries {
+          query.batch == sent.batch and query.query == sent.last_query and query.documents.has(id)
+        }
+    }
+  }
+
   batches = packing.pack(edit outbox, input.limits, now)
   prove every id, entry in unpacked.entries {
     outbox.entries.get(id) is some(after)
