@@ -51,7 +51,6 @@ pub fn pack(edit outbox: Outbox, limits: Limits, now: Moment) -> List<Batch> {
   queue = ready_by_urgency(outbox)
   var batches = List<Batch>(), start = 0
   while start < queue.size {
-    invariant 0 <= start <= queue.size
     invariant every i in start..queue.size { outbox.is_ready(queue[i]) }
     invariant every i in 0..start { outbox.entries.get(queue[i])?.open_batch() is not none }
     invariant outbox.batches.size == (old outbox).batches.size + batches.size

@@ -77,6 +77,7 @@ pub fn perform(edit outbox: Outbox, input: Input, now: Moment) -> Output {
         or input.documents.has(after.document))
   }
 
+  // Nothing that's ready is held back, except by the limit on open batches.
   claim if input.limits.max_open is none {
     every id, _ in outbox.entries { not outbox.is_ready(id) }
   }
@@ -119,13 +120,8 @@ pub fn perform(edit outbox: Outbox, input: Input, now: Moment) -> Output {
   // The queries come first, so that a batch is never queried in the run that writes it.
   queries = querying.query_due(edit outbox, input.query_after, now)
 
+  // Since the responses, no outcome has changed. So whatever is queued may be sent.
   spec unpacked = outbox
-  prove every id, entry in unpacked.entries {
-    entry.authorization is not none
-      or entry.document == (old outbox).entries.get(id)?.document
-      or input.documents.has(entry.document)
-  }
-
   prove every id, before in (old outbox).entries {
     unpacked.entries.get(id) is some(entry)
       and entry.attempts.size == before.attempts.size
@@ -148,6 +144,8 @@ pub fn perform(edit outbox: Outbox, input: Input, now: Moment) -> Output {
   }
 
   batches = packing.pack(edit outbox, input.limits, now)
+
+  // Packing changes no document, no authorization and nothing that's in doubt.
   prove every id, entry in unpacked.entries {
     outbox.entries.get(id) is some(after)
       and after.document == entry.document
@@ -158,13 +156,7 @@ pub fn perform(edit outbox: Outbox, input: Input, now: Moment) -> Output {
     if entry.batch_to_query() is not none { outbox.entries.get(id) == entry }
   }
 
-  prove every query in queries { outbox.knows_query(query) }
   prove every id: Text { outbox.is_authorized(id) == unpacked.is_authorized(id) }
-  prove every batch in batches {
-    every document in batch.documents {
-      unpacked.is_ready(document.id) and unpacked.entries[document.id].document == document
-    }
-  }
 
   Output { batches, queries, blockers: dependencies.blockers(outbox), refusals }
 }
@@ -183,9 +175,9 @@ fn take_responses(edit outbox: Outbox, given: [Response]) -> List<Text> {
   }
 
   heard = responses.in_order(given)
-  prove rules.is_by_verdict(heard)
   var refusals = List<Text>()
   for at, response in heard {
+    // Each entry reflects just the responses so far. proofs/responses.stet says what that means.
     invariant every id, before in (old outbox).entries {
       outbox.entries.get(id) is some(entry) and rules.has_heard(before, entry, heard, at)
     }

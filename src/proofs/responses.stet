@@ -29,6 +29,7 @@ pub spec fn has_heard(before: Entry, entry: Entry, heard: [Response], count: Int
         }
 }
 
+// The sending is rejected as of the latest request that any rejection has answered.
 spec fn rejections_so_far(
   before: Entry,
   was: Attempt,
@@ -57,6 +58,8 @@ spec fn is_overruled(said: Response, entry: Entry) -> Bool {
     and said.is_before(sent.batch, sent.as_of)
 }
 
+// The rejections have all been heard by now, so the entry itself shows which authorizations are
+// late.
 spec fn authorizations_so_far(before: Entry, entry: Entry, heard: [Response], count: Int) -> Bool {
   if entry.authorization is some(granted) {
     any i in 0..count {
@@ -75,6 +78,7 @@ spec fn authorizations_so_far(before: Entry, entry: Entry, heard: [Response], co
   }
 }
 
+// An unanswered sending is lost only as of a query that's later than every sign of its arrival.
 spec fn losses_so_far(
   before: Entry,
   entry: Entry,
