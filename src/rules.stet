@@ -68,10 +68,17 @@ pub spec fn is_lost(before: Entry, heard: [Response]) -> Bool {
   }
 }
 
-// The latest sending's outcome is only ever what the service said about it. A rejection stays.
+// The latest sending's outcome is only ever what the service said about it. A rejection that counts
+// is recorded, and stays.
 pub spec fn settles_rightly(before: Entry, after: Entry, heard: [Response]) -> Bool {
   was = before.attempts.last() else return true
   now = after.attempts.get(before.attempts.size - 1) else return false
+  if before.authorization is none
+      and now.outcome is not :rejected(_)
+      and any said in heard { rejects(said, before) } {
+    return false
+  }
+
   match now.outcome {
     :rejected(_) => was.outcome is :rejected(_)
       or any said in heard { said.outcome is :rejected and answers(said, before) }
