@@ -164,6 +164,17 @@ test "the first release's state is still read, and the next run gives it a check
   })
 }
 
+test "a first release's state that names a batch it doesn't have is refused" with scenarios {
+  with_outbox(() => {
+    saved = codec.from_base64(first_release_state) else panic("it's Base64")
+
+    // This puts inv-1 in batch 2, though the state has only made batch 1.
+    write_file("box/state", saved.replace([4, 1, 1], [4, 1, 2]))
+    expect run_command(run_at("10:05"))
+      == CommandResult { exit_code: 2, stderr: "outbox: the state in box is damaged\n" }
+  })
+}
+
 test "a return is sent once its invoice is authorized" with scenarios {
   with_outbox(() => {
     expect run_command(run_at("10:00", "--documents sale")).stdout
