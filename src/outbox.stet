@@ -14,6 +14,13 @@ pub type Outbox {
 }
   claim every id, entry in @entries { entry.document.id == id }
 
+  // A document's batches and queries were all made, so a new request's number is new to it too.
+  claim every _, entry in @entries {
+    every sent in entry.attempts {
+      @batches.get(sent.batch - 1) is some(record) and sent.last_query <= record.query_count
+    }
+  }
+
   // No document is ever dropped, and none loses its authorization.
   claim every method {
     every id, entry in old @entries {
