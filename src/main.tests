@@ -322,6 +322,42 @@ test "a late authorization doesn't undo a rejection that arrives in the same run
   })
 }
 
+test "a late authorization doesn't undo a rejection whose document has been revised"
+    with scenarios {
+  with_outbox(() => {
+    _ = run_command(run_at("10:00", "--documents sale"))
+    _ = run_command(run_at("10:05"))
+    write_file("refused", `{"document":"inv-1","batch":1,"query":1,"outcome":"rejected"}`)
+    write_file("revised", sale.replace(`"<NFe/>"`, `"mended","revision":2`))
+    _ = run_command(run_at("10:06", "--responses refused --documents revised --max-open 0"))
+
+    // Neither the revision nor the return is sent.
+    expect run_command(run_at("10:07", "--responses granted")).stdout
+      == "blocking rejections: inv-1\n0 ready, 1 waiting, 0 unanswered, 0 authorized, 1 rejected\n"
+    expect run_command("status box inv-1").stdout.ends_with("(disputed by a late authorization)\n")
+
+    // The revision goes once a new query has confirmed the rejection.
+    expect run_command(run_at("10:10")).stdout.starts_with("query 2 about batch 1")
+    write_file("settled", `{"document":"inv-1","batch":1,"query":2,"outcome":"rejected"}`)
+    expect run_command(run_at("10:11", "--responses settled")).stdout.starts_with("batch 2: ")
+    expect read_file("box/outgoing/batch-000002.json") is some(batch) and batch.contains("mended")
+  })
+}
+
+test "a late authorization doesn't undo a rejection whose document has been sent again"
+    with scenarios {
+  with_outbox(() => {
+    _ = run_command(run_at("10:00", "--documents sale"))
+    for time in ["10:05", "10:10"] { _ = run_command(run_at(time)) }
+    write_file("lost", `{"document":"inv-1","batch":1,"query":1,"outcome":"not_received"}`)
+    _ = run_command(run_at("10:11", "--responses lost"))
+
+    write_file("refused", `{"document":"inv-1","batch":1,"query":2,"outcome":"rejected"}`)
+    expect run_command(run_at("10:12", "--responses refused --responses granted")).stdout
+      == "0 ready, 1 waiting, 1 unanswered, 0 authorized, 0 rejected\n"
+  })
+}
+
 test "a crash's committed batch is handed over with a full wait, and its others are dropped"
     with scenarios {
   with_outbox(() => {
