@@ -227,6 +227,13 @@ pub fn Entry.hear(edit self, response: Response) {
     }
   }
 
+  // An answer to an earlier request than any that was rejected never authorizes the document.
+  claim every sent in old @attempts {
+    if sent.outcome is :rejected(_) and response.is_before(sent.batch, sent.as_of) {
+      @authorization == old @authorization
+    }
+  }
+
   // A rejection gives way only to an authorization, and not to one from an earlier request.
   claim if (old self).standing() is :rejected and (old @attempts).last() is some(rejection) {
     is_late = response.batch < rejection.batch

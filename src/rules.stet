@@ -8,32 +8,32 @@ import ./documents { Document }
 import ./entries { Attempt, Entry }
 import ./responses { Response }
 
-// Whether it answers a request that was really made about the document's latest sending.
-pub spec fn answers(said: Response, entry: Entry) -> Bool {
-  said.document == entry.document.id
-    and entry.attempts.last() is some(sent)
-    and said.batch == sent.batch
-    and said.query <= sent.last_query
+// Whether it answers a request that was really made about this sending of the document.
+pub spec fn is_about(said: Response, entry: Entry, sent: Attempt) -> Bool {
+  said.document == entry.document.id and said.batch == sent.batch and said.query <= sent.last_query
 }
 
-// Whether it's a rejection that counts: of the revision that the outbox still holds, and not older
-// than a query that didn't find the document.
-pub spec fn rejects(said: Response, entry: Entry) -> Bool {
+// Whether it's about the document's latest sending.
+pub spec fn answers(said: Response, entry: Entry) -> Bool {
+  entry.attempts.last() is some(sent) and is_about(said, entry, sent)
+}
+
+// Whether it's a rejection of this sending, and isn't older than a query that didn't find it.
+pub spec fn rejects(said: Response, entry: Entry, sent: Attempt) -> Bool {
   said.outcome is :rejected
-    and answers(said, entry)
-    and entry.attempts.last() is some(sent)
-    and sent.revision >= entry.document.revision
+    and is_about(said, entry, sent)
     and (sent.outcome is not :not_received or said.query > sent.as_of)
 }
 
-// Whether a later request was answered with a rejection, in this run or an earlier one.
+// Whether a later request was answered with a rejection, in this run or an earlier one. It makes no
+// difference whether the document has since been revised or sent again.
 pub spec fn is_late(said: Response, before: Entry, heard: [Response]) -> Bool {
-  (before.standing() is :rejected
-      and before.attempts.last() is some(sent)
-      and said.is_before(sent.batch, sent.as_of))
-    or any other in heard {
-      rejects(other, before) and said.is_before(other.batch, other.query)
-    }
+  any sent in before.attempts {
+    (sent.outcome is :rejected(_) and said.is_before(sent.batch, sent.as_of))
+      or any other in heard {
+        rejects(other, before, sent) and said.is_before(other.batch, other.query)
+      }
+  }
 }
 
 // A document becomes authorized only by an authorization of it, about a batch that held it, that
@@ -68,17 +68,23 @@ pub spec fn is_lost(before: Entry, heard: [Response]) -> Bool {
   }
 }
 
-// The latest sending's outcome is only ever what the service said about it. A rejection that counts
-// is recorded, and stays.
+// Each sending's rejection is recorded, and stays, so that a later run can tell what's late.
+pub spec fn keeps_rejections(before: Entry, after: Entry, heard: [Response]) -> Bool {
+  before.authorization is not none or every i, was in before.attempts {
+    after.attempts.get(i) is some(now)
+      and (if was.outcome is :rejected(_) {
+        now.outcome is :rejected(_) and now.as_of >= was.as_of
+      })
+      and every said in heard {
+        if rejects(said, before, was) { now.outcome is :rejected(_) and now.as_of >= said.query }
+      }
+  }
+}
+
+// The latest sending's outcome is only ever what the service said about it.
 pub spec fn settles_rightly(before: Entry, after: Entry, heard: [Response]) -> Bool {
   was = before.attempts.last() else return true
   now = after.attempts.get(before.attempts.size - 1) else return false
-  if before.authorization is none
-      and now.outcome is not :rejected(_)
-      and any said in heard { rejects(said, before) } {
-    return false
-  }
-
   match now.outcome {
     :rejected(_) => was.outcome is :rejected(_)
       or any said in heard { said.outcome is :rejected and answers(said, before) }
@@ -114,6 +120,7 @@ pub spec fn keeps_answers(before: Entry, after: Entry) -> Bool {
     and after.attempts.size >= before.attempts.size
     and every i, sent in before.attempts {
       after.attempts[i].outcome == sent.outcome
+        and after.attempts[i].as_of == sent.as_of
         and after.attempts[i].batch == sent.batch
         and after.attempts[i].revision == sent.revision
     }

@@ -27,6 +27,7 @@ pub fn perform(edit outbox: Outbox, input: Input, now: Moment) -> Output {
   claim every id, before in (old outbox).entries {
     outbox.entries.get(id) is some(after)
       and rules.authorizes_rightly(before, after, input.responses)
+      and rules.keeps_rejections(before, after, input.responses)
       and rules.settles_rightly(before, after, input.responses)
   }
 
@@ -168,6 +169,7 @@ fn take_responses(edit outbox: Outbox, given: [Response]) -> List<Text> {
   claim every id, before in (old outbox).entries {
     outbox.entries.get(id) is some(after)
       and rules.authorizes_rightly(before, after, given)
+      and rules.keeps_rejections(before, after, given)
       and rules.settles_rightly(before, after, given)
       and rules.has_same_requests(before, after)
       and after.document.revision == before.document.revision
@@ -197,6 +199,7 @@ fn take_responses(edit outbox: Outbox, given: [Response]) -> List<Text> {
   prove every id, before in (old outbox).entries {
     outbox.entries.get(id) is some(after)
       and rules.authorizes_rightly(before, after, given)
+      and rules.keeps_rejections(before, after, given)
       and rules.settles_rightly(before, after, given)
       and rules.has_same_requests(before, after)
   } by {

@@ -39,7 +39,9 @@ spec fn rejections_so_far(
 ) -> Bool {
   (if was.outcome is :rejected(_) { now.outcome is :rejected(_) and now.as_of >= was.as_of })
     and (every i in 0..count {
-      if rejects(heard[i], before) { now.outcome is :rejected(_) and now.as_of >= heard[i].query }
+      if rejects(heard[i], before, was) {
+        now.outcome is :rejected(_) and now.as_of >= heard[i].query
+      }
     })
     and if now.outcome is :rejected(_) {
       (was.outcome is :rejected(_) and now.as_of == was.as_of) or any i in 0..count {
@@ -119,6 +121,7 @@ pub proof fn heard_next(before: Entry, entry: Entry, next: Entry, heard: [Respon
 pub proof fn heard_all(before: Entry, after: Entry, heard: [Response], given: [Response]) {
   require has_heard(before, after, heard, heard.size), is_permutation(heard, given)
   claim authorizes_rightly(before, after, given)
+  claim keeps_rejections(before, after, given)
   claim settles_rightly(before, after, given)
   claim has_same_requests(before, after)
 }
