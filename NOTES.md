@@ -11,11 +11,9 @@ SPEC.md is a short brief. These were decided without the owner.
 - **Is a document still sent after its deadline?** It is, ahead of those that aren't late. The
   service decides whether to accept it.
 - **What if an earlier request turns out to have authorized a document that was later rejected?** A
-  late response may not undo the rejection, but the document may really be authorized. So it stays
-  rejected, and is queried until a newer answer settles it.
-- **Does a rejection still count as confirmed once the document is revised?** It doesn't here. A late
-  authorization of the old revision is then accepted with no query, and `status` names that revision.
-  Ignoring it would risk a duplicate, but accepting it releases the documents that depend on it.
+  late response may not undo the rejection, but the document may really be authorized. So it's
+  *disputed*: it's queried, and neither sent nor revised, until a newer answer settles it. That holds
+  even if it has been revised or sent again since the rejection.
 - **How is a rejection mended?** The provider gives the document again with a higher revision.
 - **May the folder be on a disk with no journal?** Rule 6 takes it that it isn't. There, a power cut
   can undo half of a move. If the sender takes the file before the next run, that run can't tell it
@@ -43,8 +41,10 @@ SPEC.md is a short brief. These were decided without the owner.
   until all of its documents have left.
 - "Late" goes by the request that a response answers, by batch and then by query, and never by clocks.
 - A rejection ends the wait for its batch even if a later query was answered with `processing`.
-- An authorization from a batch that was given up as lost still counts, unless the document now
-  stands rejected. If it was revised meanwhile, `status` says which revision was authorized.
+- An authorization from a batch that was given up as lost still counts, unless a later request was
+  rejected. If it was revised meanwhile, `status` says which revision was authorized.
+- A disputed document shows as rejected, unless it's in an open batch. It's queried in its latest
+  batch, and a revision that it already holds is sent once the rejection is confirmed.
 - A run applies rejections, then authorizations, `processing` and `not_received`, whatever the order
   of the files. So an authorization can be late for a rejection in the same run. Of several
   authorizations, it keeps the answer to the latest request. It takes the new documents after those.

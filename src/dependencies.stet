@@ -65,13 +65,12 @@ pub fn blockers(outbox: Outbox) -> List<Blocker> {
     for node in reached { is_marked[node] = false }
     blocked = reached[1..].sorted_by(node => (deadline_at(outbox, node), node))
 
-    latest = entry.attempts.last() else panic("a rejected document has been sent")
-    :rejected(reason) = latest.outcome else panic("its latest sending was rejected")
+    (sent, reason) = entry.rejection() else panic("a rejected document has a rejection")
     found.push(Blocker {
       document: entry.document.id,
       kind: entry.document.kind,
-      revision: latest.revision,
-      batch: latest.batch,
+      revision: sent.revision,
+      batch: sent.batch,
       reason,
       disputed: entry.is_disputed(),
       earliest_deadline: deadline_at(outbox, blocked[0]),

@@ -17,8 +17,8 @@ pub data Attempt {
   as_of: Size = 0,       // the request whose answer gave that outcome
   last_query: Size = 0,  // the latest request that named the document
 
-  // Set while a late authorization contradicts this rejection. Only a query after this one can say
-  // which of the two is right.
+  // Set while a late authorization contradicts a rejection of this sending or an earlier one. Only
+  // a query after this one can say which of the two is right.
   disputed_after: Size? = none,
 }
 
@@ -39,6 +39,15 @@ pub type Entry {
 }
   // The document is in at most one open batch: every batch before its latest has an outcome.
   claim every i in 1..@attempts.size { @attempts[i - 1].outcome is not :unknown }
+
+  // A batch's number is enough to tell which sending a response is about.
+  claim every i in 1..@attempts.size { @attempts[i - 1].batch < @attempts[i].batch }
+
+  // Only a rejection is disputed, and the document isn't sent again until that's settled.
+  claim every i in 1..@attempts.size { @attempts[i - 1].disputed_after is none }
+  claim if @attempts.last()?.disputed_after is not none {
+    @attempts.any(sent => sent.outcome is :rejected(_))
+  }
 
   // A sending counts as lost only on the answer to a query that was really made.
   claim every sent in @attempts {
@@ -80,8 +89,9 @@ pub fn Entry.standing(self) -> Standing {
   claim (result is :rejected)
     == (@authorization is none
       and @attempts.last() is some(sent)
-      and sent.outcome is :rejected(_)
-      and sent.revision >= @document.revision)
+      and sent.outcome is not :unknown
+      and (sent.disputed_after is not none
+        or (sent.outcome is :rejected(_) and sent.revision >= @document.revision)))
 
   // A document that was sent is queued only if a query didn't find it, or it was rejected and
   // revised.
@@ -94,6 +104,7 @@ pub fn Entry.standing(self) -> Standing {
   latest = @attempts.last() else return :queued
   match latest.outcome {
     :unknown => :unanswered
+    _ if @is_disputed() => :rejected
     :not_received => :queued
     :rejected(_) => if latest.revision < @document.revision { :queued } else { :rejected }
   }
@@ -113,9 +124,18 @@ pub fn Entry.open_batch(self) -> Ordinal? {
 }
 
 pub fn Entry.is_disputed(self) -> Bool {
-  @standing() is :rejected
-    and @attempts.last() is some(latest)
-    and latest.disputed_after is not none
+  @authorization is none and @attempts.last()?.disputed_after is not none
+}
+
+// The latest sending that was rejected, and the service's reason.
+pub fn Entry.rejection(self) -> (Attempt, Text)? {
+  claim if @standing() is :rejected { result is not none }
+
+  for sent in reverse @attempts {
+    if sent.outcome is :rejected(reason) { return (sent, reason) }
+  }
+
+  none
 }
 
 // The batch to ask about, if the document's outcome is in doubt.
@@ -166,6 +186,7 @@ fn Entry.holds(self, document: Document) -> Bool {
 // Records that the document goes out in this batch.
 pub fn Entry.send(edit self, batch: Ordinal) {
   proved require @standing() is :queued
+  proved require every sent in @attempts { sent.batch < batch }
   claim @open_batch() == batch
   claim @is_after_sending(old self, batch)
 
@@ -235,9 +256,11 @@ pub fn Entry.hear(edit self, response: Response) {
   }
 
   // A rejection gives way only to an authorization, and not to one from an earlier request.
-  claim if (old self).standing() is :rejected and (old @attempts).last() is some(rejection) {
-    is_late = response.batch < rejection.batch
-      or (response.batch == rejection.batch and response.query < rejection.as_of)
+  claim if (old self).standing() is :rejected
+      and (old @attempts).last() is some(rejection)
+      and rejection.outcome is :rejected(_)
+      and rejection.revision >= (old @document).revision {
+    is_late = response.is_before(rejection.batch, rejection.as_of)
     if is_late or response.outcome is not :authorized { @standing() is :rejected }
   }
 
@@ -250,7 +273,7 @@ pub fn Entry.hear(edit self, response: Response) {
 
   // An authorization is never ignored.
   claim if succeeds and response.outcome is :authorized {
-    @standing() is :authorized or ((old self).standing() is :rejected and @is_disputed())
+    @standing() is :authorized or ((old self).is_late(response) and @is_disputed())
   }
 
   index =
@@ -259,24 +282,37 @@ pub fn Entry.hear(edit self, response: Response) {
   if response.outcome is :not_received and response.query == 0 { fail Refusal.needs_query }
 
   if @authorization is not none { return }
-  is_rejected = @standing() is :rejected
-  revision = @attempts[index].revision
-  edit latest = @attempts[@attempts.size - 1]
-  if response.outcome is not :authorized {
-    if response.batch == latest.batch { latest.hear(response) }
-  } else if is_rejected and (response.batch, response.query) < (latest.batch, latest.as_of) {
-    latest.disputed_after = latest.disputed_after else latest.last_query
-  } else {
-    // It counts even if its batch was given up as lost, since another sending would be a duplicate.
-    @authorization = Authorization {
-      batch: response.batch,
-      revision,
-      protocol: response.detail,
-      content_hash: xxh.xxh64(@document.content),
+  match response.outcome {
+    :authorized if @is_late(response) => {
+      edit latest = @attempts[@attempts.size - 1]
+      latest.disputed_after = latest.disputed_after else latest.last_query
     }
 
-    @document.content = ""
+    // It counts even if its batch was given up as lost, since another sending would be a duplicate.
+    :authorized => {
+      @authorization = Authorization {
+        batch: response.batch,
+        revision: @attempts[index].revision,
+        protocol: response.detail,
+        content_hash: xxh.xxh64(@document.content),
+      }
+
+      @document.content = ""
+    }
+
+    // An earlier sending's rejection is kept too, since an authorization can be late for it.
+    :rejected => @attempts[index].hear(response)
+    :processing | :not_received => if index == @attempts.size - 1 {
+      @attempts[index].hear(response)
+    }
   }
+}
+
+// Whether a later request than the one that this answers was answered with a rejection.
+fn Entry.is_late(self, response: Response) -> Bool {
+  @attempts.any(sent => {
+    sent.outcome is :rejected(_) and (response.batch, response.query) < (sent.batch, sent.as_of)
+  })
 }
 
 // The entry after any response, which may be refused or be about another document. It's for claims.
@@ -291,10 +327,12 @@ pub fn Entry.having_heard(self, response: Response) -> Entry {
 
 // Applies a response about this sending, other than an authorization.
 fn Attempt.hear(edit self, response: Response) {
-  is_after_dispute = @disputed_after is some(query) and response.query > query
-  if is_after_dispute and response.outcome is not :processing { @disputed_after = none }
-
   is_newer = response.query > @as_of
+  is_after_dispute = @disputed_after is some(query) and response.query > query
+  if is_newer and is_after_dispute and response.outcome is not :processing {
+    @disputed_after = none
+  }
+
   outcome: Outcome = match (@outcome, response.outcome) {
     // A rejection ends the wait even if a later query was told "processing".
     (:unknown, :rejected) => :rejected(response.detail)

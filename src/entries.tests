@@ -62,7 +62,7 @@ test "the answer to the later query wins, whichever arrives first" {
   expect entry.standing() == standing
 }
 
-test "once a document is sent again, only an authorization counts from the earlier batch" {
+test "once a document is sent again, only an authorization in the earlier batch settles it" {
   var entry = queried()
   entry.hear(response("a", 1, :not_received, query: 1))
   entry.send(2)
@@ -148,13 +148,51 @@ test "within one batch, an authorization overturns a rejection unless it's the e
   expect entry.standing() == if query == 0 { :rejected } else { :authorized }
 }
 
-test "once a rejected document is revised, a late authorization of the old revision counts" {
+// An entry that was rejected and revised. Then an earlier authorization turned up.
+fn revised_and_disputed(is_sent_again: Bool) -> Entry {
   var entry = queried()
   entry.hear(response("a", 1, :rejected, query: 1))
   entry.revise(revision(2))
-  if each(false, true) { entry.send(2) }
+  if is_sent_again {
+    entry.send(2)
+    entry.ask(1)
+  }
+
   entry.hear(response("a", 1, :authorized))
-  expect entry.authorization?.revision == 1
+  entry
+}
+
+test "a late authorization holds a revision back, until a new query settles it" {
+  var entry = revised_and_disputed(is_sent_again: false)
+  expect entry.standing() == :rejected and entry.batch_to_query() == 1
+  entry.ask(3)
+
+  (verdict, standing) = each<(responses.Verdict, Standing)>(
+    (:authorized, :authorized),
+    (:rejected, :queued),
+    (:not_received, :queued),
+    (:processing, :rejected),
+  )
+
+  entry.hear(response("a", 1, verdict, query: 3))
+  expect entry.standing() == standing
+  if verdict is :authorized {
+    expect entry.authorization?.revision == 1
+  } else {
+    expect entry.document == revision(2)
+  }
+}
+
+test "a disputed document isn't sent again on the answer to a query from before the dispute" {
+  var entry = revised_and_disputed(is_sent_again: true)
+  expect entry.standing() == :unanswered
+  entry.hear(response("a", 2, :not_received, query: 1))
+  expect entry.standing() == :rejected and entry.batch_to_query() == 2
+  expect entry.rejection() is some((sent, "rejected in 1")) and sent.batch == 1
+
+  entry.ask(2)
+  entry.hear(response("a", 2, :not_received, query: 2))
+  expect entry.standing() == :queued
 }
 
 test "an authorized document's content is dropped, and a different one is still noticed" {

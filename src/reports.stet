@@ -75,12 +75,13 @@ fn detail(outbox: Outbox, entry: Entry) -> Text {
   }
 
   if entry.standing() is :queued { return unmet_dependencies(outbox, entry) }
-  latest = entry.attempts.last() else panic("a document that isn't queued has been sent")
-  if latest.outcome is :rejected(reason) {
+  if entry.standing() is :rejected {
+    (sent, reason) = entry.rejection() else panic("a rejected document has a rejection")
     doubt = if entry.is_disputed() { " (disputed by a late authorization)" } else { "" }
-    return in_batch(latest.batch, reason) + doubt
+    return in_batch(sent.batch, reason) + doubt
   }
 
+  latest = entry.attempts.last() else panic("an unanswered document has been sent")
   queries = latest.last_query.with_noun("query", "queries")
   in_batch(latest.batch, if latest.last_query == 0 { "" } else { "{queries} so far" })
 }

@@ -18,6 +18,11 @@ pub spec fn answers(said: Response, entry: Entry) -> Bool {
   entry.attempts.last() is some(sent) and is_about(said, entry, sent)
 }
 
+// Whether it's an authorization that answers a request about any of the document's sendings.
+pub spec fn grants(said: Response, entry: Entry) -> Bool {
+  said.outcome is :authorized and any sent in entry.attempts { is_about(said, entry, sent) }
+}
+
 // Whether it's a rejection of this sending, and isn't older than a query that didn't find it.
 pub spec fn rejects(said: Response, entry: Entry, sent: Attempt) -> Bool {
   said.outcome is :rejected
@@ -37,7 +42,7 @@ pub spec fn is_late(said: Response, before: Entry, heard: [Response]) -> Bool {
 }
 
 // A document becomes authorized only by an authorization of it, about a batch that held it, that
-// isn't late. And any that answers its latest sending and isn't late does authorize it.
+// isn't late. And any that isn't late does authorize it.
 pub spec fn authorizes_rightly(before: Entry, after: Entry, heard: [Response]) -> Bool {
   if before.authorization is not none { return after.authorization == before.authorization }
   if after.authorization is some(granted) {
@@ -50,7 +55,7 @@ pub spec fn authorizes_rightly(before: Entry, after: Entry, heard: [Response]) -
     }
   } else {
     every said in heard {
-      if said.outcome is :authorized and answers(said, before) { is_late(said, before, heard) }
+      if grants(said, before) { is_late(said, before, heard) }
     }
   }
 }

@@ -17,13 +17,17 @@ pub spec fn has_heard(before: Entry, entry: Entry, heard: [Response], count: Int
     and if before.authorization is none
         and before.attempts.last() is some(was)
         and entry.attempts.last() is some(now) {
-          rejections_so_far(before, was, now, heard, count)
+          (every i, sent in before.attempts {
+            rejections_so_far(before, sent, entry.attempts[i], heard, count)
+          })
             and authorizations_so_far(before, entry, heard, count)
             and losses_so_far(before, entry, was, now, heard, count)
             and ((any i in 0..count { heard[i].outcome is not :rejected })
-              or (entry.authorization is none
-                and (now.outcome is :rejected(_)
-                  or (now.outcome == was.outcome and now.as_of == was.as_of))))
+              or (entry.authorization is none and every i, sent in before.attempts {
+                entry.attempts[i].outcome is :rejected(_)
+                  or (entry.attempts[i].outcome == sent.outcome
+                    and entry.attempts[i].as_of == sent.as_of)
+              }))
         } else {
           entry == before
         }
@@ -45,19 +49,15 @@ spec fn rejections_so_far(
     })
     and if now.outcome is :rejected(_) {
       (was.outcome is :rejected(_) and now.as_of == was.as_of) or any i in 0..count {
-        heard[i].outcome is :rejected
-          and answers(heard[i], before)
-          and heard[i].query == now.as_of
-          and (was.outcome is not :not_received or heard[i].query > was.as_of)
+        rejects(heard[i], before, was) and heard[i].query == now.as_of
       }
     }
 }
 
 spec fn is_overruled(said: Response, entry: Entry) -> Bool {
-  entry.attempts.last() is some(sent)
-    and sent.outcome is :rejected(_)
-    and sent.revision >= entry.document.revision
-    and said.is_before(sent.batch, sent.as_of)
+  any sent in entry.attempts {
+    sent.outcome is :rejected(_) and said.is_before(sent.batch, sent.as_of)
+  }
 }
 
 // The rejections have all been heard by now, so the entry itself shows which authorizations are
@@ -73,9 +73,7 @@ spec fn authorizations_so_far(before: Entry, entry: Entry, heard: [Response], co
     }
   } else {
     every i in 0..count {
-      if heard[i].outcome is :authorized and answers(heard[i], before) {
-        is_overruled(heard[i], entry)
-      }
+      if grants(heard[i], before) { is_overruled(heard[i], entry) }
     }
   }
 }
@@ -116,6 +114,74 @@ pub proof fn heard_next(before: Entry, entry: Entry, next: Entry, heard: [Respon
   require is_by_verdict(heard), count < heard.size, has_heard(before, entry, heard, count)
   require next == entry.having_heard(heard[count])
   claim has_heard(before, next, heard, count + 1)
+
+  heard_one(entry, next, heard[count])
+  if before.authorization is none
+      and before.attempts.last() is some(was)
+      and next.attempts.last() is some(now) {
+    prove has_same_requests(before, entry) and entry.document.id == before.document.id
+    prove if entry.authorization is not none { next == entry }
+    prove if heard[count].outcome is :rejected {
+      every i in 0..count { heard[i].outcome is :rejected }
+    }
+
+    prove every i, sent in before.attempts {
+      rejections_so_far(before, sent, entry.attempts[i], heard, count)
+    }
+
+    prove every i, sent in before.attempts {
+      rejects(heard[count], before, sent) == rejects(heard[count], entry, entry.attempts[i])
+        or entry.attempts[i].outcome is :rejected(_)
+    }
+
+    prove every i, sent in before.attempts {
+      rejections_so_far(before, sent, next.attempts[i], heard, count + 1)
+    }
+
+    prove grants(heard[count], before) == grants(heard[count], entry)
+    prove authorizations_so_far(before, entry, heard, count)
+    prove every said: Response {
+      if heard[count].outcome is not :rejected {
+        is_overruled(said, next) == is_overruled(said, entry)
+      }
+    }
+
+    prove authorizations_so_far(before, next, heard, count + 1)
+    prove losses_so_far(before, next, was, now, heard, count + 1)
+  }
+}
+
+// What one response can do to each sending, and to the authorization.
+proof fn heard_one(entry: Entry, next: Entry, said: Response) {
+  require next == entry.having_heard(said)
+  claim has_same_requests(entry, next)
+  claim if entry.authorization is none {
+    every i, was in entry.attempts { is_step(entry, was, next.attempts[i], said) }
+  }
+
+  claim if entry.authorization is none {
+    (next.authorization is not none) == (grants(said, entry) and not is_overruled(said, entry))
+  }
+
+  claim if entry.authorization is none and next.authorization is some(granted) {
+    granted.batch == said.batch
+  }
+
+  prove every j in 0..entry.attempts.size {
+    every i in 0..j { entry.attempts[i].batch < entry.attempts[j].batch }
+  }
+}
+
+spec fn is_step(entry: Entry, was: Attempt, now: Attempt, said: Response) -> Bool {
+  if rejects(said, entry, was) {
+    now.outcome is :rejected(_)
+      and now.as_of
+        == if was.outcome is :rejected(_) { max(was.as_of, said.query) } else { said.query }
+  } else if was.outcome is :rejected(_) or said.outcome is :rejected | :authorized {
+    now.outcome == was.outcome and now.as_of == was.as_of
+  } else {
+    now.outcome is not :rejected(_)
+  }
 }
 
 pub proof fn heard_all(before: Entry, after: Entry, heard: [Response], given: [Response]) {
