@@ -358,6 +358,24 @@ test "a late authorization doesn't undo a rejection whose document has been sent
   })
 }
 
+test "a dispute is settled even if the late authorization is given to every run" with scenarios {
+  with_outbox(() => {
+    _ = run_command(run_at("10:00", "--documents sale"))
+    _ = run_command(run_at("10:05"))
+    write_file("refused", `{"document":"inv-1","batch":1,"query":1,"outcome":"rejected"}`)
+    so_far = "--responses granted --responses refused"
+    expect run_command(run_at("10:10", so_far)).stdout.starts_with("query 2 about batch 1")
+
+    write_file("settled", `{"document":"inv-1","batch":1,"query":2,"outcome":"rejected"}`)
+    write_file("revised", sale.replace(`"<NFe/>"`, `"mended","revision":2`))
+    counts = "0 ready, 1 waiting, 1 unanswered, 0 authorized, 0 rejected\n"
+    for stdout in ["batch 2: 1 document\n{counts}", counts] {
+      expect run_command(run_at("10:11", "{so_far} --responses settled --documents revised"))
+        == CommandResult { stdout }
+    }
+  })
+}
+
 test "a crash's committed batch is handed over with a full wait, and its others are dropped"
     with scenarios {
   with_outbox(() => {
