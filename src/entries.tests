@@ -1,3 +1,4 @@
+import random
 import ./samples { document, response }
 
 // An entry that went out in batch 1.
@@ -202,4 +203,44 @@ test "an authorized document's content is dropped, and a different one is still 
   entry.revise(document("a"))
   expect entry.revise(revision(1)) fails :conflict
   expect entry.revise(document("a", due: 1)) fails :conflict
+}
+
+// Sends, queries or revises the document, or gives it any answer to any of its requests. It returns
+// the response if it was taken.
+fn Entry.take_any_step(edit self, edit rng: random.Rng) -> Response? {
+  if @attempts.is_empty() or (@standing() is :queued and rng.below(2) == 0) {
+    @send(@attempts.size + 1)
+    return none
+  }
+
+  match rng.below(4) {
+    0 => if @batch_to_query() is not none { @ask(@attempts[@attempts.size - 1].last_query + 1) }
+    1 => @revise(revision(@document.revision + 1)) catch _ {}
+    else => {
+      about = @attempts[rng.below(@attempts.size)]
+      verdict = responses.Verdict.all[rng.below(4)]
+      said = response("a", about.batch, verdict, rng.below(about.last_query + 1))
+      @hear(said) catch _ { return none }
+      return said
+    }
+  }
+
+  none
+}
+
+test "a response that was heard before changes nothing, whatever has happened since" (seed: u64) {
+  var rng = random.new(seed)
+  for _ in 0..20 {
+    var entry = Entry(document("a")), heard = List<Response>()
+    for _ in 0..40 {
+      if entry.take_any_step(edit rng) is some(said) { heard.push(said) }
+      for said in heard {
+        // A rejection that gave way to not_received counts after all if the service has the batch.
+        if said.outcome is :rejected and entry.open_batch() == said.batch { continue }
+        var again = copy entry
+        again.hear(said)
+        expect again == entry
+      }
+    }
+  }
 }
