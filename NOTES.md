@@ -48,8 +48,8 @@ SPEC.md is a short brief. These were decided without the owner.
 - A run applies rejections, then authorizations, `processing` and `not_received`, whatever the order
   of the files. So an authorization can be late for a rejection in the same run. Of several
   authorizations, it keeps the answer to the latest request. It takes the new documents after those.
-- A late authorization disputes a rejection each time that it's given, even if a query has settled
-  that dispute. So leave old responses out of later runs.
+- A late authorization starts a dispute only the first time that it's given. One that answers another
+  request starts it afresh.
 - The same document again, or an earlier revision, changes nothing. A different one with the same id
   and revision is refused. So is a revision of one that's authorized, unanswered or disputed, and the
   outbox doesn't keep it for later.

@@ -20,6 +20,9 @@ pub data Attempt {
   // Set while a late authorization contradicts a rejection of this sending or an earlier one. Only
   // a query after this one can say which of the two is right.
   disputed_after: Size? = none,
+
+  // The requests that were answered with an authorization that wasn't taken, since it was late.
+  set_aside: List<Size> = [],
 }
 
 pub data Authorization {
@@ -47,6 +50,14 @@ pub type Entry {
   claim every i in 1..@attempts.size { @attempts[i - 1].disputed_after is none }
   claim if @attempts.last()?.disputed_after is not none {
     @attempts.any(sent => sent.outcome is :rejected(_))
+  }
+
+  // An outcome is the answer to a request that was made, and a disputed one predates the dispute.
+  claim every sent in @attempts {
+    sent.as_of <= sent.last_query
+      and if sent.outcome is not :unknown and sent.disputed_after is some(query) {
+        sent.as_of <= query
+      }
   }
 
   // A sending counts as lost only on the answer to a query that was really made.
@@ -204,6 +215,7 @@ pub spec fn Entry.is_after_sending(self, before: Entry, batch: Int) -> Bool {
     and latest.revision == @document.revision
     and latest.outcome is :unknown
     and latest.last_query == 0
+    and latest.set_aside.is_empty()
 }
 
 // Records that this query asks about the document's latest sending.
@@ -271,9 +283,11 @@ pub fn Entry.hear(edit self, response: Response) {
     }
   }
 
-  // An authorization is never ignored.
+  // An authorization is only ignored if it's late, and has been heard before.
   claim if succeeds and response.outcome is :authorized {
-    @standing() is :authorized or ((old self).is_late(response) and @is_disputed())
+    @standing() is :authorized
+      or ((old self).is_late(response)
+        and if (old self).has_set_aside(response) { self == old self } else { @is_disputed() })
   }
 
   index =
@@ -284,8 +298,10 @@ pub fn Entry.hear(edit self, response: Response) {
   if @authorization is not none { return }
   match response.outcome {
     :authorized if @is_late(response) => {
+      if @attempts[index].set_aside.has(response.query) { return }
+      @attempts[index].set_aside.push(response.query)
       edit latest = @attempts[@attempts.size - 1]
-      latest.disputed_after = latest.disputed_after else latest.last_query
+      latest.disputed_after = latest.last_query
     }
 
     // It counts even if its batch was given up as lost, since another sending would be a duplicate.
@@ -315,6 +331,13 @@ fn Entry.is_late(self, response: Response) -> Bool {
   })
 }
 
+// Whether an authorization that answers the same request has been heard, and wasn't taken.
+pub spec fn Entry.has_set_aside(self, response: Response) -> Bool {
+  any sent in @attempts {
+    sent.batch == response.batch and sent.set_aside.has(response.query)
+  }
+}
+
 // The entry after any response, which may be refused or be about another document. It's for claims.
 pub fn Entry.having_heard(self, response: Response) -> Entry {
   var entry = copy self
@@ -327,12 +350,10 @@ pub fn Entry.having_heard(self, response: Response) -> Entry {
 
 // Applies a response about this sending, other than an authorization.
 fn Attempt.hear(edit self, response: Response) {
-  is_newer = response.query > @as_of
   is_after_dispute = @disputed_after is some(query) and response.query > query
-  if is_newer and is_after_dispute and response.outcome is not :processing {
-    @disputed_after = none
-  }
+  if is_after_dispute and response.outcome is not :processing { @disputed_after = none }
 
+  is_newer = response.query > @as_of
   outcome: Outcome = match (@outcome, response.outcome) {
     // A rejection ends the wait even if a later query was told "processing".
     (:unknown, :rejected) => :rejected(response.detail)

@@ -196,6 +196,14 @@ test "a disputed document isn't sent again on the answer to a query from before 
   expect entry.standing() == :queued
 }
 
+test "the answer to a query after a dispute settles it, even if a later one came first" {
+  var entry = revised_and_disputed(is_sent_again: true)
+  for query in 2..=3 { entry.ask(query) }
+  entry.hear(response("a", 2, :processing, query: 3))
+  entry.hear(response("a", 2, :not_received, query: 2))
+  expect entry.standing() == :unanswered and not entry.is_disputed()
+}
+
 test "an authorized document's content is dropped, and a different one is still noticed" {
   var entry = sent()
   entry.hear(response("a", 1, :authorized))
