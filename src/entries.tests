@@ -80,6 +80,16 @@ test "a rejected document isn't queued again by a query that doesn't find it" {
   expect entry.standing() == :rejected
 }
 
+test "a rejection counts even if a query that didn't find the document is heard first" {
+  var entry = queried()
+  entry.hear(response("a", 1, :not_received, query: each(1, 2)))
+  entry.hear(response("a", 1, :rejected, query: 1))
+  expect entry.standing() == :rejected
+
+  entry.hear(response("a", 1, :authorized))
+  expect entry.is_disputed()
+}
+
 fn revision(number: Ordinal) -> Document {
   Document { ..document("a"), revision: number, content: "revision {number}" }
 }
