@@ -253,8 +253,6 @@ test "a response that was heard before changes nothing, whatever has happened si
     for _ in 0..40 {
       if entry.take_any_step(edit rng) is some(said) { heard.push(said) }
       for said in heard {
-        // A rejection that gave way to not_received counts after all if the service has the batch.
-        if said.outcome is :rejected and entry.open_batch() == said.batch { continue }
         var again = copy entry
         again.hear(said)
         expect again == entry

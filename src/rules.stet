@@ -23,11 +23,9 @@ pub spec fn grants(said: Response, entry: Entry) -> Bool {
   said.outcome is :authorized and any sent in entry.attempts { is_about(said, entry, sent) }
 }
 
-// Whether it's a rejection of this sending, and isn't older than a query that didn't find it.
+// Whether it's a rejection of this sending.
 pub spec fn rejects(said: Response, entry: Entry, sent: Attempt) -> Bool {
-  said.outcome is :rejected
-    and is_about(said, entry, sent)
-    and (sent.outcome is not :not_received or said.query > sent.as_of)
+  said.outcome is :rejected and is_about(said, entry, sent)
 }
 
 // Whether a later request was answered with a rejection, in this run or an earlier one. It makes no
