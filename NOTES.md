@@ -40,7 +40,7 @@ SPEC.md is a short brief. These were decided without the owner.
 - A document leaves its batch as soon as it's authorized, rejected or not received. A batch is open
   until all of its documents have left.
 - "Late" goes by the request that a response answers, by batch and then by query, and never by clocks.
-- A rejection ends the wait for its batch even if a later query was answered with `processing`.
+- A rejection counts even if a later query was answered with `processing` or `not_received`.
 - An authorization from a batch that was given up as lost still counts, unless a later request was
   rejected. If it was revised meanwhile, `status` says which revision was authorized.
 - A disputed document shows as rejected, unless it's in an open batch. It's queried in its latest

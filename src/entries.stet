@@ -355,8 +355,8 @@ fn Attempt.hear(edit self, response: Response) {
 
   is_newer = response.query > @as_of
   outcome: Outcome = match (@outcome, response.outcome) {
-    // A rejection ends the wait even if a later query was told "processing".
-    (:unknown, :rejected) => :rejected(response.detail)
+    // A rejection is a decision, so it counts even if a later query found none.
+    (:unknown | :not_received, :rejected) => :rejected(response.detail)
     (_, :rejected) if is_newer => :rejected(response.detail)
     (:rejected(_), _) => return
     (_, :processing) if is_newer => :unknown
