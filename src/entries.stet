@@ -290,6 +290,14 @@ pub fn Entry.hear(edit self, response: Response) {
         and if (old self).has_set_aside(response) { self == old self } else { @is_disputed() })
   }
 
+  claim every said: Response {
+    if @has_set_aside(said) and not (old self).has_set_aside(said) {
+      response.outcome is :authorized
+        and said.batch == response.batch
+        and said.query == response.query
+    }
+  }
+
   index =
     @attempts.find_last_where(sent => sent.batch == response.batch) else fail Refusal.never_sent
   if response.query > @attempts[index].last_query { fail Refusal.never_queried }

@@ -58,6 +58,27 @@ pub spec fn authorizes_rightly(before: Entry, after: Entry, heard: [Response]) -
   }
 }
 
+// A new authorization that isn't taken leaves the document disputed, so it's queried and not sent.
+// A dispute ends only on the answer to a query that was made after it began.
+pub spec fn disputes_rightly(before: Entry, after: Entry, heard: [Response]) -> Bool {
+  if after.authorization is not none { return true }
+  was = before.attempts.last() else return true
+  now = after.attempts.get(before.attempts.size - 1) else return false
+  if now.disputed_after == was.last_query { return true }
+  if heard.any(said => is_new_grant(said, before)) { return false }
+  query = was.disputed_after else return now.disputed_after is none
+  now.disputed_after == query or heard.any(said => settles(said, before, query))
+}
+
+pub spec fn is_new_grant(said: Response, entry: Entry) -> Bool {
+  grants(said, entry) and not entry.has_set_aside(said)
+}
+
+// Whether it says that the document isn't authorized, in answer to a later query than this one.
+pub spec fn settles(said: Response, entry: Entry, query: Int) -> Bool {
+  said.outcome is :rejected | :not_received and answers(said, entry) and said.query > query
+}
+
 // Whether a query didn't find the document, and no answer to that query or a later one says that
 // the service has it.
 pub spec fn is_lost(before: Entry, heard: [Response]) -> Bool {
@@ -124,6 +145,7 @@ pub spec fn keeps_answers(before: Entry, after: Entry) -> Bool {
     and every i, sent in before.attempts {
       after.attempts[i].outcome == sent.outcome
         and after.attempts[i].as_of == sent.as_of
+        and after.attempts[i].disputed_after == sent.disputed_after
         and after.attempts[i].batch == sent.batch
         and after.attempts[i].revision == sent.revision
     }

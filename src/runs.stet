@@ -29,6 +29,7 @@ pub fn perform(edit outbox: Outbox, input: Input, now: Moment) -> Output {
       and rules.authorizes_rightly(before, after, input.responses)
       and rules.keeps_rejections(before, after, input.responses)
       and rules.settles_rightly(before, after, input.responses)
+      and rules.disputes_rightly(before, after, input.responses)
   }
 
   // A document that's new is kept, and no response of this run can be about it.
@@ -171,6 +172,7 @@ fn take_responses(edit outbox: Outbox, given: [Response]) -> List<Text> {
       and rules.authorizes_rightly(before, after, given)
       and rules.keeps_rejections(before, after, given)
       and rules.settles_rightly(before, after, given)
+      and rules.disputes_rightly(before, after, given)
       and rules.has_same_requests(before, after)
       and after.document.revision == before.document.revision
       and (after.authorization is not none or after.document == before.document)
@@ -201,6 +203,7 @@ fn take_responses(edit outbox: Outbox, given: [Response]) -> List<Text> {
       and rules.authorizes_rightly(before, after, given)
       and rules.keeps_rejections(before, after, given)
       and rules.settles_rightly(before, after, given)
+      and rules.disputes_rightly(before, after, given)
       and rules.has_same_requests(before, after)
   } by {
     rules.heard_all(before, outbox.entries[id], heard, given)

@@ -21,6 +21,7 @@ pub spec fn has_heard(before: Entry, entry: Entry, heard: [Response], count: Int
             rejections_so_far(before, sent, entry.attempts[i], heard, count)
           })
             and authorizations_so_far(before, entry, heard, count)
+            and disputes_so_far(before, entry, was, now, heard, count)
             and losses_so_far(before, entry, was, now, heard, count)
             and ((any i in 0..count { heard[i].outcome is not :rejected })
               or (entry.authorization is none and every i, sent in before.attempts {
@@ -76,6 +77,25 @@ spec fn authorizations_so_far(before: Entry, entry: Entry, heard: [Response], co
       if grants(heard[i], before) { is_overruled(heard[i], entry) }
     }
   }
+}
+
+// A dispute that began in this run is as of the latest query, so nothing in the run can settle it.
+spec fn disputes_so_far(
+  before: Entry,
+  entry: Entry,
+  was: Attempt,
+  now: Attempt,
+  heard: [Response],
+  count: Int,
+) -> Bool {
+  entry.authorization is not none
+    or now.disputed_after == was.last_query
+    or ((every i in 0..count { not is_new_grant(heard[i], before) })
+      and (every i, sent in before.attempts { entry.attempts[i].set_aside == sent.set_aside })
+      and (now.disputed_after == was.disputed_after
+        or (now.disputed_after is none
+          and was.disputed_after is some(query)
+          and any i in 0..count { settles(heard[i], before, query) })))
 }
 
 // An unanswered sending is lost only as of a query that's later than every sign of its arrival.
@@ -147,6 +167,10 @@ pub proof fn heard_next(before: Entry, entry: Entry, next: Entry, heard: [Respon
     }
 
     prove authorizations_so_far(before, next, heard, count + 1)
+    latest = entry.attempts[entry.attempts.size - 1]
+    prove disputes_so_far(before, entry, was, latest, heard, count)
+    prove disputes_so_far(before, next, was, now, heard, count + 1)
+    prove losses_so_far(before, entry, was, latest, heard, count)
     prove losses_so_far(before, next, was, now, heard, count + 1)
   }
 }
@@ -165,6 +189,22 @@ proof fn heard_one(entry: Entry, next: Entry, said: Response) {
 
   claim if entry.authorization is none and next.authorization is some(granted) {
     granted.batch == said.batch
+  }
+
+  claim if next.authorization is none
+      and entry.attempts.last() is some(was)
+      and next.attempts.last() is some(now) {
+    if is_new_grant(said, entry) {
+      now.disputed_after == was.last_query
+    } else {
+      (every i, sent in entry.attempts { next.attempts[i].set_aside == sent.set_aside })
+        and now.disputed_after
+          == if was.disputed_after is some(query) and settles(said, entry, query) {
+            none
+          } else {
+            was.disputed_after
+          }
+    }
   }
 
   prove every j in 0..entry.attempts.size {
@@ -189,5 +229,6 @@ pub proof fn heard_all(before: Entry, after: Entry, heard: [Response], given: [R
   claim authorizes_rightly(before, after, given)
   claim keeps_rejections(before, after, given)
   claim settles_rightly(before, after, given)
+  claim disputes_rightly(before, after, given)
   claim has_same_requests(before, after)
 }
