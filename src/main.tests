@@ -430,6 +430,30 @@ test "status says so when the revision that was authorized isn't the latest" wit
   })
 }
 
+test "status says so when two revisions were each reported as authorized" with scenarios {
+  with_outbox(() => {
+    _ = run_command(run_at("10:00", "--documents sale"))
+    _ = run_command(run_at("10:05"))
+    write_file("lost", `{"document":"inv-1","batch":1,"query":1,"outcome":"not_received"}`)
+    write_file("revised", sale.replace(`"<NFe/>"`, `"mended","revision":2`))
+    _ = run_command(run_at("10:06", "--documents revised --responses lost"))
+    _ = run_command(run_at("10:11"))
+
+    // Batch 1 arrived after all, so the query about batch 2 finds the document authorized.
+    write_file("found", granted.replace(`"batch":1`, `"batch":2,"query":1`))
+    write_file("refused", `{"document":"inv-1","batch":2,"outcome":"rejected"}`)
+    files_by_run = each<List<Text>>(
+      ["granted --responses found"],
+      ["found", "granted"],
+      ["refused", "granted", "found"],
+    )
+
+    for files in files_by_run { _ = run_command(run_at("10:12", "--responses {files}")) }
+    expect run_command("status box inv-1").stdout
+      .ends_with("135270000000001 (revisions 1 and 2 were each reported as authorized)\n")
+  })
+}
+
 test "a rejection is listed as blocking until its document is revised" with scenarios {
   with_outbox(() => {
     _ = run_command(run_at("10:00", "--documents sale"))
