@@ -2,6 +2,7 @@
 // and repeated. The rules are checked from outside, by what went in and what came out.
 import random
 import ./documents { Id }
+import ./reports
 import ./responses { Verdict }
 import ./samples { document, minute, outbox_of, response }
 
@@ -144,6 +145,21 @@ test "the rules hold through any outage, and everything is authorized after it" 
   for _ in 0..120 { world.take_troubled_step() }
   for _ in 0..30 { world.take_calm_step() }
   expect ids.all(id => world.outbox.is_authorized(id))
+}
+
+test "status names each older revision that the service has said is authorized" (seed: u64) {
+  var world = World { rng: random.new(seed) }
+  for _ in 0..200 { world.take_troubled_step() }
+  world.run([], world.answers, none)
+
+  for said in world.answers {
+    entry = world.outbox.entries[said.document]
+    if said.outcome is not :authorized or entry.standing() is not :authorized { continue }
+    sent = entry.attempts.first_where(one => one.batch == said.batch) else panic("it was sent")
+    if sent.revision == entry.document.revision { continue }
+    (_, remark) = reports.status(world.outbox, [said.document]).cut('(')
+    expect (remark else "").replace(",", "").words().has("{sent.revision}")
+  }
 }
 
 // Returns the outbox after a run that's given just these responses, and sends nothing.
