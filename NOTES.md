@@ -43,6 +43,7 @@ SPEC.md is a short brief. These were decided without the owner.
 - A rejection counts even if a later query was answered with `processing` or `not_received`.
 - An authorization from a batch that was given up as lost still counts, unless a later request was
   rejected. If it was revised meanwhile, `status` says which revision was authorized.
+- If the service reports several revisions as authorized, `status` names them all.
 - A disputed document shows as rejected, unless it's in an open batch. It's queried in its latest
   batch, and a revision that it already holds is sent once the rejection is confirmed.
 - A run applies rejections, then authorizations, `processing` and `not_received`, whatever the order

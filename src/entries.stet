@@ -21,7 +21,8 @@ pub data Attempt {
   // a query after this one can say which of the two is right.
   disputed_after: Size? = none,
 
-  // The requests that were answered with an authorization that wasn't taken, since it was late.
+  // The requests that were answered with an authorization that wasn't taken, since it was late or
+  // another revision was already authorized.
   set_aside: List<Size> = [],
 }
 
@@ -147,6 +148,19 @@ pub fn Entry.rejection(self) -> (Attempt, Text)? {
   }
 
   none
+}
+
+// Each revision that the service has reported as authorized. A query only names the document, so
+// its answer may be due to another sending, and there can be several.
+pub fn Entry.reported_revisions(self) -> List<Ordinal> {
+  var revisions = List<Ordinal>()
+  for sent in @attempts {
+    if @authorization?.batch == sent.batch or not sent.set_aside.is_empty() {
+      _ = revisions.push_unique(sent.revision)
+    }
+  }
+
+  revisions
 }
 
 // The batch to ask about, if the document's outcome is in doubt.
@@ -303,7 +317,14 @@ pub fn Entry.hear(edit self, response: Response) {
   if response.query > @attempts[index].last_query { fail Refusal.never_queried }
   if response.outcome is :not_received and response.query == 0 { fail Refusal.needs_query }
 
-  if @authorization is not none { return }
+  if @authorization is some(granted) {
+    if response.outcome is :authorized and @attempts[index].revision != granted.revision {
+      _ = @attempts[index].set_aside.push_unique(response.query)
+    }
+
+    return
+  }
+
   match response.outcome {
     :authorized if @is_late(response) => {
       if @attempts[index].set_aside.has(response.query) { return }

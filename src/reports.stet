@@ -70,6 +70,11 @@ fn standing(outbox: Outbox, entry: Entry) -> ShownStanding {
 fn detail(outbox: Outbox, entry: Entry) -> Text {
   if entry.authorization is some(granted) {
     text = in_batch(granted.batch, granted.protocol)
+    revisions = entry.reported_revisions().map(revision => "{revision}")
+    if revisions.size > 1 {
+      return "{text} (revisions {revisions.join(" and ")} were each reported as authorized)"
+    }
+
     if granted.revision == entry.document.revision { return text }
     return "{text} (for revision {granted.revision}, and not {entry.document.revision})"
   }

@@ -30,7 +30,7 @@ pub spec fn has_heard(before: Entry, entry: Entry, heard: [Response], count: Int
                     and entry.attempts[i].as_of == sent.as_of)
               }))
         } else {
-          entry == before
+          keeps_answers(before, entry)
         }
 }
 
@@ -140,7 +140,7 @@ pub proof fn heard_next(before: Entry, entry: Entry, next: Entry, heard: [Respon
       and before.attempts.last() is some(was)
       and next.attempts.last() is some(now) {
     prove has_same_requests(before, entry) and entry.document.id == before.document.id
-    prove if entry.authorization is not none { next == entry }
+    prove if entry.authorization is not none { keeps_answers(entry, next) }
     prove if heard[count].outcome is :rejected {
       every i in 0..count { heard[i].outcome is :rejected }
     }
@@ -179,6 +179,7 @@ pub proof fn heard_next(before: Entry, entry: Entry, next: Entry, heard: [Respon
 proof fn heard_one(entry: Entry, next: Entry, said: Response) {
   require next == entry.having_heard(said)
   claim has_same_requests(entry, next)
+  claim if entry.authorization is not none { keeps_answers(entry, next) }
   claim if entry.authorization is none {
     every i, was in entry.attempts { is_step(entry, was, next.attempts[i], said) }
   }
