@@ -399,6 +399,19 @@ test "a crash's committed batch is handed over with a full wait, and its others 
   })
 }
 
+test "another program's file in outgoing/ isn't taken for a request" with scenarios {
+  with_outbox(() => {
+    _ = run_command(run_at("10:00", "--documents sale"))
+    batch = read_file("box/outgoing/batch-000001.json") else panic("the batch is missing")
+    remove_file("box/outgoing/batch-000001.json")
+    write_file("box/staged/batch-000001.json", batch)
+
+    write_file("box/outgoing/{each("batch-1", "query-000001-000", "batch-7")}.json", "")
+    expect run_command(run_at("10:01")).exit_code == 0
+    expect take_batches() == ["1: inv-1"]
+  })
+}
+
 test "a batch that a power cut left in both folders is handed over once" with scenarios {
   with_outbox(() => {
     _ = run_command(run_at("10:00", "--documents sale"))
