@@ -34,6 +34,9 @@ pub fn Name.file_name(self) -> Text {
 }
 
 pub fn Name.from_file_name(text: Str) -> Name? {
+  // Only the name that the outbox gives a request stands for it.
+  claim if result is some(name) { name.file_name() == text }
+
   match (try text.strip_suffix(".json")).split('-').list() {
     ["batch", batch] => Name { batch: try Ordinal.of(try batch.to_int()) }
     ["query", batch, query] => Name {
