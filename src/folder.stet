@@ -77,7 +77,6 @@ pub fn recover(dir: Path, outbox: Outbox) -> List<Name> {
   for file_name in io.list_names("{dir}/staged") {
     // A power cut during a move can leave a file in both folders.
     if Name.from_file_name(file_name) is some(name)
-        and name.file_name() == file_name
         and outbox.has_requested(name)
         and not waiting.has(name) {
       committed.push(name)

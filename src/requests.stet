@@ -37,14 +37,16 @@ pub fn Name.from_file_name(text: Str) -> Name? {
   // Only the name that the outbox gives a request stands for it.
   claim if result is some(name) { name.file_name() == text }
 
-  match (try text.strip_suffix(".json")).split('-').list() {
+  name = match (try text.strip_suffix(".json")).split('-').list() {
     ["batch", batch] => Name { batch: try Ordinal.of(try batch.to_int()) }
     ["query", batch, query] => Name {
       batch: try Ordinal.of(try batch.to_int()),
       query: try Size.of(try query.to_int()),
     }
-    else => none
+    else => return none
   }
+
+  if name.file_name() == text { name } else { none }
 }
 
 test "a file's name reads back" (name: Name) {
