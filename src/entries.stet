@@ -304,6 +304,7 @@ pub fn Entry.hear(edit self, response: Response) {
         and if (old self).has_set_aside(response) { self == old self } else { @is_disputed() })
   }
 
+  // No other response comes to count as a repeat.
   claim every said: Response {
     if @has_set_aside(said) and not (old self).has_set_aside(said) {
       response.outcome is :authorized

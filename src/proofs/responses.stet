@@ -140,26 +140,13 @@ pub proof fn heard_next(before: Entry, entry: Entry, next: Entry, heard: [Respon
       and before.attempts.last() is some(was)
       and next.attempts.last() is some(now) {
     prove has_same_requests(before, entry) and entry.document.id == before.document.id
-    prove if entry.authorization is not none { keeps_answers(entry, next) }
+
+    // The rejections come first, so what's late can't change once an authorization is heard.
     prove if heard[count].outcome is :rejected {
       every i in 0..count { heard[i].outcome is :rejected }
     }
 
-    prove every i, sent in before.attempts {
-      rejections_so_far(before, sent, entry.attempts[i], heard, count)
-    }
-
-    prove every i, sent in before.attempts {
-      rejects(heard[count], before, sent) == rejects(heard[count], entry, entry.attempts[i])
-        or entry.attempts[i].outcome is :rejected(_)
-    }
-
-    prove every i, sent in before.attempts {
-      rejections_so_far(before, sent, next.attempts[i], heard, count + 1)
-    }
-
     prove grants(heard[count], before) == grants(heard[count], entry)
-    prove authorizations_so_far(before, entry, heard, count)
     prove every said: Response {
       if heard[count].outcome is not :rejected {
         is_overruled(said, next) == is_overruled(said, entry)
@@ -175,13 +162,13 @@ pub proof fn heard_next(before: Entry, entry: Entry, next: Entry, heard: [Respon
   }
 }
 
-// What one response can do to each sending, and to the authorization.
+// What one response can do to each sending, to the authorization and to a dispute.
 proof fn heard_one(entry: Entry, next: Entry, said: Response) {
   require next == entry.having_heard(said)
   claim has_same_requests(entry, next)
   claim if entry.authorization is not none { keeps_answers(entry, next) }
   claim if entry.authorization is none {
-    every i, was in entry.attempts { is_step(entry, was, next.attempts[i], said) }
+    every i, was in entry.attempts { records_rejection(entry, was, next.attempts[i], said) }
   }
 
   claim if entry.authorization is none {
@@ -208,12 +195,14 @@ proof fn heard_one(entry: Entry, next: Entry, said: Response) {
     }
   }
 
+  // So a response is about at most one sending.
   prove every j in 0..entry.attempts.size {
     every i in 0..j { entry.attempts[i].batch < entry.attempts[j].batch }
   }
 }
 
-spec fn is_step(entry: Entry, was: Attempt, now: Attempt, said: Response) -> Bool {
+// Whether a rejection of the sending is recorded just if this response is one, or it was already.
+spec fn records_rejection(entry: Entry, was: Attempt, now: Attempt, said: Response) -> Bool {
   if rejects(said, entry, was) {
     now.outcome is :rejected(_)
       and now.as_of
