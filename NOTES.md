@@ -14,7 +14,26 @@ SPEC.md is a short brief. These were decided without the owner.
   late response may not undo the rejection, but the document may really be authorized. So it's
   *disputed*: it's queried, and neither sent nor revised, until a newer answer settles it. That holds
   even if it has been revised or sent again since the rejection.
+- **Which statuses count as confirmed?** Only `authorized` and `rejected`. So a late one of those
+  overrules a later query's `processing` or `not_received`. The alternative is another query first.
 - **How is a rejection mended?** The provider gives the document again with a higher revision.
+- **Should a revision be kept while its document is unanswered?** It's refused and dropped, so if the
+  batch turns out lost, the old content is sent again. Keeping it would send the mended one.
+- **Which revision does a query's `authorized` mean?** The one in the batch that was asked about. If
+  a lost batch arrives after all and its own answer never comes, `status` credits the wrong one. The
+  sender would have to report the revision. And when an old revision is known to be the authorized
+  one, only `status` says so: the run exits with 0 and sends what depends on it.
+- **Must a correction, cancellation or return list its invoice?** It needn't, and is then sent at
+  once. The alternative is to refuse one that has no `depends_on`.
+- **Should a batch be queried while it's still in `outgoing/`?** It is, so a sender that's down finds
+  288 queries a day for each batch. If it sends one just after the batch, a slow service may answer
+  `not_received`, and the document goes twice. The wait could start when the file is taken instead.
+- **What should happen after a backup is restored?** If the sender has taken the newer files, runs
+  carry on, reuse batch numbers and send those documents again if they're given again. A response
+  about a batch that the state doesn't know is only refused. It could stop the run instead, but then
+  so would a mistyped one.
+- **Should a request's file have a checksum?** It has none, so one that's damaged in `staged/` or
+  `outgoing/` is sent as it is. The sender would have to check it.
 - **May the folder be on a disk with no journal?** Rule 6 takes it that it isn't. There, a power cut
   can undo half of a move. If the sender takes the file before the next run, that run can't tell it
   from one that never moved, and hands it over again. Dropping every held-up batch would close this,
@@ -35,17 +54,16 @@ SPEC.md is a short brief. These were decided without the owner.
   indirectly. Ties go by first arrival.
 - Dependencies are only those that the provider lists. None is inferred from a document's kind, and
   an authorized cancellation doesn't change its invoice's standing.
-- A dependency that isn't in the outbox, or a cycle, makes a document wait, and each run names them.
-  A document that lists itself is malformed, as is a line with an unknown field.
+- A dependency that isn't in the outbox, or a cycle, makes a document wait, and each run names the
+  first few. A document that lists itself is malformed, as is a line with an unknown field.
 - A document leaves its batch as soon as it's authorized, rejected or not received. A batch is open
   until all of its documents have left.
 - "Late" goes by the request that a response answers, by batch and then by query, and never by clocks.
-- A rejection counts even if a later query was answered with `processing` or `not_received`.
 - An authorization from a batch that was given up as lost still counts, unless a later request was
   rejected. If it was revised meanwhile, `status` says which revision was authorized.
 - If the service reports several revisions as authorized, `status` names them all.
 - A disputed document shows as rejected, unless it's in an open batch. It's queried in its latest
-  batch, and a revision that it already holds is sent once the rejection is confirmed.
+  batch, and a revision that it already holds is sent once a new query finds it rejected or missing.
 - A run applies rejections, then authorizations, `processing` and `not_received`, whatever the order
   of the files. So an authorization can be late for a rejection in the same run. Of several
   authorizations, it keeps the answer to the latest request. It takes the new documents after those.
@@ -64,4 +82,5 @@ SPEC.md is a short brief. These were decided without the owner.
 - A run fails if `outgoing/` has a request that the state doesn't know, as after restoring a backup.
   Once the sender has taken those files, an old state can't be told from the latest.
 - The state has a checksum, which catches accidents and not forgery. A state from the first release
-  has none: it's read as it is, and gets one at the next run. That release can't read it afterwards.
+  has none: it's read as it is, and gets one at the next run.
+- Once this release has saved a state, earlier ones call it damaged.
