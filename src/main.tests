@@ -29,6 +29,19 @@ fn with_outbox(scene: fn()) {
   })
 }
 
+// The names of the files in outgoing/.
+fn outgoing() -> List<Text> {
+  main_host().run_function(() => io.list_names("box/outgoing"))
+}
+
+// A run whose requests the sender takes at once. A second run at the same time finds them gone.
+fn run_and_send(time: Str, options: Str = "") -> CommandResult {
+  result = run_command(run_at(time, options))
+  for name in outgoing() { remove_file("box/outgoing/{name}") }
+  expect run_command(run_at(time, "--max-open 0")).exit_code == 0
+  result
+}
+
 test "documents are remembered, and giving them twice changes nothing" with scenarios {
   with_outbox(() => {
     for _ in 0..2 {
@@ -180,6 +193,7 @@ test "a return is sent once its invoice is authorized" with scenarios {
     expect run_command(run_at("10:00", "--documents sale")).stdout
       == "batch 1: 1 document\n0 ready, 1 waiting, 1 unanswered, 0 authorized, 0 rejected\n"
     expect read_file("box/outgoing/batch-000002.json") is none
+    remove_file("box/outgoing/batch-000001.json")
 
     expect run_command(run_at("10:01", "--responses granted")).stdout
       == "batch 2: 1 document\n0 ready, 0 waiting, 1 unanswered, 1 authorized, 0 rejected\n"
@@ -203,7 +217,7 @@ test "a response can't authorize a document that wasn't sent yet" with scenarios
 
 test "whatever fails, a run happens completely or not at all" with scenarios {
   with_outbox(() => {
-    _ = run_command(run_at("10:00", "--documents sale"))
+    _ = run_and_send("10:00", "--documents sale")
     write_file("more", "{sale.replace("-1", "-2")}\n{sale.replace("-1", "-3")}")
 
     // It writes two batches and a query.
@@ -277,16 +291,17 @@ test "two commands at once act as if one ran after the other" with scenarios {
 
 test "after an outage, a document is queried and only then sent again" with scenarios {
   with_outbox(() => {
-    _ = run_command(run_at("10:00", "--documents sale"))
+    _ = run_and_send("10:00", "--documents sale")
     expect run_command(run_at("10:04")).stdout.starts_with("0 ready")
     expect run_command(run_at("10:05")).stdout.starts_with("query 1 about batch 1: 1 document\n0 ")
     expect read_file("box/outgoing/query-000001-001.json")
       == `{"batch":1,"query":1,"written_at":"2027-01-08T10:05:00.000Z","documents":["inv-1"]}`
         + "\n"
     expect run_command("status box inv-1").stdout.ends_with("batch 1: 1 query so far\n")
+    remove_file("box/outgoing/query-000001-001.json")
 
     write_file("lost", `{"document":"inv-1","batch":1,"query":1,"outcome":"not_received"}`)
-    expect run_command(run_at("10:30", "--responses lost")).stdout.starts_with("batch 2: 1 ")
+    expect run_and_send("10:30", "--responses lost").stdout.starts_with("batch 2: 1 ")
 
     // The same answer says nothing about the new batch.
     expect run_command(run_at("10:31", "--responses lost")).stdout.starts_with("0 ready")
@@ -295,8 +310,8 @@ test "after an outage, a document is queried and only then sent again" with scen
 
 test "a lost document isn't sent again if the same run hears that it arrived" with scenarios {
   with_outbox(() => {
-    _ = run_command(run_at("10:00", "--documents sale"))
-    _ = run_command(run_at("10:05"))
+    _ = run_and_send("10:00", "--documents sale")
+    _ = run_and_send("10:05")
     write_file("lost", `{"document":"inv-1","batch":1,"query":1,"outcome":"not_received"}`)
     write_file("refused", granted.replace("authorized", "rejected"))
     files = each("lost --responses refused", "refused --responses lost")
@@ -307,8 +322,8 @@ test "a lost document isn't sent again if the same run hears that it arrived" wi
 
 test "a late authorization doesn't undo a rejection that arrives in the same run" with scenarios {
   with_outbox(() => {
-    _ = run_command(run_at("10:00", "--documents sale"))
-    _ = run_command(run_at("10:05"))
+    _ = run_and_send("10:00", "--documents sale")
+    _ = run_and_send("10:05")
     write_file("refused", `{"document":"inv-1","batch":1,"query":1,"outcome":"rejected"}`)
     files = each("granted --responses refused", "refused --responses granted")
     expect run_command(run_at("10:06", "--responses {files}")).stdout
@@ -325,8 +340,8 @@ test "a late authorization doesn't undo a rejection that arrives in the same run
 test "a late authorization doesn't undo a rejection whose document has been revised"
     with scenarios {
   with_outbox(() => {
-    _ = run_command(run_at("10:00", "--documents sale"))
-    _ = run_command(run_at("10:05"))
+    _ = run_and_send("10:00", "--documents sale")
+    _ = run_and_send("10:05")
     write_file("refused", `{"document":"inv-1","batch":1,"query":1,"outcome":"rejected"}`)
     write_file("revised", sale.replace(`"<NFe/>"`, `"mended","revision":2`))
     _ = run_command(run_at("10:06", "--responses refused --documents revised --max-open 0"))
@@ -347,10 +362,10 @@ test "a late authorization doesn't undo a rejection whose document has been revi
 test "a late authorization doesn't undo a rejection whose document has been sent again"
     with scenarios {
   with_outbox(() => {
-    _ = run_command(run_at("10:00", "--documents sale"))
-    for time in ["10:05", "10:10"] { _ = run_command(run_at(time)) }
+    _ = run_and_send("10:00", "--documents sale")
+    for time in ["10:05", "10:10"] { _ = run_and_send(time) }
     write_file("lost", `{"document":"inv-1","batch":1,"query":1,"outcome":"not_received"}`)
-    _ = run_command(run_at("10:11", "--responses lost"))
+    _ = run_and_send("10:11", "--responses lost")
 
     write_file("refused", `{"document":"inv-1","batch":1,"query":2,"outcome":"rejected"}`)
     expect run_command(run_at("10:12", "--responses refused --responses granted")).stdout
@@ -360,17 +375,17 @@ test "a late authorization doesn't undo a rejection whose document has been sent
 
 test "a dispute is settled even if the late authorization is given to every run" with scenarios {
   with_outbox(() => {
-    _ = run_command(run_at("10:00", "--documents sale"))
-    _ = run_command(run_at("10:05"))
+    _ = run_and_send("10:00", "--documents sale")
+    _ = run_and_send("10:05")
     write_file("refused", `{"document":"inv-1","batch":1,"query":1,"outcome":"rejected"}`)
     so_far = "--responses granted --responses refused"
-    expect run_command(run_at("10:10", so_far)).stdout.starts_with("query 2 about batch 1")
+    expect run_and_send("10:10", so_far).stdout.starts_with("query 2 about batch 1")
 
     write_file("settled", `{"document":"inv-1","batch":1,"query":2,"outcome":"rejected"}`)
     write_file("revised", sale.replace(`"<NFe/>"`, `"mended","revision":2`))
     counts = "0 ready, 1 waiting, 1 unanswered, 0 authorized, 0 rejected\n"
     for stdout in ["batch 2: 1 document\n{counts}", counts] {
-      expect run_command(run_at("10:11", "{so_far} --responses settled --documents revised"))
+      expect run_and_send("10:11", "{so_far} --responses settled --documents revised")
         == CommandResult { stdout }
     }
   })
@@ -394,6 +409,7 @@ test "a crash's committed batch is handed over with a full wait, and its others 
 
     // Once the sender has taken the batch, it doesn't come back.
     remove_file("box/outgoing/batch-000001.json")
+    _ = run_command(run_at("11:00"))
     expect run_command(run_at("11:05")).stdout.starts_with("query 1 about batch 1")
     expect read_file("box/outgoing/batch-000001.json") is none
   })
@@ -431,8 +447,8 @@ test "a batch that a power cut left in both folders is handed over once" with sc
 
 test "status says so when the revision that was authorized isn't the latest" with scenarios {
   with_outbox(() => {
-    _ = run_command(run_at("10:00", "--documents sale"))
-    _ = run_command(run_at("10:05"))
+    _ = run_and_send("10:00", "--documents sale")
+    _ = run_and_send("10:05")
     write_file("lost", `{"document":"inv-1","batch":1,"query":1,"outcome":"not_received"}`)
     write_file("revised", sale.replace(`"<NFe/>"`, `"mended","revision":2`))
     expect run_command(run_at("10:06", "--documents revised --responses lost")).exit_code == 0
@@ -445,11 +461,11 @@ test "status says so when the revision that was authorized isn't the latest" wit
 
 test "status says so when two revisions were each reported as authorized" with scenarios {
   with_outbox(() => {
-    _ = run_command(run_at("10:00", "--documents sale"))
-    _ = run_command(run_at("10:05"))
+    _ = run_and_send("10:00", "--documents sale")
+    _ = run_and_send("10:05")
     write_file("lost", `{"document":"inv-1","batch":1,"query":1,"outcome":"not_received"}`)
     write_file("revised", sale.replace(`"<NFe/>"`, `"mended","revision":2`))
-    _ = run_command(run_at("10:06", "--documents revised --responses lost"))
+    _ = run_and_send("10:06", "--documents revised --responses lost")
     _ = run_command(run_at("10:11"))
 
     // Batch 1 arrived after all, so the query about batch 2 finds the document authorized.

@@ -18,8 +18,13 @@ awk 'BEGIN {
 "$PROGRAM" run box --documents documents --now 2027-01-08T10:00:00Z > out
 grep -qx '0 ready, 20000 waiting, 20000 unanswered, 0 authorized, 0 rejected' out
 
+# The sender takes the 400 batches, and none is answered.
+mkdir taken
+mv box/outgoing/* taken
+"$PROGRAM" run box --now 2027-01-08T10:01:00Z > out
 "$PROGRAM" run box --now 2027-01-08T11:00:00Z > out
-[ "$(ls box/outgoing | wc -l)" -eq 800 ]
+[ "$(ls taken | wc -l)" -eq 400 ]
+[ "$(ls box/outgoing | wc -l)" -eq 400 ]
 
 "$PROGRAM" run box --responses responses --now 2027-01-08T11:01:00Z > out
 grep -qx '0 ready, 20000 waiting, 0 unanswered, 19999 authorized, 1 rejected' out
