@@ -510,3 +510,27 @@ test "a run names the dependencies that can't be met" with scenarios {
       """
   })
 }
+
+test "the wait for an answer starts at the first run that finds the request taken" with scenarios {
+  with_outbox(() => {
+    _ = run_command(run_at("10:00", "--documents sale"))
+    _ = run_command(run_at("11:00"))
+    expect outgoing() == ["batch-000001.json"]
+
+    remove_file("box/outgoing/batch-000001.json")
+    for time in ["11:02", "11:06"] { _ = run_command(run_at(time)) }
+    expect outgoing() == []
+
+    // The same goes for the query.
+    for time in ["11:07", "15:00"] {
+      _ = run_command(run_at(time))
+      expect outgoing() == ["query-000001-001.json"]
+    }
+
+    remove_file("box/outgoing/query-000001-001.json")
+    for time in ["15:02", "15:06"] { _ = run_command(run_at(time)) }
+    expect outgoing() == []
+    _ = run_command(run_at("15:07"))
+    expect outgoing() == ["query-000001-002.json"]
+  })
+}
