@@ -2,6 +2,8 @@
 import codec
 import file_details
 import json
+import random
+import sim
 import tasks
 import server/scenarios {
   CommandResult, check_all_or_nothing, check_concurrent, read_file, read_file_bytes, remove_file,
@@ -532,5 +534,92 @@ test "the wait for an answer starts at the first run that finds the request take
     expect outgoing() == []
     _ = run_command(run_at("15:07"))
     expect outgoing() == ["query-000001-002.json"]
+  })
+}
+
+// What the provider can see of one batch, from outside the outbox.
+data SeenBatch { query_count: Size = 0, gone_since: Int? = none, is_in_doubt: Bool = true }
+
+fn is_about(file_name: Str, batch: Int) -> Bool { file_name.contains("-00000{batch}") }
+
+// Runs at this minute past ten, and expects a query about just the batches whose wait is over.
+fn check_run(edit batches: List<SeenBatch>, minute: Int, options: Str) {
+  untaken = outgoing() + main_host().run_function(() => io.list_names("box/staged"))
+  var expected = copy untaken
+  for index in 0..batches.size {
+    edit seen = batches[index]
+    if untaken.any(name => is_about(name, index + 1)) {
+      seen.gone_since = none
+      continue
+    }
+
+    since = seen.gone_since else minute
+    seen.gone_since = since
+    if seen.is_in_doubt and minute - since >= 5 {
+      seen.query_count += 1
+      seen.gone_since = none
+      expected.push(Name { batch: index + 1, query: seen.query_count }.file_name())
+    }
+  }
+
+  time = "{10 + minute / 60}:{(minute % 60).zero_pad(2)}"
+  expect run_command(run_at(time, options)).exit_code == 0
+  expect outgoing() == expected.sorted()
+}
+
+test "a batch in doubt is queried just when the sender has had its requests for the whole wait" (
+  seed: u64,
+) with scenarios {
+  with_outbox(() => {
+    write_file("more", sale.replace("-1", "-2"))
+    write_file("refused", `{"document":"inv-1","batch":1,"query":1,"outcome":"rejected"}`)
+    _ = run_command(run_at("10:00", "--documents sale --documents more --batch-size 1"))
+
+    var rng = random.new(seed), batches = List.filled(2, SeenBatch {}), minute = 0
+    var unheard: List<Text> = ["granted", "refused"]
+    for _ in 0..16 {
+      // The sender takes a request or leaves it, or else a crash had held it up.
+      for name in outgoing() {
+        match rng.below(4) {
+          0 | 1 => remove_file("box/outgoing/{name}")
+          2 => main_host().run_function(() => io.rename("box/outgoing/{name}", "box/staged/{name}"))
+          else => {}
+        }
+      }
+
+      // Batch 1 is rejected in its first query, and is later disputed.
+      var options = ""
+      if batches[0].query_count > 0 and rng.below(3) == 0 and unheard.pop() is some(file) {
+        options = "--responses {file}"
+        batches[0].is_in_doubt = file == "granted"
+      }
+
+      minute += rng.below(7)
+      check_run(edit batches, minute, options)
+    }
+  })
+}
+
+test "the wait doesn't start before the sender has the request, however slow the run"
+    with scenarios {
+  with_outbox(() => {
+    _ = run_command("run box --documents sale")
+    operation = each(1..=40)
+    (_, taken_at) = sim.pause_at_file_operation(
+      operation,
+      4m,
+      () => run_command("run box"),
+      _ => {
+        _ = tasks.sleep(3m)
+        remove_file("box/outgoing/batch-000001.json")
+        Clock.now()
+      },
+    )
+
+    if operation == 40 { expect taken_at is none }  // So no operation was left out.
+    if taken_at is some(time) {
+      expect run_command("run box --now {time + 299s}").exit_code == 0
+      expect outgoing() == []
+    }
   })
 }
