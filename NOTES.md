@@ -25,9 +25,6 @@ SPEC.md is a short brief. These were decided without the owner.
   one, only `status` says so: the run exits with 0 and sends what depends on it.
 - **Must a correction, cancellation or return list its invoice?** It needn't, and is then sent at
   once. The alternative is to refuse one that has no `depends_on`.
-- **Should a batch be queried while it's still in `outgoing/`?** It is, so a sender that's down finds
-  288 queries a day for each batch. If it sends one just after the batch, a slow service may answer
-  `not_received`, and the document goes twice. The wait could start when the file is taken instead.
 - **What should happen after a backup is restored?** If the sender has taken the newer files, runs
   carry on, reuse batch numbers and send those documents again if they're given again. A response
   about a batch that the state doesn't know is only refused. It could stop the run instead, but then
@@ -48,6 +45,9 @@ SPEC.md is a short brief. These were decided without the owner.
 5. A document that could be sent is never passed over for a less urgent one.
 6. A crash or a second run at the same time never loses an accepted document, and never hands the
    sender the same batch twice.
+7. A batch is never queried until the sender has had its latest request for the whole wait, so long
+   as the clock is right.
+8. Once that wait is over, every document in doubt is queried.
 
 ## Other rules
 - A document is as urgent as the earliest deadline among it and all that's waiting for it, however
@@ -73,9 +73,11 @@ SPEC.md is a short brief. These were decided without the owner.
   and revision is refused. So is a revision of one that's authorized, unanswered or disputed, and the
   outbox doesn't keep it for later.
 - A response is refused if the outbox never made that request about that document.
-- Queries are repeated without limit, and don't count against `--max-open`. A request that's dated
-  more than `--query-after` ahead of the clock is queried at once.
-- A request that a crash held up gets its full wait from the run that hands it over.
+- Queries are repeated without limit, and don't count against `--max-open`. A wait that started
+  `--query-after` or more ahead of the clock ends at once.
+- A request that a crash held up counts as not taken, and so does one that comes back to `outgoing/`.
+  In a state from an earlier release, every wait starts afresh.
+- A response counts even if the request that it answers is still in `outgoing/`.
 - The outbox isn't an archive: it drops a document's content once it's authorized.
 - A folder with a missing or unreadable state is an error, and is never taken for an empty outbox.
   `init` refuses one that has no state but has `staged/`, `blocking.json` or a request in `outgoing/`.

@@ -15,6 +15,12 @@ import ./outbox { Outbox }
 import ./requests { File, Name }
 import ./state_file
 
+// The requests that the sender hasn't taken, as a run finds them.
+pub data Untaken {
+  outgoing: List<Name>,
+  held_up: List<Name>,  // committed, but left in staged/ by a run that was cut short
+}
+
 // Makes an empty outbox. One that's already there is left as it is.
 pub fn create(dir: Path) {
   io.make_folders(dir)
@@ -51,12 +57,16 @@ pub fn lock(dir: Path) -> io.Lock {
   io.lock("{dir}/") catch io.Error { reason: :missing, .. } { fail no_outbox(dir) }
 }
 
-// Clears up after a run that was cut short, given the state that it left. It keeps and returns just
-// the staged requests that were committed, which the next commit hands over.
-pub fn recover(dir: Path, outbox: Outbox) -> List<Name> {
+// Clears up after a run that was cut short, given the state that it left. It keeps just the
+// staged requests that were committed, which the next commit hands over.
+pub fn recover(dir: Path, outbox: Outbox) -> Untaken {
   claim never uses files except [files.read, io.make_folders, io.remove, io.sync]
   claim if succeeds {
-    every name in result { outbox.has_requested(name) }
+    every name in result.held_up { outbox.has_requested(name) }
+  }
+
+  claim if succeeds {
+    last waiting_requests(dir) returned names and every name in names { result.outgoing.has(name) }
   }
 
   waiting = Set.of(waiting_requests(dir))
@@ -85,7 +95,7 @@ pub fn recover(dir: Path, outbox: Outbox) -> List<Name> {
     }
   }
 
-  committed
+  Untaken { outgoing: waiting.keys(), held_up: committed }
 }
 
 // Saves the outbox, and hands the sender the requests that were held up, and then the new ones.

@@ -42,15 +42,20 @@ claim before folder.hand_over(dir, name) {
 }
 
 // A run starts from the state that was loaded and the input that was read, and happens once.
-claim before runs.perform(outbox, input, _) {
+claim before runs.perform(outbox, input, _, _) {
   not runs.perform called
-    and (last folder.load returned loaded and outbox.entries == loaded.entries)
+    and (last folder.load returned loaded and identical(outbox, loaded))
     and (last read_input returned given and input == given)
+}
+
+// It's told of every request that's in outgoing/ or was held up.
+claim before runs.perform(_, _, untaken, _) {
+  last folder.recover returned found and untaken == found.outgoing + found.held_up
 }
 
 // Nothing that the run wrote, or that a crash held up, is left out.
 claim before folder.commit(_, _, held_up, files) {
-  (last folder.recover returned recovered and held_up == recovered)
+  (last folder.recover returned found and held_up == found.held_up)
     and (last runs.perform returned output and files == output.files())
 }
 
@@ -66,7 +71,7 @@ claim before folder.stage(_, file) {
 // With no run, it's what was loaded, unless the folder has never held an outbox.
 claim before folder.save(_, saved) {
   if runs.perform called {
-    any runs.perform(left, _, _) returned output {
+    any runs.perform(left, _, _, _) returned output {
       identical(saved, left)
         and (every batch in output.batches { saved.knows_batch(batch) })
         and every query in output.queries { saved.knows_query(query) }
@@ -101,14 +106,16 @@ fn read_input(options: RunOptions) -> runs.Input {
 }
 
 fn run(dir: Path, options: RunOptions) -> u8 {
+  // The clock is read last, so that no wait starts before the sender has taken the request.
+  claim before Clock.now() { folder.recover returned _ }
+
   input = read_input(options)
   lock = folder.lock(dir)
-  now = options.now else Clock.now()
   var outbox = folder.load(dir)
-  held_up = folder.recover(dir, outbox)
-  for name in held_up { outbox.restart_wait(name.batch, now) }
-  output = runs.perform(edit outbox, input, now)
-  folder.commit(dir, outbox, held_up, output.files())
+  untaken = folder.recover(dir, outbox)
+  now = options.now else Clock.now()
+  output = runs.perform(edit outbox, input, untaken.outgoing + untaken.held_up, now)
+  folder.commit(dir, outbox, untaken.held_up, output.files())
   folder.list_blockers(dir, output.blockers)
   _ = take lock  // A slow reader of the summary shouldn't hold up other runs.
 

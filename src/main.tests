@@ -179,6 +179,28 @@ test "the first release's state is still read, and the next run gives it a check
   })
 }
 
+test "an earlier release's batch gets a whole wait, however long ago it was written"
+    with scenarios {
+  with_outbox(() => {
+    write_file("box/state", codec.from_base64(first_release_state) else panic("it's Base64"))
+    for time in ["11:00", "11:04"] { _ = run_command(run_at(time)) }
+    expect outgoing() == []
+    _ = run_command(run_at("11:05"))
+    expect outgoing() == ["query-000001-001.json"]
+  })
+}
+
+test "a wait that started far ahead of the clock ends at once" with scenarios {
+  with_outbox(() => {
+    _ = run_and_send("23:00", "--documents sale")
+    expect run_command(run_at("10:00")).stdout.starts_with("query 1 about batch 1")
+
+    // But a request that's still in outgoing/ has no wait to end.
+    _ = run_command(run_at("01:00"))
+    expect outgoing() == ["query-000001-001.json"]
+  })
+}
+
 test "a first release's state that names a batch it doesn't have is refused" with scenarios {
   with_outbox(() => {
     saved = codec.from_base64(first_release_state) else panic("it's Base64")
@@ -604,7 +626,7 @@ test "the wait doesn't start before the sender has the request, however slow the
     with scenarios {
   with_outbox(() => {
     _ = run_command("run box --documents sale")
-    operation = each(1..=40)
+    operation = each(1..=70)
     (_, taken_at) = sim.pause_at_file_operation(
       operation,
       4m,
@@ -616,7 +638,7 @@ test "the wait doesn't start before the sender has the request, however slow the
       },
     )
 
-    if operation == 40 { expect taken_at is none }  // So no operation was left out.
+    if operation == 70 { expect taken_at is none }  // So no operation was left out.
     if taken_at is some(time) {
       expect run_command("run box --now {time + 299s}").exit_code == 0
       expect outgoing() == []

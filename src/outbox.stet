@@ -4,9 +4,16 @@ import ./documents { Document, Id, Ordinal }
 import ./entries { Entry, Refusal }
 import ./requests { Batch, Name, Query }
 import ./responses { Response }
+import ./rules
 
 // What's remembered about a batch. Which documents it held is in their entries.
-pub data BatchRecord { last_request_at: Moment, query_count: Size = 0 }
+pub data BatchRecord {
+  // When a run first found that the sender had taken all of its requests. That starts the wait.
+  taken_at: Moment? = none,
+  query_count: Size = 0,
+}
+
+pub BatchRecord is Bytes { removed = ["last_request_at"] }
 
 pub type Outbox {
   pub readonly entries: Map<Id, Entry> = Map(),  // in the order of their arrival
@@ -126,6 +133,7 @@ pub fn Outbox.open_batch(edit self, ids: [Id], now: Moment) -> Batch {
 
   // It has a new number, and is now the open batch of each of them. The rest are left alone.
   claim result.batch == (old @batches).size + 1 and result.batch == @batches.size
+  claim @batches == old @batches + [BatchRecord {}]
   claim every id in ids { @entries.get(id)?.open_batch() == result.batch }
   claim every id in ids {
     @entries.get(id) is some(entry) and entry.is_after_sending((old @entries)[id], result.batch)
@@ -136,7 +144,7 @@ pub fn Outbox.open_batch(edit self, ids: [Id], now: Moment) -> Batch {
   }
 
   documents = ids.map(id => @entries[id].document)
-  @batches.push(BatchRecord { last_request_at: now })
+  @batches.push(BatchRecord {})
   batch = @batches.size
   for id in ids { @entries[id].send(batch) }
   Batch { batch, written_at: now, documents }
@@ -149,7 +157,11 @@ pub fn Outbox.query(edit self, batch: Ordinal, take ids: List<Id>, now: Moment) 
   claim result.batch == batch and result.documents == old ids and @knows_query(result)
   claim @batches.size == (old @batches).size
   claim every i, record in old @batches {
-    if i == batch - 1 { result.query == record.query_count + 1 } else { @batches[i] == record }
+    if i == batch - 1 {
+      result.query == record.query_count + 1 and @batches[i].taken_at is none
+    } else {
+      @batches[i] == record
+    }
   }
 
   claim every id, _ in @entries { (old @entries).has(id) }
@@ -164,7 +176,7 @@ pub fn Outbox.query(edit self, batch: Ordinal, take ids: List<Id>, now: Moment) 
 
   edit record = @batches[batch - 1]
   record.query_count += 1
-  record.last_request_at = now
+  record.taken_at = none
   query = record.query_count
   for at, id in ids {
     invariant every other, before in old @entries {
@@ -182,7 +194,17 @@ pub fn Outbox.query(edit self, batch: Ordinal, take ids: List<Id>, now: Moment) 
   Query { batch, query, written_at: now, documents: ids }
 }
 
-// Starts the wait for an answer again, for a request that only now reaches the sender.
-pub fn Outbox.restart_wait(edit self, batch: Ordinal, now: Moment) {
-  @batches[batch - 1].last_request_at = now
+// Notes which batches the sender has, given every request that it hasn't taken.
+pub fn Outbox.note_taken(edit self, untaken: [Name], now: Moment) {
+  claim identical(@entries, old @entries) and @batches.size == (old @batches).size
+  claim every i, record in old @batches {
+    @batches[i].query_count == record.query_count
+      and @batches[i].taken_at == rules.wait_start(record, i + 1, untaken, now)
+  }
+
+  held = Set.of(untaken.map(name => name.batch))
+  for i in 0..@batches.size {
+    edit record = @batches[i]
+    record.taken_at = if held.has(i + 1) { none } else { record.taken_at else now }
+  }
 }

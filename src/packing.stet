@@ -44,6 +44,10 @@ pub fn pack(edit outbox: Outbox, limits: Limits, now: Moment) -> List<Batch> {
 
   claim outbox.batches.size == (old outbox).batches.size + result.size
   claim (old outbox).batches.is_prefix_of(outbox.batches)
+  claim every i in (old outbox).batches.size..outbox.batches.size {
+    outbox.batches[i].taken_at is none
+  }
+
   claim every id, _ in outbox.entries { (old outbox).entries.has(id) }
   claim is_packed(old outbox, outbox, result)
 

@@ -2,8 +2,10 @@
 import ./documents { Id, Ordinal }
 import ./outbox { Outbox }
 import ./requests { Query }
+import ./rules
 
-// Makes a query for each batch that still has a document in doubt, `wait` after its latest request.
+// Makes a query for each batch that still has a document in doubt, `wait` after the sender took its
+// requests.
 pub fn query_due(edit outbox: Outbox, wait: Duration, now: Moment) -> List<Query> {
   claim outbox.batches.size == (old outbox).batches.size
   claim every id, _ in outbox.entries { (old outbox).entries.has(id) }
@@ -13,11 +15,22 @@ pub fn query_due(edit outbox: Outbox, wait: Duration, now: Moment) -> List<Query
 
   claim is_queried(old outbox, outbox, result)
 
+  // A batch is queried only when its wait is over, and the next wait hasn't started yet.
+  claim every query in result {
+    (old outbox).batches.get(query.batch - 1) is some(record)
+      and rules.is_over(record.taken_at, wait, now)
+  }
+
+  claim every i, record in (old outbox).batches {
+    outbox.batches[i].taken_at
+      == if result.any(query => query.batch == i + 1) { none } else { record.taken_at }
+  }
+
   // Once the wait is over, no document in doubt goes without a query.
   claim every id, entry in (old outbox).entries {
     if entry.batch_to_query() is some(batch)
         and (old outbox).batches.get(batch - 1) is some(record)
-        and now - record.last_request_at >= wait {
+        and rules.is_over(record.taken_at, wait, now) {
       any query in result { query.batch == batch and query.documents.has(id) }
     }
   }
@@ -39,12 +52,12 @@ pub fn query_due(edit outbox: Outbox, wait: Duration, now: Moment) -> List<Query
 
     invariant every done in batches[..at] {
       if (old outbox).batches.get(done - 1) is some(record)
-          and now - record.last_request_at >= wait {
+          and rules.is_over(record.taken_at, wait, now) {
         any query in queries { query.batch == done and query.documents == in_doubt[done] }
       }
     }
 
-    if is_due(outbox.batches[batch - 1].last_request_at, wait, now) {
+    if outbox.batches[batch - 1].taken_at is some(taken_at) and is_due(taken_at, wait, now) {
       queries.push(outbox.query(batch, in_doubt[batch], now))
     }
   }
@@ -87,7 +100,7 @@ fn documents_in_doubt(outbox: Outbox) -> Map<Ordinal, List<Id>> {
   in_doubt
 }
 
-// A request that's dated far ahead was made under a wrong clock, and mustn't wait for that date.
-fn is_due(requested_at: Moment, wait: Duration, now: Moment) -> Bool {
-  now - requested_at >= wait or requested_at - now >= wait
+// A time that's far ahead came from a wrong clock, and the query mustn't wait for that date.
+fn is_due(taken_at: Moment, wait: Duration, now: Moment) -> Bool {
+  now - taken_at >= wait or taken_at - now >= wait
 }

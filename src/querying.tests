@@ -1,16 +1,20 @@
 import ./samples { document, minute, outbox_of, response }
 
-// Has a and b in batch 1 since minute 100, and c in batch 2 since minute 103.
+// The sender has had a and b in batch 1 since minute 100, and c in batch 2 since minute 103.
 fn waiting() -> Outbox {
   var outbox = outbox_of([document("a"), document("b"), document("c")])
   _ = outbox.open_batch(["a", "b"], minute(100))
+  outbox.note_taken([], minute(100))
   _ = outbox.open_batch(["c"], minute(103))
+  outbox.note_taken([], minute(103))
   outbox
 }
 
 // Returns the queries that are due after five minutes, each as its batch, its number and its ids.
+// The sender takes them at once.
 fn asked(edit outbox: Outbox, at: Int) -> Text {
   queries = query_due(edit outbox, 5m, minute(at))
+  outbox.note_taken([], minute(at))
   queries.map(made => "{made.batch}.{made.query} {made.documents.join(" ")}").join(", ")
 }
 

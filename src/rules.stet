@@ -6,6 +6,8 @@ part proofs/responses
 
 import ./documents { Document }
 import ./entries { Attempt, Entry }
+import ./outbox { BatchRecord }
+import ./requests { Name }
 import ./responses { Response }
 
 // Whether it answers a request that was really made about this sending of the document.
@@ -149,4 +151,15 @@ pub spec fn keeps_answers(before: Entry, after: Entry) -> Bool {
         and after.attempts[i].batch == sent.batch
         and after.attempts[i].revision == sent.revision
     }
+}
+
+// When the wait for a batch's answer starts, for a run that finds these requests untaken. It's none
+// while any of them is about the batch.
+pub spec fn wait_start(before: BatchRecord, batch: Int, untaken: [Name], now: Moment) -> Moment? {
+  if any name in untaken { name.batch == batch } { none } else { before.taken_at else now }
+}
+
+// Whether the wait has started, and has either lasted or started that far ahead of the clock.
+pub spec fn is_over(start: Moment?, wait: Duration, now: Moment) -> Bool {
+  start is some(time) and (now - time >= wait or time - now >= wait)
 }

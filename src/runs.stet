@@ -4,7 +4,7 @@ import ./documents { Document }
 import ./outbox { Outbox }
 import ./packing
 import ./querying
-import ./requests { Batch, File, Query }
+import ./requests { Batch, File, Name, Query }
 import ./responses { Response }
 import ./rules
 
@@ -22,7 +22,8 @@ pub data Output {
   refusals: List<Text>,
 }
 
-pub fn perform(edit outbox: Outbox, input: Input, now: Moment) -> Output {
+// `untaken` has every request that an earlier run made and the sender hasn't taken.
+pub fn perform(edit outbox: Outbox, input: Input, untaken: [Name], now: Moment) -> Output {
   // No document is dropped, and each one's outcome follows from all of the responses together.
   claim every id, before in (old outbox).entries {
     outbox.entries.get(id) is some(after)
@@ -104,15 +105,35 @@ pub fn perform(edit outbox: Outbox, input: Input, now: Moment) -> Output {
     }
   }
 
+  // No batch is queried while the sender lacks any of its requests, or before its wait is over.
+  claim every query in result.queries {
+    (every name in untaken { name.batch != query.batch })
+      and (old outbox).batches.get(query.batch - 1) is some(record)
+      and rules.is_over(record.taken_at else now, input.query_after, now)
+  }
+
+  // The wait starts at the first run that finds all of the batch's requests taken, and not before.
+  // No later run moves it, until there's another request.
+  claim every i in (old outbox).batches.size..outbox.batches.size {
+    outbox.batches[i].taken_at is none
+  }
+
+  claim every i, before in (old outbox).batches {
+    is_queried = result.queries.any(query => query.batch == i + 1)
+    outbox.batches[i].taken_at
+      == if is_queried { none } else { rules.wait_start(before, i + 1, untaken, now) }
+  }
+
   // Once the wait is over, no document in doubt goes without a query.
   claim every id, after in outbox.entries {
     if after.batch_to_query() is some(batch)
         and (old outbox).batches.get(batch - 1) is some(record)
-        and now - record.last_request_at >= input.query_after {
+        and rules.is_over(rules.wait_start(record, batch, untaken, now), input.query_after, now) {
       any query in result.queries { query.batch == batch and query.documents.has(id) }
     }
   }
 
+  outbox.note_taken(untaken, now)
   var refusals = take_responses(edit outbox, input.responses)
   spec answered = outbox
 

@@ -71,7 +71,7 @@ fn World.run(edit self, given: List<Document>, responses: List<Response>, max_op
   @heard.extend(responses)
   limits = packing.Limits { batch_size: 2, max_open }
   input = Input { documents: given, responses, limits, query_after: 5m }
-  output = perform(edit @outbox, input, minute(@clock))
+  output = perform(edit @outbox, input, [], minute(@clock))
   expect output.refusals.all(refusal => refusal.contains("can't be revised"))
 
   var urgencies = List<Moment>()
@@ -106,7 +106,7 @@ fn World.run(edit self, given: List<Document>, responses: List<Response>, max_op
 
   // Running again with the same files sends nothing.
   var again = copy @outbox
-  expect perform(edit again, input, minute(@clock)).files() == []
+  expect perform(edit again, input, [], minute(@clock)).files() == []
 }
 
 fn World.take_troubled_step(edit self) {
@@ -168,6 +168,7 @@ fn after_run(take outbox: Outbox, heard: List<Response>) -> Outbox {
   _ = perform(
     edit outbox,
     Input { documents: [], responses: heard, limits, query_after: 1h },
+    [],
     minute(0),
   )
   outbox

@@ -33,7 +33,7 @@ test "a damaged state with no checksum is refused, or else can be run" {
       var damaged = copy saved
       damaged[at] = u8(value)
       var loaded = decode(damaged) else continue
-      output = runs.perform(edit loaded, input, minute(5))
+      output = runs.perform(edit loaded, input, [], minute(5))
 
       // No new batch has the number of an earlier sending.
       for batch in output.batches {
