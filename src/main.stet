@@ -120,7 +120,7 @@ fn run(dir: Path, options: RunOptions) -> u8 {
   _ = take lock  // A slow reader of the summary shouldn't hold up other runs.
 
   for refusal in output.refusals { Log.line("outbox: refused {system.unquoted_line(refusal)}") }
-  io.write_stdout(reports.summary(outbox, output))
+  io.write_stdout(reports.summary(outbox, output, untaken.outgoing.size))
   if output.refusals.is_empty() { 0 } else { exit_refused }
 }
 

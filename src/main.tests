@@ -645,3 +645,23 @@ test "the wait doesn't start before the sender has the request, however slow the
     }
   })
 }
+
+test "a run counts the requests that it found in outgoing/, after its own" with scenarios {
+  with_outbox(() => {
+    for index in 2..=3 { write_file("sale{index}", sale.replace("-1", "-{index}")) }
+    write_file("box/outgoing/notes.txt", "")
+    _ = run_command(run_at("10:00", "--documents sale --documents sale2 --batch-size 1"))
+    remove_file("box/outgoing/batch-000001.json")
+    expect run_command(run_at("10:01")).stdout.starts_with("not yet taken by the sender: 1 file\n0")
+
+    // Batch 2 doesn't hold back the query about batch 1.
+    expect run_command(run_at("10:06", "--documents sale3")).stdout == """
+      batch 3: 1 document
+      query 1 about batch 1: 1 document
+      not yet taken by the sender: 1 file
+      0 ready, 3 waiting, 3 unanswered, 0 authorized, 0 rejected
+
+      """
+    expect run_command(run_at("10:07")).stdout.starts_with("not yet taken by the sender: 3 files\n")
+  })
+}

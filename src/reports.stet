@@ -11,8 +11,8 @@ import ./runs
 // A standing, with the queued documents split by whether their dependencies are authorized.
 type ShownStanding = ready | waiting | unanswered | authorized | rejected
 
-// What a run wrote, and how the documents stand after it.
-pub fn summary(outbox: Outbox, output: runs.Output) -> Text {
+// What a run wrote, how many requests it found in outgoing/, and how the documents stand after it.
+pub fn summary(outbox: Outbox, output: runs.Output, outgoing_count: Size) -> Text {
   var text = ""
   for batch in output.batches {
     text += "batch {batch.batch}: {batch.documents.size.with_noun("document", "documents")}\n"
@@ -21,6 +21,10 @@ pub fn summary(outbox: Outbox, output: runs.Output) -> Text {
   for query in output.queries {
     count = query.documents.size.with_noun("document", "documents")
     text += "query {query.query} about batch {query.batch}: {count}\n"
+  }
+
+  if outgoing_count > 0 {
+    text += "not yet taken by the sender: {outgoing_count.with_noun("file", "files")}\n"
   }
 
   text += named("blocking rejections", output.blockers.map(blocker => blocker.document))
