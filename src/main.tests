@@ -665,3 +665,26 @@ test "a run counts the requests that it found in outgoing/, after its own" with 
     expect run_command(run_at("10:07")).stdout.starts_with("not yet taken by the sender: 3 files\n")
   })
 }
+
+test "a run names the documents that turn out to be authorized in an older revision, once"
+    with scenarios {
+  with_outbox(() => {
+    // They don't arrive in the order of their names.
+    numbers = ["7", "1", "2", "3", "4", "5", "6"]
+    lost = `{"document":"inv-1","batch":1,"query":1,"outcome":"not_received"}`
+    revised = sale.replace(`"<NFe/>"`, `"mended","revision":2`)
+    for (file, text) in [("sales", sale), ("lost", lost), ("revised", revised), ("all", granted)] {
+      write_file(file, numbers.map(number => text.replace(`-1"`, "-{number}\"")).join("\n"))
+    }
+
+    _ = run_and_send("10:00", "--documents sales")
+    _ = run_and_send("10:05")
+    _ = run_and_send("10:06", "--documents revised --responses lost")
+
+    counts = "0 ready, 0 waiting, 7 unanswered, 7 authorized, 0 rejected\n"
+    names = "authorized in an older revision: inv-7, inv-1, inv-2, inv-3, inv-4 and 2 more\n"
+    for stdout in ["batch 3: 7 documents\n{names}{counts}", counts] {
+      expect run_and_send("10:07", "--responses all") == CommandResult { stdout }
+    }
+  })
+}

@@ -66,12 +66,27 @@ fn World.check_sending(self, sent: Document) {
     or (@has_heard(sent.id, :rejected, batch) and sent.revision > revision)
 }
 
+// The documents that have a remark about revisions in `status`, by arrival.
+fn remarked(outbox: Outbox) -> List<Id> {
+  outbox.entries.keys().filter(id => reports.status(outbox, [id]).contains("revision"))
+}
+
+// Expects the summary to name just the documents that have gained such a remark.
+fn World.check_summary(self, output: Output, remarked_before: [Id]) {
+  gained = remarked(@outbox).filter(id => not remarked_before.has(id))
+  (_, rest) = reports.summary(@outbox, output, 0).cut_text("authorized in an older revision: ")
+  more = if gained.size == 6 { " and 1 more" } else { "" }
+  expect (rest else "").cut('\n').0 == gained.first_items(5).join(", ") + more
+}
+
 fn World.run(edit self, given: List<Document>, responses: List<Response>, max_open: Size?) {
   @clock += 3
   @heard.extend(responses)
   limits = packing.Limits { batch_size: 2, max_open }
   input = Input { documents: given, responses, limits, query_after: 5m }
+  remarked_before = remarked(@outbox)
   output = perform(edit @outbox, input, [], minute(@clock))
+  @check_summary(output, remarked_before)
   expect output.refusals.all(refusal => refusal.contains("can't be revised"))
 
   var urgencies = List<Moment>()
