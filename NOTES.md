@@ -21,8 +21,7 @@ SPEC.md is a short brief. These were decided without the owner.
   batch turns out lost, the old content is sent again. Keeping it would send the mended one.
 - **Which revision does a query's `authorized` mean?** The one in the batch that was asked about. If
   a lost batch arrives after all and its own answer never comes, `status` credits the wrong one. The
-  sender would have to report the revision. And when an old revision is known to be the authorized
-  one, only `status` says so: the run exits with 0 and sends what depends on it.
+  sender would have to report the revision.
 - **Must a correction, cancellation or return list its invoice?** It needn't, and is then sent at
   once. The alternative is to refuse one that has no `depends_on`.
 - **What should happen after a backup is restored?** If the sender has taken the newer files, runs
@@ -62,6 +61,8 @@ SPEC.md is a short brief. These were decided without the owner.
 - An authorization from a batch that was given up as lost still counts, unless a later request was
   rejected. If it was revised meanwhile, `status` says which revision was authorized.
 - If the service reports several revisions as authorized, `status` names them all.
+- A run names a document as authorized in an older revision only when `status` first gains a remark
+  about its revisions. The names go by arrival. A crash may lose the line, but not the remark.
 - A disputed document shows as rejected, unless it's in an open batch. It's queried in its latest
   batch, and a revision that it already holds is sent once a new query finds it rejected or missing.
 - A run applies rejections, then authorizations, `processing` and `not_received`, whatever the order

@@ -163,6 +163,12 @@ pub fn Entry.reported_revisions(self) -> List<Ordinal> {
   revisions
 }
 
+// Whether it's authorized, and the valid content may not be that of its latest revision.
+pub fn Entry.is_authorized_in_older_revision(self) -> Bool {
+  @authorization is some(granted)
+    and (granted.revision != @document.revision or @reported_revisions().size > 1)
+}
+
 // The batch to ask about, if the document's outcome is in doubt.
 pub fn Entry.batch_to_query(self) -> Ordinal? {
   claim match @standing() {

@@ -84,6 +84,13 @@ pub fn Outbox.is_ready(self, id: Str) -> Bool {
   entry.standing() is :queued and entry.document.depends_on.all(needed => @is_authorized(needed))
 }
 
+// In the order of their arrival.
+pub fn Outbox.authorized_in_older_revision(self) -> List<Id> {
+  @entries.filter_map((id, entry) => {
+    if entry.is_authorized_in_older_revision() { some(id) } else { none }
+  })
+}
+
 // The batches that still have an unanswered document.
 pub fn Outbox.open_batches(self) -> Set<Ordinal> {
   claim every batch: Ordinal {

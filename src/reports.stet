@@ -27,6 +27,7 @@ pub fn summary(outbox: Outbox, output: runs.Output, outgoing_count: Size) -> Tex
     text += "not yet taken by the sender: {outgoing_count.with_noun("file", "files")}\n"
   }
 
+  text += named("authorized in an older revision", output.older_revisions)
   text += named("blocking rejections", output.blockers.map(blocker => blocker.document))
   text += named("needed, but not in the outbox", dependencies.missing(outbox))
   text += named("in a cycle of dependencies", dependencies.on_cycles(outbox))
@@ -74,12 +75,12 @@ fn standing(outbox: Outbox, entry: Entry) -> ShownStanding {
 fn detail(outbox: Outbox, entry: Entry) -> Text {
   if entry.authorization is some(granted) {
     text = in_batch(granted.batch, granted.protocol)
+    if not entry.is_authorized_in_older_revision() { return text }
     revisions = entry.reported_revisions().map(revision => "{revision}")
     if revisions.size > 1 {
       return "{text} (revisions {revisions.join(" and ")} were each reported as authorized)"
     }
 
-    if granted.revision == entry.document.revision { return text }
     return "{text} (for revision {granted.revision}, and not {entry.document.revision})"
   }
 

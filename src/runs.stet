@@ -1,6 +1,6 @@
 // One run, as a change to the outbox. Nothing here uses a port.
 import ./dependencies { Blocker }
-import ./documents { Document }
+import ./documents { Document, Id }
 import ./outbox { Outbox }
 import ./packing
 import ./querying
@@ -20,6 +20,7 @@ pub data Output {
   queries: List<Query>,
   blockers: List<Blocker>,
   refusals: List<Text>,
+  older_revisions: List<Id>,  // the documents that this run found to be authorized in one
 }
 
 // `untaken` has every request that an earlier run made and the sender hasn't taken.
@@ -133,6 +134,7 @@ pub fn perform(edit outbox: Outbox, input: Input, untaken: [Name], now: Moment) 
     }
   }
 
+  known = Set.of(outbox.authorized_in_older_revision())
   outbox.note_taken(untaken, now)
   var refusals = take_responses(edit outbox, input.responses)
   spec answered = outbox
@@ -181,7 +183,8 @@ pub fn perform(edit outbox: Outbox, input: Input, untaken: [Name], now: Moment) 
 
   prove every id: Text { outbox.is_authorized(id) == unpacked.is_authorized(id) }
 
-  Output { batches, queries, blockers: dependencies.blockers(outbox), refusals }
+  older_revisions = outbox.authorized_in_older_revision().filter(id => not known.has(id))
+  Output { batches, queries, blockers: dependencies.blockers(outbox), refusals, older_revisions }
 }
 
 // Returns a line for each response that's refused.
