@@ -47,6 +47,7 @@ SPEC.md is a short brief. These were decided without the owner.
 7. A batch is never queried until the sender has had its latest request for the whole wait, so long
    as the clock is right.
 8. Once that wait is over, every document in doubt is queried.
+9. A higher revision either replaces its document or is refused aloud.
 
 ## Other rules
 - A document is as urgent as the earliest deadline among it and all that's waiting for it, however

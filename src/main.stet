@@ -109,6 +109,11 @@ fn run(dir: Path, options: RunOptions) -> u8 {
   // The clock is read last, so that no wait starts before the sender has taken the request.
   claim before Clock.now() { folder.recover returned _ }
 
+  // A run that refuses anything never exits with 0.
+  claim if succeeds {
+    last runs.perform returned output and (result == 0) == output.refusals.is_empty()
+  }
+
   input = read_input(options)
   lock = folder.lock(dir)
   var outbox = folder.load(dir)

@@ -688,3 +688,24 @@ test "a run names the documents that turn out to be authorized in an older revis
     }
   })
 }
+
+test "a revision is refused aloud while its document is unanswered, and is taken later"
+    with scenarios {
+  with_outbox(() => {
+    _ = run_and_send("10:00", "--documents sale")
+    write_file("revised", sale.replace(`"content":"`, `"revision":3,"content":"mended `))
+    result = run_and_send("10:05", "--documents revised")
+    expect result.exit_code == 1
+    expect result.stderr
+      == "outbox: refused document inv-1: it can't be revised until its outcome is known\n"
+
+    // The same file is given again, once a query has settled the doubt.
+    write_file("lost", `{"document":"inv-1","batch":1,"query":1,"outcome":"not_received"}`)
+    expect run_command(run_at("10:06", "--documents revised --responses lost")).exit_code == 0
+    expect read_file("box/outgoing/batch-000002.json") is some(sent) and sent.contains("mended <")
+
+    write_file("found", granted.replace(`"batch":1`, `"batch":2`))
+    _ = run_command(run_at("10:07", "--responses found"))
+    expect read_file("box/outgoing/batch-000003.json") is some(sent) and sent.contains("mended r")
+  })
+}

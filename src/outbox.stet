@@ -51,6 +51,14 @@ pub fn Outbox.new() -> Outbox { Outbox {} }
 pub fn Outbox.add(edit self, take document: Document) {
   claim if succeeds { @entries.has((old document).id) }
 
+  // Unless it's refused, only an earlier revision or a repeat of an authorized one is left out.
+  claim if succeeds {
+    @entries.get((old document).id) is some(entry)
+      and (entry.document == old document
+        or entry.document.revision > (old document).revision
+        or (entry.document.revision == (old document).revision and entry.authorization is not none))
+  }
+
   if edit @entries.get(document.id) is some(entry) { return entry.revise(document) }
   @entries.put(document.id, Entry(document))
 }

@@ -1,6 +1,7 @@
 // One run, as a change to the outbox. Nothing here uses a port.
 import ./dependencies { Blocker }
 import ./documents { Document, Id }
+import ./entries { Refusal }
 import ./outbox { Outbox }
 import ./packing
 import ./querying
@@ -79,6 +80,20 @@ pub fn perform(edit outbox: Outbox, input: Input, untaken: [Name], now: Moment) 
       and (after.authorization is not none
         or after.document == before?.document
         or input.documents.has(after.document))
+  }
+
+  // A higher revision replaces its document, unless a still higher one does, or else is refused.
+  claim every document in input.documents {
+    is_taken_or_refused(document, old outbox, outbox, result.refusals)
+  }
+
+  // A document only stays at a lower revision if it's authorized, or an earlier run's batch is in
+  // doubt.
+  claim every document in input.documents {
+    outbox.entries.get(document.id) is some(after)
+      and (after.document.revision >= document.revision
+        or after.authorization is not none
+        or (after.batch_to_query() is some(batch) and batch <= (old outbox).batches.size))
   }
 
   // Nothing that's ready is held back, except by the limit on open batches.
@@ -253,12 +268,48 @@ fn take_documents(edit outbox: Outbox, given: [Document]) -> List<Text> {
       or (after.attempts.is_empty() and after.authorization is none and given.has(after.document))
   }
 
+  claim every document in given { is_taken_or_refused(document, old outbox, outbox, result) }
+  claim every document in given {
+    outbox.entries.get(document.id) is some(after)
+      and (after.document.revision >= document.revision
+        or after.authorization is not none
+        or after.batch_to_query() is not none)
+  }
+
   var refusals = List<Text>()
-  for document in given {
-    outbox.add(document) catch e { refusals.push("document {document.id}: {e.message}") }
+  for at, document in given {
+    invariant every id, entry in outbox.entries {
+      entry.authorization is none or (old outbox).entries.get(id) == entry
+    }
+
+    invariant every done in given[..at] { is_taken_or_refused(done, old outbox, outbox, refusals) }
+    invariant every done in given[..at] {
+      outbox.entries.get(done.id) is some(entry)
+        and (entry.document.revision >= done.revision
+          or entry.authorization is not none
+          or entry.batch_to_query() is not none)
+    }
+
+    outbox.add(document) catch e { refusals.push(refusal_line(document.id, e)) }
   }
 
   refusals
+}
+
+fn refusal_line(id: Id, reason: Refusal) -> Text { "document {id}: {reason.message}" }
+
+// Whether a document that's new, or a higher revision, is in the outbox, has been overtaken there
+// by a still higher one, or is named in a refusal.
+spec fn is_taken_or_refused(
+  given: Document,
+  before: Outbox,
+  after: Outbox,
+  refusals: [Text],
+) -> Bool {
+  given.revision <= (before.entries.get(given.id)?.document.revision else 0)
+    or (after.entries.get(given.id) is some(entry)
+      and (entry.document == given or entry.document.revision > given.revision))
+    or any reason in Refusal.all { refusals.has(refusal_line(given.id, reason)) }
 }
 
 pub fn Output.files(self) -> List<File> {
