@@ -54,9 +54,13 @@ pub fn urgencies(outbox: Outbox) -> List<Moment> {
 
 // The rejections that are blocking other documents, the most urgent first.
 pub fn blockers(outbox: Outbox) -> List<Blocker> {
+  claim every blocker in result { is_as_rejected(blocker, outbox) }
+
   edges = holding_up(outbox)
   var found = List<Blocker>(), is_marked = List.filled(outbox.entries.size, false)
   for position in 0..outbox.entries.size {
+    invariant every blocker in found { is_as_rejected(blocker, outbox) }
+
     entry = outbox.entries.value_at(position)
     if entry.standing() is not :rejected or edges.successors(position).is_empty() { continue }
 
@@ -79,6 +83,15 @@ pub fn blockers(outbox: Outbox) -> List<Blocker> {
   }
 
   found.sorted_by(blocker => blocker.earliest_deadline)
+}
+
+// Whether it gives what the service last rejected, even if the document has been revised since.
+spec fn is_as_rejected(blocker: Blocker, outbox: Outbox) -> Bool {
+  outbox.entries.get(blocker.document) is some(entry)
+    and entry.standing() is :rejected
+    and entry.is_latest_rejection(blocker.batch, blocker.revision, blocker.reason)
+    and blocker.kind == entry.document.kind
+    and blocker.disputed == entry.is_disputed()
 }
 
 // The documents that depend on themselves by way of others. Only a revision can free them.

@@ -142,12 +142,26 @@ pub fn Entry.is_disputed(self) -> Bool {
 // The latest sending that was rejected, and the service's reason.
 pub fn Entry.rejection(self) -> (Attempt, Text)? {
   claim if @standing() is :rejected { result is not none }
+  claim if result is some((sent, reason)) {
+    @is_latest_rejection(sent.batch, sent.revision, reason)
+  }
 
   for sent in reverse @attempts {
     if sent.outcome is :rejected(reason) { return (sent, reason) }
   }
 
   none
+}
+
+// Whether this revision was sent in this batch and rejected for this reason, and no later sending
+// was rejected.
+pub spec fn Entry.is_latest_rejection(self, batch: Int, revision: Int, reason: Text) -> Bool {
+  any i, sent in @attempts {
+    sent.batch == batch
+      and sent.revision == revision
+      and sent.outcome == :rejected(reason)
+      and every j in i + 1..@attempts.size { @attempts[j].outcome is not :rejected(_) }
+  }
 }
 
 // Each revision that the service has reported as authorized. A query only names the document, so

@@ -10,6 +10,7 @@ import server/scenarios {
   run_command, write_file, main_host, power_loss,
 }
 import ./requests { Batch, Name }
+import ./dependencies
 
 const sale = """
   \{"id":"inv-1","kind":"invoice","deadline":"2027-01-09T09:00:00-03:00","content":"<NFe/>"}
@@ -707,5 +708,96 @@ test "a revision is refused aloud while its document is unanswered, and is taken
     write_file("found", granted.replace(`"batch":1`, `"batch":2`))
     _ = run_command(run_at("10:07", "--responses found"))
     expect read_file("box/outgoing/batch-000003.json") is some(sent) and sent.contains("mended r")
+  })
+}
+
+const first_documents = """
+  \{"id":"nfe-1","kind":"invoice","deadline":"2027-01-09T12:00:00Z","content":"<a/>"}
+  \{"id":"nfe-2","kind":"invoice","deadline":"2027-01-09T12:00:00Z","content":"<b/>"}
+  \{"id":"cce-2","kind":"correction","deadline":"2027-01-20T12:00:00Z","depends_on":["nfe-2"],"content":"<c/>"}
+  \{"id":"dev-1","kind":"return","deadline":"2027-01-20T12:00:00Z","depends_on":["nfe-0"],"content":"<d/>"}
+  """
+
+const mended_documents = """
+  \{"id":"nfe-1","kind":"invoice","deadline":"2027-01-09T12:00:00Z","revision":2,"content":"<a2/>"}
+  \{"id":"nfe-2","kind":"invoice","deadline":"2027-01-09T12:00:00Z","revision":2,"content":"<b2/>"}
+  \{"id":"dev-1","kind":"return","deadline":"2027-01-20T12:00:00Z","revision":3,"content":"<d3/>"}
+  """
+
+// Expects a run to exit with 0, and to print just these lines.
+fn expect_run(time: Str, options: Str, lines: [Str]) {
+  expect run_command(run_at(time, options)) == CommandResult { stdout: lines.join("\n") + "\n" }
+}
+
+test "with the sender down, documents are mended and their first revisions are then authorized"
+    with scenarios {
+  with_outbox(() => {
+    write_file("documents", first_documents)
+    missing = "needed, but not in the outbox: nfe-0"
+    counts = "0 ready, 2 waiting, 2 unanswered, 0 authorized, 0 rejected"
+    expect_run("10:00", "--documents documents", ["batch 1: 2 documents", missing, counts])
+    expect_run("11:00", "", ["not yet taken by the sender: 1 file", missing, counts])
+
+    // dev-1 skips a revision.
+    write_file("documents", mended_documents)
+    write_file(
+      "responses",
+      """
+        \{"document":"nfe-1","batch":1,"outcome":"rejected","detail":"bad CFOP"}
+        \{"document":"nfe-2","batch":1,"outcome":"rejected","detail":"bad CFOP"}
+        """,
+    )
+    expect_run("11:01", "--documents documents --responses responses", [
+      "batch 2: 3 documents",
+      "not yet taken by the sender: 1 file",
+      "0 ready, 1 waiting, 3 unanswered, 0 authorized, 0 rejected",
+    ])
+
+    write_file(
+      "documents",
+      """
+        \{"id":"nfe-2","kind":"invoice","deadline":"2027-01-09T12:00:00Z","revision":3,"content":"<b3/>"}
+        """,
+    )
+    write_file(
+      "responses",
+      `{"document":"nfe-2","batch":2,"outcome":"rejected","detail":"bad NCM"}`,
+    )
+    untaken = "not yet taken by the sender: 2 files"
+    expect_run("11:02", "--documents documents --responses responses --max-open 0", [
+      untaken,
+      "1 ready, 1 waiting, 2 unanswered, 0 authorized, 0 rejected",
+    ])
+
+    write_file(
+      "responses",
+      """
+        \{"document":"nfe-1","batch":1,"outcome":"authorized","detail":"135270000000001"}
+        \{"document":"nfe-2","batch":1,"outcome":"authorized","detail":"135270000000002"}
+        """,
+    )
+    older = "authorized in an older revision: nfe-1"
+    blocking = "blocking rejections: nfe-2"
+    last_counts = "0 ready, 1 waiting, 1 unanswered, 1 authorized, 1 rejected"
+    expect_run("11:03", "--responses responses", [untaken, older, blocking, last_counts])
+
+    // nfe-2 now holds revision 3, which the service has never seen.
+    listed = read_file("box/blocking.json") else panic("a run writes it")
+    expect json.encode(json.decode<List<dependencies.Blocker>>(listed))
+      == `[{"document":"nfe-2","kind":"invoice","revision":2,"batch":2,"reason":"bad NCM",`
+        + `"disputed":true,"earliest_deadline":"2027-01-20T12:00:00.000Z","blocks":["cce-2"]}]`
+
+    write_file("box/outgoing/notes.txt", "not a request\n")
+    expect_run("12:00", "--responses responses", [untaken, blocking, last_counts])
+    expect run_command("status box") == CommandResult {
+      stdout: """
+        DOCUMENT  KIND        DEADLINE              STANDING    DETAIL
+        nfe-1     invoice     2027-01-09T12:00:00Z  authorized  batch 1: 135270000000001 (for revision 1, and not 2)
+        nfe-2     invoice     2027-01-09T12:00:00Z  rejected    batch 2: bad NCM (disputed by a late authorization)
+        cce-2     correction  2027-01-20T12:00:00Z  waiting     needs nfe-2 (rejected)
+        dev-1     return      2027-01-20T12:00:00Z  unanswered  batch 2
+
+        """,
+    }
   })
 }
