@@ -1,39 +1,7 @@
 # Notes
 
 ## Open questions
-SPEC.md is a short brief. These were decided without the owner.
-
-- **What does the tax service's side look like?** The brief gives no formats, and the command only
-  writes and reads files. So the formats are our own JSON, a document's content is passed on unread,
-  and another program, the sender, talks to the service.
-- **May a batch mix kinds?** It does here, and holds 50 documents unless a run says otherwise. If the
-  service takes invoices and events at separate addresses, the sender has to split a batch.
-- **Is a document still sent after its deadline?** It is, ahead of those that aren't late. The
-  service decides whether to accept it.
-- **What if an earlier request turns out to have authorized a document that was later rejected?** A
-  late response may not undo the rejection, but the document may really be authorized. So it's
-  *disputed*: it's queried, and neither sent nor revised, until a newer answer settles it. That holds
-  even if it has been revised or sent again since the rejection.
-- **Which statuses count as confirmed?** Only `authorized` and `rejected`. So a late one of those
-  overrules a later query's `processing` or `not_received`. The alternative is another query first.
-- **How is a rejection mended?** The provider gives the document again with a higher revision.
-- **Should a revision be kept while its document is unanswered?** It's refused and dropped, so if the
-  batch turns out lost, the old content is sent again. Keeping it would send the mended one.
-- **Which revision does a query's `authorized` mean?** The one in the batch that was asked about. If
-  a lost batch arrives after all and its own answer never comes, `status` credits the wrong one. The
-  sender would have to report the revision.
-- **Must a correction, cancellation or return list its invoice?** It needn't, and is then sent at
-  once. The alternative is to refuse one that has no `depends_on`.
-- **What should happen after a backup is restored?** If the sender has taken the newer files, runs
-  carry on, reuse batch numbers and send those documents again if they're given again. A response
-  about a batch that the state doesn't know is only refused. It could stop the run instead, but then
-  so would a mistyped one.
-- **Should a request's file have a checksum?** It has none, so one that's damaged in `staged/` or
-  `outgoing/` is sent as it is. The sender would have to check it.
-- **May the folder be on a disk with no journal?** Rule 6 takes it that it isn't. There, a power cut
-  can undo half of a move. If the sender takes the file before the next run, that run can't tell it
-  from one that never moved, and hands it over again. Dropping every held-up batch would close this,
-  but each would then wait for a query after any crash.
+None.
 
 ## Rules that must always hold
 1. A document whose outcome is unknown is never sent again until a status query has found that the
@@ -43,27 +11,39 @@ SPEC.md is a short brief. These were decided without the owner.
 4. A late response never undoes a later confirmed status, and an authorization is final.
 5. A document that could be sent is never passed over for a less urgent one.
 6. A crash or a second run at the same time never loses an accepted document, and never hands the
-   sender the same batch twice.
+   sender the same batch twice. This needs a journaling file system. On another, a power cut can
+   undo half of a move, and a file that the sender then takes is handed over again.
 7. A batch is never queried until the sender has had its latest request for the whole wait, so long
    as the clock is right.
 8. Once that wait is over, every document in doubt is queried.
 9. A higher revision either replaces its document or is refused aloud.
 
 ## Other rules
+- The formats are the outbox's own JSON, and a document's content is passed on unread.
+- A batch may mix kinds. If the service takes them at separate addresses, the sender splits it.
+- A document is still sent after its deadline, ahead of those that aren't late.
 - A document is as urgent as the earliest deadline among it and all that's waiting for it, however
   indirectly. Ties go by first arrival.
 - Dependencies are only those that the provider lists. None is inferred from a document's kind, and
-  an authorized cancellation doesn't change its invoice's standing.
+  an authorized cancellation doesn't change its invoice's standing. A correction, cancellation or
+  return that lists none is sent at once.
 - A dependency that isn't in the outbox, or a cycle, makes a document wait, and each run names the
   first few. A document that lists itself is malformed, as is a line with an unknown field.
 - A document leaves its batch as soon as it's authorized, rejected or not received. A batch is open
   until all of its documents have left.
+- Only `authorized` and `rejected` count as confirmed. So a late one of those overrules a later
+  query's `processing` or `not_received`.
 - "Late" goes by the request that a response answers, by batch and then by query, and never by clocks.
 - An authorization from a batch that was given up as lost still counts, unless a later request was
   rejected. If it was revised meanwhile, `status` says which revision was authorized.
+- A query's `authorized` means the revision in the batch that was asked about. So if a lost batch
+  arrives after all and its own answer never comes, `status` credits the wrong revision.
 - If the service reports several revisions as authorized, `status` names them all.
 - A run names a document as authorized in an older revision only when `status` first gains a remark
   about its revisions. The names go by arrival. A crash may lose the line, but not the remark.
+- A document is *disputed* if an earlier request turns out to have authorized it and a later one was
+  rejected, even if it has been revised or sent again since. It's queried, and neither sent nor
+  revised, until a newer answer settles it.
 - A disputed document shows as rejected, unless it's in an open batch. It's queried in its latest
   batch, and a revision that it already holds is sent once a new query finds it rejected or missing.
 - A run applies rejections, then authorizations, `processing` and `not_received`, whatever the order
@@ -84,7 +64,9 @@ SPEC.md is a short brief. These were decided without the owner.
 - A folder with a missing or unreadable state is an error, and is never taken for an empty outbox.
   `init` refuses one that has no state but has `staged/`, `blocking.json` or a request in `outgoing/`.
 - A run fails if `outgoing/` has a request that the state doesn't know, as after restoring a backup.
-  Once the sender has taken those files, an old state can't be told from the latest.
+  Once the sender has taken those files, an old state can't be told from the latest. Runs then
+  carry on and reuse batch numbers, and a response about a batch that the state lacks is only refused.
+- A request's file has no checksum, so one that's damaged in `staged/` or `outgoing/` is sent as it is.
 - The state has a checksum, which catches accidents and not forgery. A state from the first release
   has none: it's read as it is, and gets one at the next run.
 - Once this release has saved a state, earlier ones call it damaged.
