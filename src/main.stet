@@ -53,6 +53,9 @@ claim before runs.perform(_, _, untaken, _) {
   last folder.recover returned found and untaken == found.outgoing + found.held_up
 }
 
+// The clock is read after that, so that no wait starts before the sender has taken the request.
+claim before Clock.now() { folder.recover returned _ }
+
 // Nothing that the run wrote, or that a crash held up, is left out.
 claim before folder.commit(_, _, held_up, files) {
   (last folder.recover returned found and held_up == found.held_up)
@@ -106,14 +109,6 @@ fn read_input(options: RunOptions) -> runs.Input {
 }
 
 fn run(dir: Path, options: RunOptions) -> u8 {
-  // The clock is read last, so that no wait starts before the sender has taken the request.
-  claim before Clock.now() { folder.recover returned _ }
-
-  // A run that refuses anything never exits with 0.
-  claim if succeeds {
-    last runs.perform returned output and (result == 0) == output.refusals.is_empty()
-  }
-
   input = read_input(options)
   lock = folder.lock(dir)
   var outbox = folder.load(dir)
@@ -149,6 +144,9 @@ fn execute(command: Command) -> u8 {
 }
 
 fn main() -> u8 {
+  // A run that refuses anything never exits with 0.
+  claim if last runs.perform returned output and not output.refusals.is_empty() { result != 0 }
+
   command = cli.read<Command>("outbox") catch e { return cli.report(e) }
   execute(command) catch e { io.report(exit_failed, "outbox: {e}") }
 }
