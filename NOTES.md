@@ -9,7 +9,8 @@ None.
 2. Nothing is sent until every document that it depends on is authorized.
 3. No document is in two open batches.
 4. A late response never undoes a later confirmed status, and an authorization is final.
-5. A document that could be sent is never passed over for a less urgent one.
+5. No batch starts with a document while a more urgent one that may be sent is left out, and none
+   passes over a more urgent one that could share it.
 6. A crash or a second run at the same time never loses an accepted document, and never hands the
    sender the same batch twice. This needs a journaling file system. On another, a power cut can
    undo half of a move, and a file that the sender then takes is handed over again.
@@ -17,13 +18,27 @@ None.
    as the clock is right.
 8. Once that wait is over, every document in doubt is queried.
 9. A higher revision either replaces its document or is refused aloud.
+10. No new batch mixes issuers or addresses.
+11. An issuer that's held, or at its limit, gets no new batch, and never keeps another's ready
+    document back while `--max-open` leaves room.
+12. A batch keeps the issuer that it was written with, and a document that has gone in a named
+    issuer's batch keeps that issuer.
 
 ## Other rules
 - The formats are the outbox's own JSON, and a document's content is passed on unread.
-- A batch may mix kinds. If the service takes them at separate addresses, the sender splits it.
+- An `issuer` of `null` is none. The issuer with no name has its own `--max-open-per-issuer`, and
+  can't be named in `--hold` or `--issuer`.
+- An open batch counts against the issuer that it was written with, even if one of its documents has
+  another by now. So an earlier release's batches count against the issuer with no name.
+- A held issuer's open batches still count against `--max-open`, and a batch of its that a crash held
+  up is still handed over.
+- The issuer is part of the document, so giving one to a document that's already in the outbox takes
+  a higher revision.
+- A revision that leaves a named issuer is refused for that reason, whatever the document's standing.
+- `status --issuer` with ids that are all another's shows just the heading. An unknown id still fails.
 - A document is still sent after its deadline, ahead of those that aren't late.
 - A document is as urgent as the earliest deadline among it and all that's waiting for it, however
-  indirectly. Ties go by first arrival.
+  indirectly, whatever its issuer and even if that's held. Ties go by first arrival.
 - Dependencies are only those that the provider lists. None is inferred from a document's kind, and
   an authorized cancellation doesn't change its invoice's standing. A correction, cancellation or
   return that lists none is sent at once.
@@ -69,4 +84,4 @@ None.
 - A request's file has no checksum, so one that's damaged in `staged/` or `outgoing/` is sent as it is.
 - The state has a checksum, which catches accidents and not forgery. A state from the first release
   has none: it's read as it is, and gets one at the next run.
-- Once this release has saved a state, earlier ones call it damaged.
+- Once this release has saved a state, earlier ones may call it damaged.
