@@ -1,12 +1,13 @@
 // Which documents are holding up which. Dependencies may form a cycle, or name a missing document.
 import graph { Graph }
 import json { Json }
-import ./documents { Id, Kind, Ordinal }
+import ./documents { Id, Issuer, Kind, Ordinal }
 import ./outbox { Outbox }
 
 // A rejected document that others are waiting for.
 pub data Blocker {
   document: Id,
+  issuer: Issuer?,
   kind: Kind,
   revision: Ordinal,
   batch: Ordinal,
@@ -72,6 +73,7 @@ pub fn blockers(outbox: Outbox) -> List<Blocker> {
     (sent, reason) = entry.rejection() else panic("a rejected document has a rejection")
     found.push(Blocker {
       document: entry.document.id,
+      issuer: entry.document.issuer,
       kind: entry.document.kind,
       revision: sent.revision,
       batch: sent.batch,
@@ -90,6 +92,7 @@ spec fn is_as_rejected(blocker: Blocker, outbox: Outbox) -> Bool {
   outbox.entries.get(blocker.document) is some(entry)
     and entry.standing() is :rejected
     and entry.is_latest_rejection(blocker.batch, blocker.revision, blocker.reason)
+    and blocker.issuer == entry.document.issuer
     and blocker.kind == entry.document.kind
     and blocker.disputed == entry.is_disputed()
 }

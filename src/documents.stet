@@ -5,6 +5,9 @@ import json { Json }
 // The provider's name for a document, such as its access key.
 pub type Id = Text where not it.is_empty(), "can't be empty"
 
+// The customer whose document it is. Documents with none count together as one more issuer.
+pub type Issuer = Text where not it.is_empty(), "can't be empty"
+
 // Revisions, batches and queries are all numbered from 1.
 pub type Ordinal = Int where it >= 1
 
@@ -14,6 +17,7 @@ pub Kind is Json { return_note as "return" }
 
 pub data Document {
   id: Id,
+  issuer: Issuer? = none,
   kind: Kind,
   revision: Ordinal = 1,
   deadline: Moment,

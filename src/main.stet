@@ -3,7 +3,7 @@ import cli
 import error
 import io
 import system
-import ./documents { Document, Id, Ordinal }
+import ./documents { Document, Id, Issuer, Ordinal }
 import ./folder
 import ./inputs
 import ./packing
@@ -13,9 +13,10 @@ import ./runs
 
 // Keeps electronic invoices in a durable outbox until the tax service has authorized them.
 type Command =
-  | init(folder: cli.File)                   // start an empty outbox
-  | run(folder: cli.File, RunOptions)        // take in files, and write what's to be sent
-  | status(folder: cli.File, ids: List<Id>)  // show the standing of these documents, or of all
+  | init(folder: cli.File)             // start an empty outbox
+  | run(folder: cli.File, RunOptions)  // take in files, and write what's to be sent
+  // show the standing of these documents, or of all
+  | status(folder: cli.File, ids: List<Id>, StatusOptions)
 
 data RunOptions {
   documents: List<cli.File>,  // documents to add, in JSON Lines
@@ -26,7 +27,12 @@ data RunOptions {
   now: Moment?,  // act as if it were this time, such as 2027-01-08T09:00:00-03:00
 }
 
+data StatusOptions {
+  issuer: Issuer?,  // show only this issuer's documents
+}
+
 Command is cli.Cli
+StatusOptions is cli.Cli { issuer as "--issuer ISSUER" }
 
 RunOptions is cli.Cli {
   documents as "--documents FILE", responses as "--responses FILE", now as "--now TIME"
@@ -124,20 +130,29 @@ fn run(dir: Path, options: RunOptions) -> u8 {
   if output.refusals.is_empty() { 0 } else { exit_refused }
 }
 
-fn show_status(dir: Path, ids: [Id]) {
+fn show_status(dir: Path, ids: [Id], issuer: Issuer?) {
   outbox = folder.load(dir)
   for id in ids {
     if not outbox.entries.has(id) { fail error.other("the outbox has no document {id}") }
   }
 
-  io.write_stdout(reports.status(outbox, if ids.is_empty() { outbox.entries.keys() } else { ids }))
+  var shown = if ids.is_empty() { outbox.entries.keys() } else { copy ids }
+  if issuer is some(name) {
+    if not outbox.entries.any((_, entry) => entry.document.issuer == name) {
+      fail error.other("the outbox has no issuer {name}")
+    }
+
+    shown.retain(id => outbox.entries[id].document.issuer == name)
+  }
+
+  io.write_stdout(reports.status(outbox, shown))
 }
 
 fn execute(command: Command) -> u8 {
   match command {
     :init(dir) => folder.create(dir.path())
     :run(dir, options) => return run(dir.path(), options)
-    :status(dir, ids) => show_status(dir.path(), ids)
+    :status(dir, ids, options) => show_status(dir.path(), ids, options.issuer)
   }
 
   0

@@ -75,6 +75,7 @@ test "a malformed line stops the run before anything changes" with scenarios {
     ("depends_on", "depends", "2: depends isn't allowed"),
     (`["inv-1"]`, `["ret-1"]`, "can't depend on itself"),
     ("ret-1", "", "can't be empty"),
+    (`"ret-1"`, `"ret-1","issuer":""`, "issuer"),
     ("return", "receipt", "kind"),
     ("2027-01-10T12:00:00Z", "soon", "deadline"),
   )
@@ -799,5 +800,65 @@ test "with the sender down, documents are mended and their first revisions are t
 
         """,
     }
+  })
+}
+
+// Gives each of these documents an issuer.
+fn issued_by(issuer: Str, lines: Str) -> Text {
+  lines.replace(`"kind"`, "\"issuer\":\"{issuer}\",\"kind\"")
+}
+
+// Has acme's inv-1 and ret-1, Acme's inv-2 and ret-2, and inv-3 and ret-3 with no issuer, all
+// unsent.
+fn with_issuers(scene: fn()) {
+  with_outbox(() => {
+    write_file(
+      "all",
+      [
+        issued_by("acme", sale),
+        issued_by("Acme", sale.replace(`-1"`, `-2"`)),
+        sale.replace(`-1"`, `-3"`).replace(`"ret-3"`, `"ret-3","issuer":null`),
+      ].join("\n"),
+    )
+
+    expect run_command(run_at("10:00", "--documents all --max-open 0")).exit_code == 0
+    scene()
+  })
+}
+
+test "status has a column of issuers, if any document that it shows has one" with scenarios {
+  with_issuers(() => {
+    expect run_command("status box inv-3 inv-2").stdout == """
+      DOCUMENT  ISSUER  KIND     DEADLINE              STANDING  DETAIL
+      inv-3     -       invoice  2027-01-09T12:00:00Z  ready
+      inv-2     Acme    invoice  2027-01-09T12:00:00Z  ready
+
+      """
+    expect run_command("status box inv-3 ret-3").stdout.starts_with("DOCUMENT  KIND ")
+  })
+}
+
+test "status shows one issuer's documents, or those of them among the ids" with scenarios {
+  with_issuers(() => {
+    expect run_command("status box --issuer acme") == run_command("status box inv-1 ret-1")
+    expect run_command("status box inv-1 ret-2 --issuer Acme") == run_command("status box ret-2")
+    expect run_command("status box inv-3 --issuer acme")
+      == CommandResult { stdout: "DOCUMENT  KIND  DEADLINE  STANDING  DETAIL\n" }
+
+    expect run_command("status box --issuer ACME")
+      == CommandResult { exit_code: 2, stderr: "outbox: the outbox has no issuer ACME\n" }
+    expect run_command("status box inv-4 --issuer acme")
+      == CommandResult { exit_code: 2, stderr: "outbox: the outbox has no document inv-4\n" }
+  })
+}
+
+test "a blocking rejection gives its document's issuer" with scenarios {
+  with_outbox(() => {
+    write_file("sale", issued_by("acme", sale))
+    _ = run_command(run_at("10:00", "--documents sale"))
+    write_file("refused", granted.replace("authorized", "rejected"))
+    _ = run_command(run_at("10:01", "--responses refused"))
+    expect read_file("box/blocking.json") is some(listed)
+      and listed.words().list().join("").starts_with(`[{"document":"inv-1","issuer":"acme","kind"`)
   })
 }

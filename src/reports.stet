@@ -45,7 +45,7 @@ fn named(title: Str, ids: [Id]) -> Text {
   "{title}: {printf.replace_control_chars(first.join(", "))}{rest}\n"
 }
 
-// A table with a row for each of these documents.
+// A table with a row for each of these documents, and a column of issuers if any of them has one.
 pub fn status(outbox: Outbox, ids: [Id]) -> Text {
   var rows: List<List<Text>> = [["DOCUMENT", "KIND", "DEADLINE", "STANDING", "DETAIL"]]
   for id in ids {
@@ -58,6 +58,13 @@ pub fn status(outbox: Outbox, ids: [Id]) -> Text {
       standing(outbox, entry).name,
       detail(outbox, entry),
     ])
+  }
+
+  if ids.any(id => outbox.entries[id].document.issuer is not none) {
+    rows[0].insert(1, "ISSUER")
+    for at, id in ids {
+      rows[at + 1].insert(1, outbox.entries[id].document.issuer else "-")
+    }
   }
 
   unicode.format_table(rows, [])
