@@ -15,6 +15,9 @@ pub type Kind = invoice | correction | cancellation | return_note
 
 pub Kind is Json { return_note as "return" }
 
+// Where the tax service takes a document.
+pub type Address = invoices | events
+
 pub data Document {
   id: Id,
   issuer: Issuer? = none,
@@ -27,6 +30,21 @@ pub data Document {
 
 pub Document is Json
 pub Document is Bytes
+
+// What the documents of one call to the service must have in common.
+pub data Route { issuer: Issuer?, address: Address }
+
+pub fn Document.route(self) -> Route {
+  claim result.issuer == @issuer
+  claim (result.address is :events) == (@kind is :correction | :cancellation)
+
+  Route { issuer: @issuer, address: @kind.address() }
+}
+
+table Kind.address(self) -> Address {
+  :invoice or :return_note     => :invoices
+  :correction or :cancellation => :events
+}
 
 pub table Kind.label(self) -> Str {
   :invoice      => "invoice"

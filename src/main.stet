@@ -21,7 +21,7 @@ type Command =
 data RunOptions {
   documents: List<cli.File>,  // documents to add, in JSON Lines
   responses: List<cli.File>,  // the tax service's responses, in JSON Lines
-  batch_size: Ordinal = 50,  // the most documents in one batch
+  batch_size: Ordinal = 50,  // the most documents in one batch, which holds 20 events at most
   max_open: Size?,  // the most batches that may be unanswered at once. 0 holds every document
   query_after: Duration = 5m,  // how long to wait for an answer before each status query
   now: Moment?,  // act as if it were this time, such as 2027-01-08T09:00:00-03:00

@@ -224,9 +224,9 @@ test "a return is sent once its invoice is authorized" with scenarios {
     expect run_command(run_at("10:01", "--responses granted")).stdout
       == "batch 2: 1 document\n0 ready, 0 waiting, 1 unanswered, 1 authorized, 0 rejected\n"
     expect read_file("box/outgoing/batch-000002.json")
-      == `{"batch":2,"written_at":"2027-01-08T10:01:00.000Z","documents":[{"id":"ret-1",`
-        + `"kind":"return","revision":1,"deadline":"2027-01-10T12:00:00.000Z",`
-        + `"depends_on":["inv-1"],"content":"r"}]}`
+      == `{"batch":2,"address":"invoices","written_at":"2027-01-08T10:01:00.000Z",`
+        + `"documents":[{"id":"ret-1","kind":"return","revision":1,`
+        + `"deadline":"2027-01-10T12:00:00.000Z","depends_on":["inv-1"],"content":"r"}]}`
         + "\n"
     expect run_command("status box inv-1").stdout.ends_with("batch 1: 135270000000001\n")
   })
@@ -860,5 +860,45 @@ test "a blocking rejection gives its document's issuer" with scenarios {
     _ = run_command(run_at("10:01", "--responses refused"))
     expect read_file("box/blocking.json") is some(listed)
       and listed.words().list().join("").starts_with(`[{"document":"inv-1","issuer":"acme","kind"`)
+  })
+}
+
+test "a batch and its queries name their issuer, in their files and in the run's lines"
+    with scenarios {
+  with_outbox(() => {
+    write_file("sale", issued_by(`a\nb`, sale.replace("invoice", "cancellation")))
+    expect run_command(run_at("10:00", "--documents sale")).stdout
+      .starts_with("batch 1 for a\u{FFFD}b: 1 document\n")
+    expect read_file("box/outgoing/batch-000001.json")
+      == `{"batch":1,"issuer":"a\nb","address":"events","written_at":"2027-01-08T10:00:00.000Z",`
+        + `"documents":[{"id":"inv-1","issuer":"a\nb","kind":"cancellation","revision":1,`
+        + `"deadline":"2027-01-09T12:00:00.000Z","depends_on":[],"content":"<NFe/>"}]}`
+        + "\n"
+
+    _ = run_and_send("10:01")
+    expect run_command(run_at("10:06")).stdout
+      .starts_with("query 1 about batch 1 for a\u{FFFD}b: 1 document\n")
+    expect read_file("box/outgoing/query-000001-001.json")
+      == `{"batch":1,"query":1,"issuer":"a\nb","written_at":"2027-01-08T10:06:00.000Z",`
+        + `"documents":["inv-1"]}`
+        + "\n"
+  })
+}
+
+// What the last release without issuers saved, in Base64. The sender has had batch 1 since 10:00,
+// with both the invoice inv-1 and the correction cce-1.
+const state_without_issuers =
+  "b3V0Ym94IHN0YXRlIDEKgg/dq+2hAn4QEWAAHgAo3ASMZAZkRWludi0xg3MbiMb33aEHfAhTDp1FEWwIgY65"
+    + "+MVAAADgwMwEAQHghlA7FkaJS3xT2F2OucCAO2AeANDaz6FkBkFpRWludi0xAUVjY2UtMYNzG4jG992hB3wI"
+    + "Uw6dRRFsCIGOufjFQAAA4MDMBAEB4IZQOxZGiUt8U9hdjrnAVT5gHgDQ2s+hZAZBY0VjY2UtMQFDtrAhQL8O"
+    + "bg=="
+
+test "an earlier release's batch has no issuer, and is queried whole though it mixes addresses"
+    with scenarios {
+  with_outbox(() => {
+    write_file("box/state", codec.from_base64(state_without_issuers) else panic("it's Base64"))
+    expect run_command(run_at("10:05")).stdout.starts_with("query 1 about batch 1: 2 documents\n")
+    expect read_file("box/outgoing/query-000001-001.json") is some(query)
+      and not query.contains("issuer")
   })
 }

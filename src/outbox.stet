@@ -1,6 +1,6 @@
 // The outbox as a whole, and every change that a run can make to it. Nothing here uses a port.
 import bytes { Bytes }
-import ./documents { Document, Id, Ordinal }
+import ./documents { Document, Id, Issuer, Ordinal, Route }
 import ./entries { Entry, Refusal }
 import ./requests { Batch, Name, Query }
 import ./responses { Response }
@@ -11,6 +11,7 @@ pub data BatchRecord {
   // When a run first found that the sender had taken all of its requests. That starts the wait.
   taken_at: Moment? = none,
   query_count: Size = 0,
+  issuer: Issuer? = none,
 }
 
 pub BatchRecord is Bytes { removed = ["last_request_at"] }
@@ -33,6 +34,13 @@ pub type Outbox {
     every id, entry in old @entries {
       @entries.get(id) is some(kept)
         and (entry.authorization is none or kept.authorization == entry.authorization)
+    }
+  }
+
+  // A batch keeps the issuer that it was written with.
+  claim every method {
+    every i, record in old @batches {
+      @batches.get(i) is some(kept) and kept.issuer == record.issuer
     }
   }
 
@@ -116,26 +124,34 @@ pub fn Outbox.has_requested(self, name: Name) -> Bool {
 // Whether the outbox is waiting for this batch's answer about each of its documents, just as they
 // are in it.
 pub spec fn Outbox.knows_batch(self, batch: Batch) -> Bool {
-  batch.batch <= @batches.size and every document in batch.documents {
-    @entries.get(document.id) is some(entry)
-      and entry.document == document
-      and entry.open_batch() == batch.batch
-  }
+  @batches.get(batch.batch - 1) is some(record)
+    and record.issuer == batch.issuer
+    and every document in batch.documents {
+      @entries.get(document.id) is some(entry)
+        and entry.document == document
+        and entry.open_batch() == batch.batch
+    }
 }
 
 // Whether it's the latest query about its batch, and about each of its documents.
 pub spec fn Outbox.knows_query(self, query: Query) -> Bool {
-  @batches.get(query.batch - 1)?.query_count == query.query and every id in query.documents {
-    @entries.get(id) is some(entry)
-      and entry.batch_to_query() == query.batch
-      and entry.attempts.last()?.last_query == query.query
-  }
+  @batches.get(query.batch - 1) is some(record)
+    and record.query_count == query.query
+    and record.issuer == query.issuer
+    and every id in query.documents {
+      @entries.get(id) is some(entry)
+        and entry.batch_to_query() == query.batch
+        and entry.attempts.last()?.last_query == query.query
+    }
 }
 
 // Puts these documents in a new batch.
 pub fn Outbox.open_batch(edit self, ids: [Id], now: Moment) -> Batch {
   proved require every id in ids { @is_ready(id) }
   proved require ids.all_distinct(id => id)
+  proved require ids.size >= 1 and every id in ids {
+    @entries[id].document.route() == @entries[ids[0]].document.route()
+  }
 
   // The batch holds just these documents. Each was queued, with all that it needs authorized.
   claim result.documents.size == ids.size
@@ -146,9 +162,13 @@ pub fn Outbox.open_batch(edit self, ids: [Id], now: Moment) -> Batch {
       and every needed in document.depends_on { (old self).is_authorized(needed) }
   }
 
+  claim every document in result.documents {
+    document.route() == Route { issuer: result.issuer, address: result.address }
+  }
+
   // It has a new number, and is now the open batch of each of them. The rest are left alone.
   claim result.batch == (old @batches).size + 1 and result.batch == @batches.size
-  claim @batches == old @batches + [BatchRecord {}]
+  claim @batches == old @batches + [BatchRecord { issuer: result.issuer }]
   claim every id in ids { @entries.get(id)?.open_batch() == result.batch }
   claim every id in ids {
     @entries.get(id) is some(entry) and entry.is_after_sending((old @entries)[id], result.batch)
@@ -159,10 +179,11 @@ pub fn Outbox.open_batch(edit self, ids: [Id], now: Moment) -> Batch {
   }
 
   documents = ids.map(id => @entries[id].document)
-  @batches.push(BatchRecord {})
+  Route { issuer, address } = documents[0].route()
+  @batches.push(BatchRecord { issuer })
   batch = @batches.size
   for id in ids { @entries[id].send(batch) }
-  Batch { batch, written_at: now, documents }
+  Batch { batch, issuer, address, written_at: now, documents }
 }
 
 // Makes the next query about a batch, for these of its documents.
@@ -206,7 +227,7 @@ pub fn Outbox.query(edit self, batch: Ordinal, take ids: List<Id>, now: Moment) 
     @entries[id].ask(query)
   }
 
-  Query { batch, query, written_at: now, documents: ids }
+  Query { batch, query, issuer: @batches[batch - 1].issuer, written_at: now, documents: ids }
 }
 
 // Notes which batches the sender has, given every request that it hasn't taken.

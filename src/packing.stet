@@ -1,8 +1,10 @@
 // Chooses which documents go in which batch.
 import ./dependencies
-import ./documents { Id, Ordinal }
+import ./documents { Id, Ordinal, Route }
 import ./outbox { Outbox }
 import ./requests { Batch }
+
+const max_events = 20  // in one batch
 
 pub data Limits {
   batch_size: Ordinal,
@@ -12,6 +14,7 @@ pub data Limits {
 // Packs the documents that are ready into new batches, the most urgent first.
 pub fn pack(edit outbox: Outbox, limits: Limits, now: Moment) -> List<Batch> {
   claim every batch in result { 1 <= batch.documents.size <= limits.batch_size }
+  claim every batch in result { batch.is_one_call() }
 
   // Nothing that's ready is held back, except by the limit on open batches.
   claim if limits.max_open is none {
@@ -28,13 +31,27 @@ pub fn pack(edit outbox: Outbox, limits: Limits, now: Moment) -> List<Batch> {
       })
   }
 
-  // No document that's ready is passed over for a less urgent one: it's in the same batch as that
-  // one, or an earlier batch.
+  // Each batch starts with the most urgent document that's left, and is filled with the most urgent
+  // others that can share it.
+  claim if dependencies.urgencies(old outbox) returns urgencies {
+    every batch in result {
+      every id, _ in (old outbox).entries {
+        if (old outbox).is_ready(id)
+            and is_more_urgent(id, batch.documents[0].id, old outbox, urgencies) {
+          outbox.entries.get(id)?.open_batch() is some(number) and number < batch.batch
+        }
+      }
+    }
+  }
+
   claim if dependencies.urgencies(old outbox) returns urgencies {
     every batch in result {
       every sent in batch.documents {
-        every id, _ in (old outbox).entries {
-          if (old outbox).is_ready(id) and is_more_urgent(id, sent.id, old outbox, urgencies) {
+        every id, was in (old outbox).entries {
+          if (old outbox).is_ready(id)
+              and was.document.route() == sent.route()
+              and (not is_full(batch, limits)
+                or is_more_urgent(id, sent.id, old outbox, urgencies)) {
             outbox.entries.get(id)?.open_batch() is some(number) and number <= batch.batch
           }
         }
@@ -53,33 +70,42 @@ pub fn pack(edit outbox: Outbox, limits: Limits, now: Moment) -> List<Batch> {
 
   already_open = outbox.open_batches().size
   queue = ready_by_urgency(outbox)
-  var batches = List<Batch>(), start = 0
-  while start < queue.size {
-    invariant every i in start..queue.size { outbox.is_ready(queue[i]) }
-    invariant every i in 0..start { outbox.entries.get(queue[i])?.open_batch() is not none }
-    invariant outbox.batches.size == (old outbox).batches.size + batches.size
-    invariant is_packed(old outbox, outbox, batches)
-    invariant every batch in batches {
-      every sent in batch.documents {
-        any j in 0..start {
-          queue[j] == sent.id and every i in 0..j {
-            outbox.entries.get(queue[i])?.open_batch() is some(number) and number <= batch.batch
-          }
-        }
-      }
-    }
-
-    invariant every i in 0..start {
-      outbox.entries.get(queue[i])?.open_batch() is some(number) and number <= outbox.batches.size
-    }
-
+  routes = queue.map(id => outbox.entries[id].document.route())
+  var batches = List<Batch>()
+  for places in group(routes, limits.batch_size) {
     if limits.max_open is some(most) and already_open + batches.size >= most { break }
-    end = start + min(limits.batch_size, queue.size - start)
-    batches.push(outbox.open_batch(queue[start..end], now))
-    start = end
+    batches.push(outbox.open_batch(places.map(place => queue[place]), now))
   }
 
   batches
+}
+
+// Divides a queue of documents, given by their routes, into would-be batches. Each is a list of
+// places in the queue, and they're in the order of their first places.
+fn group(routes: [Route], batch_size: Ordinal) -> List<List<Size>> {
+  var groups = List<List<Size>>(), latest = Map<Route, Size>()
+  for place, route in routes {
+    if latest.get(route) is some(index) and groups[index].size < capacity(route, batch_size) {
+      groups[index].push(place)
+    } else {
+      latest[route] = groups.size
+      groups.push([place])
+    }
+  }
+
+  groups
+}
+
+fn capacity(route: Route, batch_size: Ordinal) -> Ordinal {
+  match route.address {
+    :invoices => batch_size
+    :events => min(batch_size, max_events)
+  }
+}
+
+spec fn is_full(batch: Batch, limits: Limits) -> Bool {
+  batch.documents.size == limits.batch_size
+    or (batch.address is :events and batch.documents.size == 20)
 }
 
 // Whether `after` is `before` with these batches sent, each of documents that were ready.

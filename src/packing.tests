@@ -1,3 +1,5 @@
+import random
+import ./documents { Document, Issuer, Kind }
 import ./samples { document, minute, outbox_of, response }
 
 // Packs batches of two, and returns their ids, as in "a b, c".
@@ -61,4 +63,94 @@ test "documents that depend on each other wait, and don't stop the rest" {
   expect packed(edit outbox) == "c"
   outbox.hear(response("c", 1, :authorized))
   expect packed(edit outbox) == ""
+}
+
+fn issued(issuer: Issuer?, id: Id, due: Int, kind: Kind = :invoice) -> Document {
+  Document { ..document(id, due), issuer, kind }
+}
+
+test "a batch has one issuer and address, and a less urgent document may ride along" {
+  var outbox = outbox_of([
+    issued("acme", "a3", 9),
+    issued("acme", "a2", 8, :return_note),
+    issued("acme", "a1", 1),
+    issued("Acme", "b1", 2),
+    issued("acme", "ac", 3, :correction),
+    issued(none, "n1", 4),
+    issued("acme", "ax", 5, :cancellation),
+  ])
+
+  expect packed(edit outbox) == "a1 a2, b1, ac ax, n1, a3"
+}
+
+test "an events batch holds 20 at most, or the batch size if that's less" {
+  (batch_size, sizes) = each((50, "21 20 1"), (21, "21 20 1"), (20, "20 20 1 1"), (19, "19 19 2 2"))
+  var outbox = Outbox()
+  for i in 0..21 {
+    outbox.add(issued("acme", "i{i}", i))
+    outbox.add(issued("acme", "e{i}", i, :correction))
+  }
+
+  batches = pack(edit outbox, Limits { batch_size }, minute(50))
+  expect batches.map(batch => "{batch.documents.size}").join(" ") == sizes
+}
+
+test "dependencies and their urgency cross issuers" {
+  var outbox = outbox_of([
+    issued("beta", "other", 5),
+    issued("acme", "needed", 9),
+    Document { ..issued("gama", "urgent", 1), depends_on: ["needed"] },
+  ])
+
+  expect packed(edit outbox) == "needed, other"
+  outbox.hear(response("needed", 1, :authorized))
+  expect packed(edit outbox) == "urgent"
+}
+
+const issuers: List<Issuer?> = [none, "acme", "beta"]
+
+fn is_event(kind: Kind) -> Bool { kind is :correction | :cancellation }
+
+// The plain way, in the words of the requirements: one batch at a time, from all that's left.
+fn pack_plainly(edit outbox: Outbox, limits: Limits) -> List<Batch> {
+  var batches = List<Batch>()
+  while limits.max_open is none or outbox.open_batches().size < (limits.max_open else 0) {
+    urgencies = dependencies.urgencies(outbox)
+    left = List
+      .filled_by(outbox.entries.size, at => at)
+      .sorted_by(at => (urgencies[at], at))
+      .map(at => outbox.entries.value_at(at).document)
+      .filter(one => outbox.is_ready(one.id))
+    first = left.first() else break
+    sharing = left.filter(one => {
+      one.issuer == first.issuer and is_event(one.kind) == is_event(first.kind)
+    })
+
+    most = if is_event(first.kind) { min(limits.batch_size, 20) } else { limits.batch_size }
+    batches.push(outbox.open_batch(sharing.first_items(most).map(one => one.id), minute(0)))
+  }
+
+  batches
+}
+
+test "over several runs, the batches are those that the plain way makes" (seed: u64) {
+  var rng = random.new(seed), outbox = Outbox()
+  for _ in 0..5 {
+    for _ in 0..rng.below(12) {
+      count = outbox.entries.size
+      var one = issued(issuers[rng.below(3)], "d{count}", rng.below(4), Kind.all[rng.below(4)])
+      if count > 0 and rng.below(4) == 0 { one.depends_on = ["d{rng.below(count)}"] }
+      outbox.add(one)
+    }
+
+    max_open: Size? = if rng.below(2) == 0 { none } else { rng.below(8) }
+    limits = Limits { batch_size: 1 + rng.below(3), max_open }
+    var plain = copy outbox
+    expect pack(edit outbox, limits, minute(0)) == pack_plainly(edit plain, limits)
+
+    for id in outbox.entries.keys() {
+      batch = outbox.entries[id].open_batch() else continue
+      if rng.below(2) == 0 { outbox.hear(response(id, batch, :authorized)) }
+    }
+  }
 }

@@ -3,7 +3,7 @@ import printf
 import time
 import unicode
 import ./dependencies
-import ./documents { Id }
+import ./documents { Id, Issuer }
 import ./entries { Entry }
 import ./outbox { Outbox }
 import ./runs
@@ -15,12 +15,13 @@ type ShownStanding = ready | waiting | unanswered | authorized | rejected
 pub fn summary(outbox: Outbox, output: runs.Output, outgoing_count: Size) -> Text {
   var text = ""
   for batch in output.batches {
-    text += "batch {batch.batch}: {batch.documents.size.with_noun("document", "documents")}\n"
+    count = batch.documents.size.with_noun("document", "documents")
+    text += "{batch_name(batch.batch, batch.issuer)}: {count}\n"
   }
 
   for query in output.queries {
     count = query.documents.size.with_noun("document", "documents")
-    text += "query {query.query} about batch {query.batch}: {count}\n"
+    text += "query {query.query} about {batch_name(query.batch, query.issuer)}: {count}\n"
   }
 
   if outgoing_count > 0 {
@@ -35,6 +36,11 @@ pub fn summary(outbox: Outbox, output: runs.Output, outgoing_count: Size) -> Tex
   shown = outbox.entries.map((_, entry) => standing(outbox, entry))
   counts = ShownStanding.all.map(kind => "{shown.count(each => each == kind)} {kind.name}")
   "{text}{counts.join(", ")}\n"
+}
+
+fn batch_name(batch: Int, issuer: Issuer?) -> Text {
+  name = issuer else return "batch {batch}"
+  "batch {batch} for {printf.replace_control_chars(name)}"
 }
 
 // A line that names the first few of these documents, or nothing if there are none.

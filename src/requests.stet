@@ -1,11 +1,33 @@
 // What a run hands to the sender, for the tax service.
 import json { Json }
-import ./documents { Document, Id, Ordinal }
+import ./documents { Address, Document, Id, Issuer, Ordinal }
 
-pub data Batch { batch: Ordinal, written_at: Moment, documents: List<Document> }
+pub data Batch {
+  batch: Ordinal,
+  issuer: Issuer?,
+  address: Address,
+  written_at: Moment,
+  documents: List<Document>,
+}
 
 // Asks what became of these documents of a batch. Each batch's queries are numbered from 1.
-pub data Query { batch: Ordinal, query: Ordinal, written_at: Moment, documents: List<Id> }
+pub data Query {
+  batch: Ordinal,
+  query: Ordinal,
+  issuer: Issuer?,  // the batch's, whatever its documents have by now
+  written_at: Moment,
+  documents: List<Id>,
+}
+
+// Whether the service takes all of its documents in one call, for its issuer and at its address.
+pub spec fn Batch.is_one_call(self) -> Bool {
+  (@address is :invoices or @documents.size <= 20) and every document in @documents {
+    document.issuer == @issuer and match document.kind {
+      :invoice | :return_note => @address is :invoices
+      :correction | :cancellation => @address is :events
+    }
+  }
+}
 
 pub Batch is Json
 pub Query is Json

@@ -51,6 +51,10 @@ pub fn perform(edit outbox: Outbox, input: Input, untaken: [Name], now: Moment) 
       and 1 <= batch.documents.size <= input.limits.batch_size
   }
 
+  // No batch mixes issuers or addresses, and an earlier one keeps its issuer.
+  claim every batch in result.batches { batch.is_one_call() }
+  claim every i, record in (old outbox).batches { outbox.batches[i].issuer == record.issuer }
+
   // Nothing is sent before its dependencies are authorized, or while its outcome is unknown.
   claim every batch in result.batches {
     every document in batch.documents {
