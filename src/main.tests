@@ -902,3 +902,58 @@ test "an earlier release's batch has no issuer, and is queried whole though it m
       and not query.contains("issuer")
   })
 }
+
+// The invoice inv-1, in this revision and with this issuer.
+fn reissued(revision: Int, issuer: Str?) -> Text {
+  line = sale.lines()[0].replace(`"content"`, "\"revision\":{revision},\"content\"")
+  if issuer is some(name) { issued_by(name, line) } else { line }
+}
+
+test "once a document has gone in a named issuer's batch, a revision must keep that issuer"
+    with scenarios {
+  with_outbox(() => {
+    write_file("first", reissued(1, "beta") + "\n" + reissued(2, "acme"))
+    expect run_and_send("10:00", "--documents first").stdout.starts_with("batch 1 for acme: ")
+    _ = run_and_send("10:05")
+
+    outcome = each("rejected", "not_received")
+    write_file("answer", granted.replace(`"authorized"`, "\"{outcome}\",\"query\":1"))
+    write_file("moved", reissued(4, each<Str?>("beta", none)))
+    result = run_command(run_at("10:06", "--responses answer --documents moved --max-open 0"))
+    expect result.exit_code == 1
+    expect result.stderr
+      == "outbox: refused document inv-1: "
+        + "it has gone in its issuer's batch, so a revision must keep that issuer\n"
+
+    // The earlier revision, which was beta's, changes nothing.
+    write_file("mended", reissued(3, "acme"))
+    result_after = run_command(run_at("10:07", "--documents mended --documents first"))
+    expect result_after.exit_code == 0 and result_after.stdout.starts_with("batch 2 for acme: ")
+  })
+}
+
+// inv-1 was given up as lost in batch 1, which has no issuer, and was then revised to be beta's and
+// acme's. Before it was sent again, a later query found it, so batch 1 is open again.
+fn with_reopened_batch(scene: fn()) {
+  with_outbox(() => {
+    write_file("first", reissued(1, none))
+    _ = run_and_send("10:00", "--documents first")
+    for time in ["10:05", "10:10"] { _ = run_and_send(time) }
+
+    write_file("lost", `{"document":"inv-1","batch":1,"query":1,"outcome":"not_received"}`)
+    write_file("moved", reissued(2, "beta") + "\n" + reissued(3, "acme"))
+    expect run_and_send("10:11", "--responses lost --documents moved --max-open 0").exit_code == 0
+    write_file("found", `{"document":"inv-1","batch":1,"query":2,"outcome":"processing"}`)
+    expect run_and_send("10:12", "--responses found").exit_code == 0
+    scene()
+  })
+}
+
+test "a batch with no issuer has none, even once its document has been given one" with scenarios {
+  with_reopened_batch(() => {
+    expect run_command("status box --issuer acme").stdout.ends_with("batch 1: 2 queries so far\n")
+    expect run_command(run_at("10:15")).stdout.starts_with("query 3 about batch 1: 1 document\n")
+    expect read_file("box/outgoing/query-000001-003.json") is some(query)
+      and not query.contains("issuer")
+  })
+}

@@ -29,6 +29,13 @@ pub type Outbox {
     }
   }
 
+  // A document that has gone in a named issuer's batch has that issuer for good.
+  claim every _, entry in @entries {
+    every sent in entry.attempts {
+      if @batches.get(sent.batch - 1)?.issuer is some(issuer) { entry.document.issuer == issuer }
+    }
+  }
+
   // No document is ever dropped, and none loses its authorization.
   claim every method {
     every id, entry in old @entries {
@@ -67,8 +74,22 @@ pub fn Outbox.add(edit self, take document: Document) {
         or (entry.document.revision == (old document).revision and entry.authorization is not none))
   }
 
+  if @entries.get(document.id) is some(entry)
+      and document.revision > entry.document.revision
+      and document.issuer != entry.document.issuer
+      and entry.attempts.any(sent => @batches[sent.batch - 1].issuer is not none) {
+    fail Refusal.other_issuer
+  }
+
   if edit @entries.get(document.id) is some(entry) { return entry.revise(document) }
   @entries.put(document.id, Entry(document))
+}
+
+// Whether the document has gone in a named issuer's batch, and this revision has another or none.
+pub spec fn Outbox.leaves_issuer(self, revised: Document) -> Bool {
+  @entries.get(revised.id) is some(entry) and any sent in entry.attempts {
+    @batches.get(sent.batch - 1)?.issuer is some(issuer) and revised.issuer != issuer
+  }
 }
 
 pub fn Outbox.hear(edit self, response: Response) {

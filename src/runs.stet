@@ -91,13 +91,14 @@ pub fn perform(edit outbox: Outbox, input: Input, untaken: [Name], now: Moment) 
     is_taken_or_refused(document, old outbox, outbox, result.refusals)
   }
 
-  // A document only stays at a lower revision if it's authorized, or an earlier run's batch is in
-  // doubt.
+  // A document only stays at a lower revision if it's authorized, if an earlier run's batch is in
+  // doubt, or if the revision would leave an issuer whose batch it has gone in.
   claim every document in input.documents {
     outbox.entries.get(document.id) is some(after)
       and (after.document.revision >= document.revision
         or after.authorization is not none
-        or (after.batch_to_query() is some(batch) and batch <= (old outbox).batches.size))
+        or (after.batch_to_query() is some(batch) and batch <= (old outbox).batches.size)
+        or (old outbox).leaves_issuer(document))
   }
 
   // Nothing that's ready is held back, except by the limit on open batches.
@@ -277,7 +278,8 @@ fn take_documents(edit outbox: Outbox, given: [Document]) -> List<Text> {
     outbox.entries.get(document.id) is some(after)
       and (after.document.revision >= document.revision
         or after.authorization is not none
-        or after.batch_to_query() is not none)
+        or after.batch_to_query() is not none
+        or (old outbox).leaves_issuer(document))
   }
 
   var refusals = List<Text>()
@@ -291,7 +293,8 @@ fn take_documents(edit outbox: Outbox, given: [Document]) -> List<Text> {
       outbox.entries.get(done.id) is some(entry)
         and (entry.document.revision >= done.revision
           or entry.authorization is not none
-          or entry.batch_to_query() is not none)
+          or entry.batch_to_query() is not none
+          or (old outbox).leaves_issuer(done))
     }
 
     outbox.add(document) catch e { refusals.push(refusal_line(document.id, e)) }
