@@ -23,6 +23,8 @@ data RunOptions {
   responses: List<cli.File>,  // the tax service's responses, in JSON Lines
   batch_size: Ordinal = 50,  // the most documents in one batch, which holds 20 events at most
   max_open: Size?,  // the most batches that may be unanswered at once. 0 holds every document
+  max_open_per_issuer: Size?,  // the same, for each issuer
+  hold: List<Issuer>,  // give this issuer no new batch in this run
   query_after: Duration = 5m,  // how long to wait for an answer before each status query
   now: Moment?,  // act as if it were this time, such as 2027-01-08T09:00:00-03:00
 }
@@ -35,7 +37,10 @@ Command is cli.Cli
 StatusOptions is cli.Cli { issuer as "--issuer ISSUER" }
 
 RunOptions is cli.Cli {
-  documents as "--documents FILE", responses as "--responses FILE", now as "--now TIME"
+  documents as "--documents FILE",
+  responses as "--responses FILE",
+  hold as "--hold ISSUER",
+  now as "--now TIME"
 }
 
 // The sender gets nothing that the outbox could forget having sent.
@@ -109,7 +114,12 @@ fn read_input(options: RunOptions) -> runs.Input {
   runs.Input {
     documents: options.documents.flat_map(file => inputs.read_lines<Document>(file.path())),
     responses: options.responses.flat_map(file => inputs.read_lines<Response>(file.path())),
-    limits: packing.Limits { batch_size: options.batch_size, max_open: options.max_open },
+    limits: packing.Limits {
+      batch_size: options.batch_size,
+      max_open: options.max_open,
+      max_open_per_issuer: options.max_open_per_issuer,
+      held: options.hold,
+    },
     query_after: options.query_after,
   }
 }

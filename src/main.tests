@@ -957,3 +957,48 @@ test "a batch with no issuer has none, even once its document has been given one
       and not query.contains("issuer")
   })
 }
+
+test "an issuer at its limit gets no batch at either address, and the others go on" with scenarios {
+  with_issuers(() => {
+    write_file(
+      "event",
+      issued_by("acme", sale.replace(`-1"`, `-4"`).replace("invoice", "correction")),
+    )
+    limited = "--max-open-per-issuer 1"
+    expect run_and_send("10:00", "--documents event {limited}").stdout.lines().first_items(3)
+      == ["batch 1 for acme: 1 document", "batch 2 for Acme: 1 document", "batch 3: 1 document"]
+    expect not run_and_send("10:01", limited).stdout.contains("batch")
+
+    // The answer makes room for one more.
+    expect run_command(run_at("10:02", "--responses granted {limited}")).stdout
+      .starts_with("batch 4 for acme: 1 document\n")
+    expect outgoing() == ["batch-000004.json"]
+  })
+}
+
+test "an open batch counts against the issuer that it was written with" with scenarios {
+  with_reopened_batch(() => {
+    write_file(
+      "more",
+      sale.replace("-1", "-2") + "\n" + issued_by("acme", sale.replace("-1", "-3")),
+    )
+    expect run_command(run_at("10:13", "--documents more --max-open-per-issuer 1")).stdout
+      .starts_with("batch 2 for acme: 1 document\n")
+    expect outgoing() == ["batch-000002.json"]
+  })
+}
+
+test "a held issuer gets no batch in that run, and all else goes on for it" with scenarios {
+  with_outbox(() => {
+    write_file("first", issued_by("acme", sale + "\n" + sale.replace("-1", "-2")))
+    _ = run_and_send("10:00", "--documents first")
+
+    write_file("more", issued_by("acme", sale.replace("-1", "-3")))
+    options = "--documents more --responses granted --hold zeta --hold acme"
+    result = run_and_send("10:05", options)
+    expect result.exit_code == 0
+    expect result.stdout.starts_with("query 1 about batch 1 for acme: 1 document\n")
+    expect result.stdout.ends_with("2 ready, 2 waiting, 1 unanswered, 1 authorized, 0 rejected\n")
+    expect run_command(run_at("10:06")).stdout.starts_with("batch 2 for acme: 2 documents\n")
+  })
+}

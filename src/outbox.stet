@@ -137,6 +137,20 @@ pub fn Outbox.open_batches(self) -> Set<Ordinal> {
   Set.of(@entries.filter_map((_, entry) => entry.open_batch()))
 }
 
+// How many of the open batches each issuer has.
+pub fn Outbox.open_counts(self) -> Map<Issuer?, Int> {
+  claim every issuer: Issuer? { (result.get(issuer) else 0) == @open_count(issuer) }
+
+  var counts = Map<Issuer?, Int>()
+  for batch in @open_batches().keys() { counts.increment(@batches[batch - 1].issuer) }
+  counts
+}
+
+// It goes by the issuer that each batch was written with.
+pub spec fn Outbox.open_count(self, issuer: Issuer?) -> Int {
+  @open_batches().keys().count(batch => @batches.get(batch - 1)?.issuer == issuer)
+}
+
 // Whether some run has made this request.
 pub fn Outbox.has_requested(self, name: Name) -> Bool {
   @batches.get(name.batch - 1) is some(record) and name.query <= record.query_count

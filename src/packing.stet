@@ -1,6 +1,6 @@
 // Chooses which documents go in which batch.
 import ./dependencies
-import ./documents { Id, Ordinal, Route }
+import ./documents { Id, Issuer, Ordinal, Route }
 import ./outbox { Outbox }
 import ./requests { Batch }
 
@@ -9,6 +9,8 @@ const max_events = 20  // in one batch
 pub data Limits {
   batch_size: Ordinal,
   max_open: Size? = none,  // how many batches may be unanswered at once
+  max_open_per_issuer: Size? = none,
+  held: List<Issuer> = [],
 }
 
 // Packs the documents that are ready into new batches, the most urgent first.
@@ -16,29 +18,31 @@ pub fn pack(edit outbox: Outbox, limits: Limits, now: Moment) -> List<Batch> {
   claim every batch in result { 1 <= batch.documents.size <= limits.batch_size }
   claim every batch in result { batch.is_one_call() }
 
-  // Nothing that's ready is held back, except by the limit on open batches.
-  claim if limits.max_open is none {
-    every id, _ in (old outbox).entries {
-      if (old outbox).is_ready(id) { outbox.entries.get(id)?.open_batch() is not none }
-    }
-  }
-
+  // No batch is made beyond the limit on open batches, or for an issuer that's held or at its own.
   claim if limits.max_open is some(most) {
-    room = max(most - (old outbox).open_batches().size, 0)
-    result.size <= room
-      and (result.size == room or every id, _ in (old outbox).entries {
-        if (old outbox).is_ready(id) { outbox.entries.get(id)?.open_batch() is not none }
-      })
+    result.size <= max(most - (old outbox).open_batches().size, 0)
   }
 
-  // Each batch starts with the most urgent document that's left, and is filled with the most urgent
-  // others that can share it.
+  claim every i, batch in result { not is_barred(batch.issuer, limits, old outbox, result[..i]) }
+
+  // Nothing else holds back a document that's ready. So one issuer's bar doesn't stop another.
+  claim (limits.max_open is some(most) and (old outbox).open_batches().size + result.size >= most)
+    or every id, was in (old outbox).entries {
+      if (old outbox).is_ready(id) {
+        outbox.entries.get(id)?.open_batch() is not none
+          or is_barred(was.document.issuer, limits, old outbox, result)
+      }
+    }
+
+  // Each batch starts with the most urgent document that may be sent, and is filled with the most
+  // urgent others that can share it.
   claim if dependencies.urgencies(old outbox) returns urgencies {
-    every batch in result {
-      every id, _ in (old outbox).entries {
+    every i, batch in result {
+      every id, was in (old outbox).entries {
         if (old outbox).is_ready(id)
             and is_more_urgent(id, batch.documents[0].id, old outbox, urgencies) {
-          outbox.entries.get(id)?.open_batch() is some(number) and number < batch.batch
+          (outbox.entries.get(id)?.open_batch() is some(number) and number < batch.batch)
+            or is_barred(was.document.issuer, limits, old outbox, result[..i])
         }
       }
     }
@@ -71,10 +75,18 @@ pub fn pack(edit outbox: Outbox, limits: Limits, now: Moment) -> List<Batch> {
   already_open = outbox.open_batches().size
   queue = ready_by_urgency(outbox)
   routes = queue.map(id => outbox.entries[id].document.route())
-  var batches = List<Batch>()
+  held = Set.of(limits.held)
+  var batches = List<Batch>(), open_counts = outbox.open_counts()
   for places in group(routes, limits.batch_size) {
     if limits.max_open is some(most) and already_open + batches.size >= most { break }
+    issuer = routes[places[0]].issuer
+    if issuer is some(name) and held.has(name) { continue }
+    if limits.max_open_per_issuer is some(most) and (open_counts.get(issuer) else 0) >= most {
+      continue
+    }
+
     batches.push(outbox.open_batch(places.map(place => queue[place]), now))
+    open_counts.increment(issuer)
   }
 
   batches
@@ -101,6 +113,14 @@ fn capacity(route: Route, batch_size: Ordinal) -> Ordinal {
     :invoices => batch_size
     :events => min(batch_size, max_events)
   }
+}
+
+// Whether the issuer is held, or is at its limit once a run that found `before` has made these
+// batches.
+pub spec fn is_barred(issuer: Issuer?, limits: Limits, before: Outbox, made: [Batch]) -> Bool {
+  (issuer is some(name) and limits.held.has(name))
+    or (limits.max_open_per_issuer is some(most)
+      and before.open_count(issuer) + made.count(batch => batch.issuer == issuer) >= most)
 }
 
 spec fn is_full(batch: Batch, limits: Limits) -> Bool {

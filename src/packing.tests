@@ -111,16 +111,23 @@ const issuers: List<Issuer?> = [none, "acme", "beta"]
 
 fn is_event(kind: Kind) -> Bool { kind is :correction | :cancellation }
 
+fn may_have_batch(outbox: Outbox, limits: Limits, issuer: Issuer?) -> Bool {
+  open = outbox.open_batches().keys().map(batch => outbox.batches[batch - 1].issuer)
+  not limits.held.any(name => issuer == name)
+    and not (limits.max_open is some(most) and open.size >= most)
+    and not (limits.max_open_per_issuer is some(most) and open.count(one => one == issuer) >= most)
+}
+
 // The plain way, in the words of the requirements: one batch at a time, from all that's left.
 fn pack_plainly(edit outbox: Outbox, limits: Limits) -> List<Batch> {
   var batches = List<Batch>()
-  while limits.max_open is none or outbox.open_batches().size < (limits.max_open else 0) {
+  loop {
     urgencies = dependencies.urgencies(outbox)
     left = List
       .filled_by(outbox.entries.size, at => at)
       .sorted_by(at => (urgencies[at], at))
       .map(at => outbox.entries.value_at(at).document)
-      .filter(one => outbox.is_ready(one.id))
+      .filter(one => outbox.is_ready(one.id) and may_have_batch(outbox, limits, one.issuer))
     first = left.first() else break
     sharing = left.filter(one => {
       one.issuer == first.issuer and is_event(one.kind) == is_event(first.kind)
@@ -144,7 +151,12 @@ test "over several runs, the batches are those that the plain way makes" (seed: 
     }
 
     max_open: Size? = if rng.below(2) == 0 { none } else { rng.below(8) }
-    limits = Limits { batch_size: 1 + rng.below(3), max_open }
+    var limits = Limits { batch_size: 1 + rng.below(3), max_open }
+    if rng.below(2) == 0 { limits.max_open_per_issuer = rng.below(4) }
+    for name in ["acme", "beta", "unknown"] {
+      if rng.below(4) == 0 { limits.held.push(name) }
+    }
+
     var plain = copy outbox
     expect pack(edit outbox, limits, minute(0)) == pack_plainly(edit plain, limits)
 

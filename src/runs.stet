@@ -65,7 +65,7 @@ pub fn perform(edit outbox: Outbox, input: Input, untaken: [Name], now: Moment) 
     }
   }
 
-  // So `pack`'s claims about urgency and the limit on open batches hold for the run.
+  // So `pack`'s claims about urgency and the limits on open batches hold for the run.
   claim any packing.pack(_, limits, _) returned packed {
     limits == input.limits and result.batches == packed
   }
@@ -101,9 +101,17 @@ pub fn perform(edit outbox: Outbox, input: Input, untaken: [Name], now: Moment) 
         or (old outbox).leaves_issuer(document))
   }
 
-  // Nothing that's ready is held back, except by the limit on open batches.
-  claim if input.limits.max_open is none {
-    every id, _ in outbox.entries { not outbox.is_ready(id) }
+  // With no limit on open batches, just the held issuers' documents are held back.
+  claim every batch in result.batches {
+    if batch.issuer is some(name) { not input.limits.held.has(name) }
+  }
+
+  claim if input.limits.max_open is none and input.limits.max_open_per_issuer is none {
+    every id, entry in outbox.entries {
+      if outbox.is_ready(id) {
+        entry.document.issuer is some(name) and input.limits.held.has(name)
+      }
+    }
   }
 
   // Each query has a new number, and a document counts as queried only if one of them names it.
