@@ -1002,3 +1002,45 @@ test "a held issuer gets no batch in that run, and all else goes on for it" with
     expect run_command(run_at("10:06")).stdout.starts_with("batch 2 for acme: 2 documents\n")
   })
 }
+
+// A line of input for a document that's due at noon on this day of January.
+fn document_line(id: Str, issuer: Str?, kind: Str, day: Int, more: Str = "") -> Text {
+  line =
+    "\{\"id\":\"{id}\",\"kind\":\"{kind}\",\"deadline\":\"2027-01-{day.zero_pad(2)}T12:00:00Z\","
+      + "{more}\"content\":\"<{id}/>\"}\n"
+  if issuer is some(name) { issued_by(name, line) } else { line }
+}
+
+test "a run names the issuers that it held back, by their most urgent ready documents"
+    with scenarios {
+  with_outbox(() => {
+    write_file(
+      "many",
+      [
+        document_line("a", "last", "invoice", 25),
+        document_line("b", none, "invoice", 10),
+        document_line("c", "z", "invoice", 13),
+        document_line("d", "y", "correction", 13),
+        document_line("e", "needed", "invoice", 30),
+        document_line("f", "waiting", "return", 11, `"depends_on":["e","gone"],`),
+        document_line("g", "twice", "invoice", 29),
+        document_line("h", "twice", "invoice", 12),
+        document_line("i", "x", "invoice", 14),
+      ].join(""),
+    )
+
+    expect_run("10:00", "--documents many {each("--max-open 0", "--max-open-per-issuer 0")}", [
+      "needed, but not in the outbox: gone",
+      "issuers held back: needed, twice, z, y, x and 1 more",
+      "8 ready, 1 waiting, 0 unanswered, 0 authorized, 0 rejected",
+    ])
+
+    expect_run("10:01", "--hold last --hold z --hold y --hold needed --hold twice", [
+      "batch 1: 1 document",
+      "batch 2 for x: 1 document",
+      "needed, but not in the outbox: gone",
+      "issuers held back: needed, twice, z, y, last",
+      "6 ready, 1 waiting, 2 unanswered, 0 authorized, 0 rejected",
+    ])
+  })
+}

@@ -152,6 +152,23 @@ spec fn is_more_urgent(id: Id, than: Id, outbox: Outbox, urgencies: [Moment]) ->
     and due < other_due
 }
 
+// The named issuers that have a ready document, in the order of their most urgent ones.
+pub fn issuers_held_back(outbox: Outbox) -> List<Issuer> {
+  claim every issuer: Issuer {
+    result.has(issuer)
+      == any id, entry in outbox.entries { outbox.is_ready(id) and entry.document.issuer == issuer }
+  }
+
+  // Most runs hold nothing back, and needn't work out the urgencies again.
+  if not outbox.entries.any(
+    (id, entry) => entry.document.issuer is not none and outbox.is_ready(id)
+  ) {
+    return []
+  }
+
+  Set.of(ready_by_urgency(outbox).filter_map(id => outbox.entries[id].document.issuer)).keys()
+}
+
 // Documents that are equally urgent stay in the order of their arrival.
 fn ready_by_urgency(outbox: Outbox) -> List<Id> {
   claim every id in result { outbox.is_ready(id) }

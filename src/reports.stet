@@ -6,6 +6,7 @@ import ./dependencies
 import ./documents { Id, Issuer }
 import ./entries { Entry }
 import ./outbox { Outbox }
+import ./packing
 import ./runs
 
 // A standing, with the queued documents split by whether their dependencies are authorized.
@@ -32,6 +33,7 @@ pub fn summary(outbox: Outbox, output: runs.Output, outgoing_count: Size) -> Tex
   text += named("blocking rejections", output.blockers.map(blocker => blocker.document))
   text += named("needed, but not in the outbox", dependencies.missing(outbox))
   text += named("in a cycle of dependencies", dependencies.on_cycles(outbox))
+  text += named("issuers held back", packing.issuers_held_back(outbox))
 
   shown = outbox.entries.map((_, entry) => standing(outbox, entry))
   counts = ShownStanding.all.map(kind => "{shown.count(each => each == kind)} {kind.name}")
@@ -43,11 +45,11 @@ fn batch_name(batch: Int, issuer: Issuer?) -> Text {
   "batch {batch} for {printf.replace_control_chars(name)}"
 }
 
-// A line that names the first few of these documents, or nothing if there are none.
-fn named(title: Str, ids: [Id]) -> Text {
-  if ids.is_empty() { return "" }
-  first = ids.first_items(5)
-  rest = if first.size < ids.size { " and {ids.size - first.size} more" } else { "" }
+// A line that names the first few of these documents or issuers, or nothing if there are none.
+fn named(title: Str, names: [Text]) -> Text {
+  if names.is_empty() { return "" }
+  first = names.first_items(5)
+  rest = if first.size < names.size { " and {names.size - first.size} more" } else { "" }
   "{title}: {printf.replace_control_chars(first.join(", "))}{rest}\n"
 }
 
