@@ -1044,3 +1044,116 @@ test "a run names the issuers that it held back, by their most urgent ready docu
     ])
   })
 }
+
+fn write_documents(lines: [Text]) { write_file("documents", lines.join("")) }
+
+fn waiting_batch(number: Int) -> Batch {
+  path = "box/outgoing/{Name { batch: number }.file_name()}"
+  json.decode<Batch>(read_file(path) else panic("the batch is missing"))
+}
+
+test "with the sender down, several customers' documents are limited, held and revised"
+    with scenarios {
+  with_outbox(() => {
+    write_documents([
+      document_line("a1", "acme", "invoice", 13),
+      document_line("b1", "beta", "invoice", 20),
+      document_line("a2", "acme", "return", 10),
+      document_line("a3", "acme", "invoice", 14),
+      document_line("ac", "acme", "correction", 11),
+      document_line("n1", none, "invoice", 15),
+      document_line("bc", "beta", "cancellation", 9, `"depends_on":["b1"],`),
+      document_line("gr", "gama", "return", 18, `"depends_on":["a1"],`),
+    ])
+    expect_run("10:02", "--documents documents --batch-size 2 --max-open 2", [
+      "batch 1 for beta: 1 document",
+      "batch 2 for acme: 2 documents",
+      "issuers held back: acme",
+      "3 ready, 2 waiting, 3 unanswered, 0 authorized, 0 rejected",
+    ])
+
+    write_documents([document_line("nc", none, "correction", 16)])
+    expect_run("10:03", "--documents documents --max-open-per-issuer 2", [
+      "batch 3 for acme: 1 document",
+      "batch 4: 1 document",
+      "batch 5: 1 document",
+      "not yet taken by the sender: 2 files",
+      "issuers held back: acme",
+      "1 ready, 2 waiting, 6 unanswered, 0 authorized, 0 rejected",
+    ])
+    expect waiting_batch(2) is Batch { issuer: some("acme"), address: :invoices, .. }
+    expect waiting_batch(3) is Batch { issuer: some("acme"), address: :events, .. }
+    expect waiting_batch(4) is Batch { issuer: none, address: :invoices, .. }
+
+    write_documents([
+      document_line("a1", "beta", "invoice", 13, `"revision":2,`),
+      document_line("a3", "gama", "invoice", 14, `"revision":2,`),
+      document_line("a4", "acme", "invoice", 12),
+      document_line("n1", "gama", "invoice", 15, `"revision":2,`),
+    ])
+    write_file(
+      "responses",
+      """
+        \{"document":"b1","batch":1,"outcome":"authorized","detail":"135270000000001"}
+        \{"document":"a2","batch":2,"outcome":"authorized","detail":"135270000000002"}
+        \{"document":"a1","batch":2,"outcome":"rejected","detail":"bad CFOP"}
+        \{"document":"n1","batch":4,"outcome":"rejected","detail":"no issuer"}
+
+        """,
+    )
+    holds = "--hold acme --hold beta --hold zeta"
+    result = run_command(run_at("10:04", "--documents documents --responses responses {holds}"))
+    expect result.exit_code == 1 and result.stderr.starts_with("outbox: refused document a1: ")
+    expect result.stdout == """
+      batch 6 for gama: 2 documents
+      not yet taken by the sender: 5 files
+      blocking rejections: a1
+      issuers held back: beta, acme
+      2 ready, 1 waiting, 4 unanswered, 2 authorized, 1 rejected
+
+      """
+
+    listed = read_file("box/blocking.json") else panic("a run writes it")
+    expect json.decode<List<dependencies.Blocker>>(listed)
+      is [dependencies.Blocker { document: "a1", issuer: some("acme"), .. }]
+    expect run_command("status box") == CommandResult {
+      stdout: """
+        DOCUMENT  ISSUER  KIND          DEADLINE              STANDING    DETAIL
+        a1        acme    invoice       2027-01-13T12:00:00Z  rejected    batch 2: bad CFOP
+        b1        beta    invoice       2027-01-20T12:00:00Z  authorized  batch 1: 135270000000001
+        a2        acme    return        2027-01-10T12:00:00Z  authorized  batch 2: 135270000000002
+        a3        gama    invoice       2027-01-14T12:00:00Z  unanswered  batch 6
+        ac        acme    correction    2027-01-11T12:00:00Z  unanswered  batch 3
+        n1        gama    invoice       2027-01-15T12:00:00Z  unanswered  batch 6
+        bc        beta    cancellation  2027-01-09T12:00:00Z  ready
+        gr        gama    return        2027-01-18T12:00:00Z  waiting     needs a1 (rejected)
+        nc        -       correction    2027-01-16T12:00:00Z  unanswered  batch 5
+        a4        acme    invoice       2027-01-12T12:00:00Z  ready
+
+        """,
+    }
+
+    events = List.filled_by(20, i => document_line("e{i + 1}", "beta", "correction", 17))
+    write_documents([document_line("a1", "acme", "invoice", 13, `"revision":2,`)] + events)
+    expect_run("10:06", "--documents documents", [
+      "batch 7 for beta: 20 documents",
+      "batch 8 for acme: 2 documents",
+      "batch 9 for beta: 1 document",
+      "not yet taken by the sender: 6 files",
+      "0 ready, 1 waiting, 27 unanswered, 2 authorized, 0 rejected",
+    ])
+
+    expect run_command("status box --issuer gama") == CommandResult {
+      stdout: """
+        DOCUMENT  ISSUER  KIND     DEADLINE              STANDING    DETAIL
+        a3        gama    invoice  2027-01-14T12:00:00Z  unanswered  batch 6
+        n1        gama    invoice  2027-01-15T12:00:00Z  unanswered  batch 6
+        gr        gama    return   2027-01-18T12:00:00Z  waiting     needs a1 (unanswered)
+
+        """,
+    }
+
+    expect run_command("status box --issuer zeta")
+      == CommandResult { exit_code: 2, stderr: "outbox: the outbox has no issuer zeta\n" }
+  })
+}
