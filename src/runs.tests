@@ -1,12 +1,14 @@
 // Runs the outbox against a tax service whose requests and responses are lost, delayed, reordered
 // and repeated. The rules are checked from outside, by what went in and what came out.
 import random
-import ./documents { Id }
+import ./documents { Id, Issuer, Kind }
 import ./reports
 import ./responses { Verdict }
 import ./samples { document, minute, outbox_of, response }
 
 const ids: List<Id> = ["a", "b", "c", "d", "e", "f"]
+
+const issuers: List<Issuer?> = [none, "acme", "beta"]
 
 // One document's part of a batch or a query.
 data Question { id: Id, batch: Int, query: Size }
@@ -15,11 +17,13 @@ type World {
   rng: random.Rng,
   outbox: Outbox = Outbox(),
   clock: Int = 0,
+  is_mixed: Bool = false,                  // whether the documents have several issuers and kinds
   questions: List<Question> = [],          // on their way to the service
   verdicts: Map<Id, Verdict> = Map(),      // the service's own records
   answers: List<Response> = [],            // all that the service has said
   heard: List<Response> = [],              // what the outbox has been given of that
   last_sent: Map<Id, (Int, Int)> = Map(),  // the batch and the revision
+  batch_issuers: List<Issuer?> = [],       // as in each batch's file
 }
 
 // Depends only on earlier ids, so that every document can be authorized in the end.
@@ -30,7 +34,15 @@ fn World.draft(edit self, index: Int) -> Document {
   }
 
   revision = (@outbox.entries.get(ids[index])?.document.revision else 0) + 1
-  Document { ..document(ids[index], @rng.below(5), needs), revision }
+  drafted = Document { ..document(ids[index], @rng.below(5), needs), revision }
+  if not @is_mixed { return drafted }
+  Document { ..drafted, issuer: issuers[@rng.below(3)], kind: Kind.all[@rng.below(4)] }
+}
+
+// The named issuer in whose batch the document last went, if any.
+fn World.bound_issuer(self, id: Str) -> Issuer? {
+  (batch, _) = try @last_sent.get(id)
+  @batch_issuers[batch - 1]
 }
 
 // The service decides on a batch's document as told, unless it has authorized it already.
@@ -61,6 +73,7 @@ fn urgency(outbox: Outbox, id: Str) -> Moment {
 
 fn World.check_sending(self, sent: Document) {
   expect sent.depends_on.all(needed => @has_heard(needed, :authorized))
+  if @bound_issuer(sent.id) is some(issuer) { expect sent.issuer == issuer }
   (batch, revision) = @last_sent.get(sent.id) else return
   expect @has_heard(sent.id, :not_received, batch)
     or (@has_heard(sent.id, :rejected, batch) and sent.revision > revision)
@@ -87,12 +100,17 @@ fn World.run(edit self, given: List<Document>, responses: List<Response>, max_op
   remarked_before = remarked(@outbox)
   output = perform(edit @outbox, input, [], minute(@clock))
   @check_summary(output, remarked_before)
-  expect output.refusals.all(refusal => refusal.contains("can't be revised"))
+  moved = given.filter(one => @bound_issuer(one.id) is some(issuer) and one.issuer != issuer)
+  expect output.refusals.filter(refusal => not refusal.contains("can't be revised"))
+    == moved.map(one => refusal_line(one.id, :other_issuer))
 
   var urgencies = List<Moment>()
   for batch in output.batches {
     expect 1 <= batch.documents.size <= 2
+    @batch_issuers.push(batch.issuer)
     for sent in batch.documents {
+      expect sent.issuer == batch.issuer
+      expect (batch.address is :invoices) == (sent.kind is :invoice | :return_note)
       @check_sending(sent)
       @last_sent[sent.id] = (batch.batch, sent.revision)
       @questions.push(Question { id: sent.id, batch: batch.batch, query: 0 })
@@ -101,16 +119,22 @@ fn World.run(edit self, given: List<Document>, responses: List<Response>, max_op
   }
 
   for query in output.queries {
+    expect query.issuer == @batch_issuers[query.batch - 1]
     for id in query.documents {
       expect @last_sent[id].0 == query.batch
       @questions.push(Question { id, batch: query.batch, query: query.query })
     }
   }
 
-  expect urgencies.is_sorted()
+  // Where every document can share a batch, none overtakes a more urgent one.
+  expect @is_mixed or urgencies.is_sorted()
   for id, entry in @outbox.entries {
     if @outbox.is_ready(id) {
-      expect max_open is not none and urgencies.all(sent => sent <= urgency(@outbox, id))
+      expect max_open is not none
+      expect @is_mixed or urgencies.all(sent => sent <= urgency(@outbox, id))
+      expect output.batches.all(batch => {
+        urgency(@outbox, batch.documents[0].id) <= urgency(@outbox, id)
+      })
     }
 
     if entry.standing() is :authorized { expect @verdicts.get(id) == :authorized }
@@ -149,17 +173,22 @@ fn World.take_calm_step(edit self) {
   for question in replace(edit @questions, []) { @serve(question, :authorized) }
   var given = List<Document>()
   for index, id in ids {
-    if @outbox.entries.get(id)?.standing() is none | some(:rejected) { given.push(@draft(index)) }
+    if @outbox.entries.get(id)?.standing() is none | some(:rejected) {
+      drafted = @draft(index)
+      given.push(Document { ..drafted, issuer: @bound_issuer(id) else drafted.issuer })
+    }
   }
 
   @run(given, copy @answers[seen..], none)
 }
 
 test "the rules hold through any outage, and everything is authorized after it" (seed: u64) {
-  var world = World { rng: random.new(seed) }
-  for _ in 0..120 { world.take_troubled_step() }
-  for _ in 0..30 { world.take_calm_step() }
-  expect ids.all(id => world.outbox.is_authorized(id))
+  for is_mixed in [false, true] {
+    var world = World { rng: random.new(seed), is_mixed }
+    for _ in 0..120 { world.take_troubled_step() }
+    for _ in 0..30 { world.take_calm_step() }
+    expect ids.all(id => world.outbox.is_authorized(id))
+  }
 }
 
 test "status names each older revision that the service has said is authorized" (seed: u64) {
