@@ -66,6 +66,15 @@ pub fn Outbox.new() -> Outbox { Outbox {} }
 pub fn Outbox.add(edit self, take document: Document) {
   claim if succeeds { @entries.has((old document).id) }
 
+  // A higher revision is refused just if it leaves its issuer, or the service has or may have it.
+  claim if (old @entries).get((old document).id) is some(entry)
+      and (old document).revision > entry.document.revision {
+    fails
+      == ((old self).leaves_issuer(old document)
+        or entry.authorization is not none
+        or entry.batch_to_query() is not none)
+  }
+
   // Unless it's refused, only an earlier revision or a repeat of an authorized one is left out.
   claim if succeeds {
     @entries.get((old document).id) is some(entry)

@@ -1,4 +1,6 @@
 // Chooses which documents go in which batch.
+part proofs/packing
+
 import ./dependencies
 import ./documents { Id, Issuer, Ordinal, Route }
 import ./outbox { Outbox }
@@ -38,28 +40,8 @@ pub fn pack(edit outbox: Outbox, limits: Limits, now: Moment) -> List<Batch> {
   // urgent others that can share it.
   claim if dependencies.urgencies(old outbox) returns urgencies {
     every i, batch in result {
-      every id, was in (old outbox).entries {
-        if (old outbox).is_ready(id)
-            and is_more_urgent(id, batch.documents[0].id, old outbox, urgencies) {
-          (outbox.entries.get(id)?.open_batch() is some(number) and number < batch.batch)
-            or is_barred(was.document.issuer, limits, old outbox, result[..i])
-        }
-      }
-    }
-  }
-
-  claim if dependencies.urgencies(old outbox) returns urgencies {
-    every batch in result {
-      every sent in batch.documents {
-        every id, was in (old outbox).entries {
-          if (old outbox).is_ready(id)
-              and was.document.route() == sent.route()
-              and (not is_full(batch, limits)
-                or is_more_urgent(id, sent.id, old outbox, urgencies)) {
-            outbox.entries.get(id)?.open_batch() is some(number) and number <= batch.batch
-          }
-        }
-      }
+      starts_rightly(batch, result[..i], limits, old outbox, outbox, urgencies)
+        and is_filled_rightly(batch, limits, old outbox, outbox, urgencies)
     }
   }
 
@@ -73,19 +55,60 @@ pub fn pack(edit outbox: Outbox, limits: Limits, now: Moment) -> List<Batch> {
   claim is_packed(old outbox, outbox, result)
 
   already_open = outbox.open_batches().size
-  queue = ready_by_urgency(outbox)
+  urgencies = dependencies.urgencies(outbox)
+  queue = ready_by_urgency(outbox, urgencies)
   routes = queue.map(id => outbox.entries[id].document.route())
+  groups = group(routes, limits.batch_size)
   held = Set.of(limits.held)
   var batches = List<Batch>(), open_counts = outbox.open_counts()
-  for places in group(routes, limits.batch_size) {
+  for at, places in groups {
+    invariant outbox.batches.size == (old outbox).batches.size + batches.size
+    invariant is_packed(old outbox, outbox, batches)
+    invariant every batch in batches {
+      1 <= batch.documents.size <= limits.batch_size and batch.is_one_call()
+    }
+
+    invariant every issuer: Issuer? {
+      (open_counts.get(issuer) else 0)
+        == (old outbox).open_count(issuer) + batches.count(batch => batch.issuer == issuer)
+    }
+
+    invariant every i, batch in batches {
+      not is_barred(batch.issuer, limits, old outbox, batches[..i])
+    }
+
+    invariant has_reached(at, groups, queue, routes, batches, limits, old outbox, outbox)
+    invariant is_in_order(batches, limits, old outbox, outbox, urgencies)
+
     if limits.max_open is some(most) and already_open + batches.size >= most { break }
     issuer = routes[places[0]].issuer
-    if issuer is some(name) and held.has(name) { continue }
-    if limits.max_open_per_issuer is some(most) and (open_counts.get(issuer) else 0) >= most {
+    is_held = issuer is some(name) and held.has(name)
+    is_at_limit =
+      limits.max_open_per_issuer is some(most) and (open_counts.get(issuer) else 0) >= most
+    prove (is_held or is_at_limit) == is_barred(issuer, limits, old outbox, batches)
+    if is_held or is_at_limit {
+      proof skip_group(at, groups, queue, routes, batches, limits, old outbox, outbox)
       continue
     }
 
-    batches.push(outbox.open_batch(places.map(place => queue[place]), now))
+    spec was = outbox
+    proof group_is_ready(at, groups, queue, routes, batches, limits, old outbox, outbox, urgencies)
+    batch = outbox.open_batch(places.map(place => queue[place]), now)
+    prove sends(batch, places, queue, was, outbox)
+    proof send_group(
+      at,
+      groups,
+      queue,
+      routes,
+      batches,
+      batch,
+      limits,
+      old outbox,
+      was,
+      outbox,
+      urgencies,
+    )
+    batches.push(batch)
     open_counts.increment(issuer)
   }
 
@@ -95,13 +118,27 @@ pub fn pack(edit outbox: Outbox, limits: Limits, now: Moment) -> List<Batch> {
 // Divides a queue of documents, given by their routes, into would-be batches. Each is a list of
 // places in the queue, and they're in the order of their first places.
 fn group(routes: [Route], batch_size: Ordinal) -> List<List<Size>> {
+  claim is_grouped(result, routes, routes.size, batch_size)
+
   var groups = List<List<Size>>(), latest = Map<Route, Size>()
   for place, route in routes {
+    invariant is_grouped(groups, routes, place, batch_size)
+    invariant every known, index in latest {
+      index < groups.size and routes[groups[index][0]] == known
+    }
+
+    invariant every k, places in groups {
+      latest.get(routes[places[0]]) is some(index) and k <= index
+    }
+
+    spec was = groups
     if latest.get(route) is some(index) and groups[index].size < capacity(route, batch_size) {
       groups[index].push(place)
+      proof join_group(was, groups, index, routes, place, batch_size)
     } else {
       latest[route] = groups.size
       groups.push([place])
+      proof start_group(was, groups, routes, place, batch_size)
     }
   }
 
@@ -121,6 +158,47 @@ pub spec fn is_barred(issuer: Issuer?, limits: Limits, before: Outbox, made: [Ba
   (issuer is some(name) and limits.held.has(name))
     or (limits.max_open_per_issuer is some(most)
       and before.open_count(issuer) + made.count(batch => batch.issuer == issuer) >= most)
+}
+
+// Whether each ready document that's more urgent than the batch's first is in an earlier batch, or
+// else its issuer was barred by then.
+spec fn starts_rightly(
+  batch: Batch,
+  earlier: [Batch],
+  limits: Limits,
+  before: Outbox,
+  after: Outbox,
+  urgencies: [Moment],
+) -> Bool {
+  batch.documents.first() is some(first) and every id, was in before.entries {
+    if before.is_ready(id) and is_more_urgent(id, first.id, before, urgencies) {
+      is_sent_by(batch.batch - 1, id, after)
+        or is_barred(was.document.issuer, limits, before, earlier)
+    }
+  }
+}
+
+// Whether each ready document that could share the batch is in it or an earlier one, unless the
+// batch is full of others that are no less urgent.
+spec fn is_filled_rightly(
+  batch: Batch,
+  limits: Limits,
+  before: Outbox,
+  after: Outbox,
+  urgencies: [Moment],
+) -> Bool {
+  every id, was in before.entries {
+    if before.is_ready(id)
+        and was.document.route() == Route { issuer: batch.issuer, address: batch.address } {
+      is_sent_by(batch.batch, id, after)
+        or (is_full(batch, limits)
+          and every sent in batch.documents { not is_more_urgent(id, sent.id, before, urgencies) })
+    }
+  }
+}
+
+spec fn is_sent_by(batch: Int, id: Id, outbox: Outbox) -> Bool {
+  outbox.entries.get(id)?.open_batch() is some(number) and number <= batch
 }
 
 spec fn is_full(batch: Batch, limits: Limits) -> Bool {
@@ -144,12 +222,13 @@ pub spec fn is_packed(before: Outbox, after: Outbox, batches: [Batch]) -> Bool {
     }
 }
 
+// Ties go by arrival.
 spec fn is_more_urgent(id: Id, than: Id, outbox: Outbox, urgencies: [Moment]) -> Bool {
   outbox.entries.position(id) is some(one)
     and urgencies.get(one) is some(due)
     and outbox.entries.position(than) is some(other)
     and urgencies.get(other) is some(other_due)
-    and due < other_due
+    and (due < other_due or (due == other_due and one < other))
 }
 
 // The named issuers that have a ready document, in the order of their most urgent ones.
@@ -166,24 +245,23 @@ pub fn issuers_held_back(outbox: Outbox) -> List<Issuer> {
     return []
   }
 
-  Set.of(ready_by_urgency(outbox).filter_map(id => outbox.entries[id].document.issuer)).keys()
+  queue = ready_by_urgency(outbox, dependencies.urgencies(outbox))
+  Set.of(queue.filter_map(id => outbox.entries[id].document.issuer)).keys()
 }
 
 // Documents that are equally urgent stay in the order of their arrival.
-fn ready_by_urgency(outbox: Outbox) -> List<Id> {
+fn ready_by_urgency(outbox: Outbox, urgencies: [Moment]) -> List<Id> {
+  require urgencies.size == outbox.entries.size
   claim every id in result { outbox.is_ready(id) }
   claim every id, _ in outbox.entries {
     if outbox.is_ready(id) { result.has(id) }
   }
 
   claim result.all_distinct(id => id)
-  claim if dependencies.urgencies(outbox) returns urgencies {
-    every j in 0..result.size {
-      every i in 0..j { not is_more_urgent(result[j], result[i], outbox, urgencies) }
-    }
+  claim every j in 0..result.size {
+    every i in 0..j { not is_more_urgent(result[j], result[i], outbox, urgencies) }
   }
 
   ready = outbox.entries.keys().filter(id => outbox.is_ready(id))
-  urgencies = dependencies.urgencies(outbox)
   ready.sorted_by(id => urgencies[outbox.entries.position(id) else panic("it's one of the keys")])
 }

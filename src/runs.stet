@@ -166,9 +166,27 @@ pub fn perform(edit outbox: Outbox, input: Input, untaken: [Name], now: Moment) 
   outbox.note_taken(untaken, now)
   var refusals = take_responses(edit outbox, input.responses)
   spec answered = outbox
+  prove every document in input.documents {
+    if answered.leaves_issuer(document) { (old outbox).leaves_issuer(document) }
+  }
 
   // These come after the responses, so that a rejection and its revision can arrive together.
   refusals += take_documents(edit outbox, input.documents)
+
+  spec unqueried = outbox
+  prove every id, entry in unqueried.entries {
+    every i, sent in entry.attempts {
+      (old outbox).entries.get(id)?.attempts.get(i)?.last_query == sent.last_query
+    }
+  }
+
+  prove every id, entry in unqueried.entries {
+    before = (old outbox).entries.get(id)
+    entry.document.revision >= (before?.document.revision else 1)
+      and (entry.authorization is not none
+        or entry.document == before?.document
+        or input.documents.has(entry.document))
+  }
 
   // The queries come first, so that a batch is never queried in the run that writes it.
   queries = querying.query_due(edit outbox, input.query_after, now)
@@ -196,6 +214,13 @@ pub fn perform(edit outbox: Outbox, input: Input, untaken: [Name], now: Moment) 
     }
   }
 
+  prove every id, entry in unpacked.entries {
+    unqueried.entries.get(id) is some(was)
+      and was.document == entry.document
+      and was.authorization == entry.authorization
+      and was.batch_to_query() == entry.batch_to_query()
+  }
+
   batches = packing.pack(edit outbox, input.limits, now)
 
   // Packing changes no document, no authorization and nothing that's in doubt.
@@ -210,6 +235,24 @@ pub fn perform(edit outbox: Outbox, input: Input, untaken: [Name], now: Moment) 
   }
 
   prove every id: Text { outbox.is_authorized(id) == unpacked.is_authorized(id) }
+
+  prove every id, after in outbox.entries {
+    unqueried.entries.get(id) is some(was)
+      and was.document == after.document
+      and was.authorization == after.authorization
+  }
+
+  prove every id, after in outbox.entries {
+    if after.batch_to_query() is some(batch) and batch <= unpacked.batches.size {
+      unqueried.entries.get(id)?.batch_to_query() == batch
+    }
+  }
+
+  prove every id, after in outbox.entries {
+    if outbox.is_ready(id) {
+      unpacked.entries.get(id) == after and unpacked.is_ready(id) and after.open_batch() is none
+    }
+  }
 
   older_revisions = outbox.authorized_in_older_revision().filter(id => not known.has(id))
   Output { batches, queries, blockers: dependencies.blockers(outbox), refusals, older_revisions }
@@ -296,6 +339,19 @@ fn take_documents(edit outbox: Outbox, given: [Document]) -> List<Text> {
       entry.authorization is none or (old outbox).entries.get(id) == entry
     }
 
+    invariant every id, before in (old outbox).entries {
+      outbox.entries.get(id) is some(after)
+        and after.attempts == before.attempts
+        and after.authorization == before.authorization
+        and after.document.revision >= before.document.revision
+        and (after.document == before.document or given.has(after.document))
+    }
+
+    invariant every id, entry in outbox.entries {
+      (old outbox).entries.has(id) or entry.attempts.is_empty()
+    }
+
+    invariant outbox.batches == (old outbox).batches
     invariant every done in given[..at] { is_taken_or_refused(done, old outbox, outbox, refusals) }
     invariant every done in given[..at] {
       outbox.entries.get(done.id) is some(entry)
@@ -305,6 +361,7 @@ fn take_documents(edit outbox: Outbox, given: [Document]) -> List<Text> {
           or (old outbox).leaves_issuer(done))
     }
 
+    prove if outbox.leaves_issuer(document) { (old outbox).leaves_issuer(document) }
     outbox.add(document) catch e { refusals.push(refusal_line(document.id, e)) }
   }
 
