@@ -77,6 +77,7 @@ pub fn pack(edit outbox: Outbox, limits: Limits, now: Moment) -> List<Batch> {
       not is_barred(batch.issuer, limits, old outbox, batches[..i])
     }
 
+    // proofs/packing.stet says what these mean, and why each turn keeps them.
     invariant has_reached(at, groups, queue, routes, batches, limits, old outbox, outbox)
     invariant is_in_order(batches, limits, old outbox, outbox, urgencies)
 
@@ -120,6 +121,7 @@ pub fn pack(edit outbox: Outbox, limits: Limits, now: Moment) -> List<Batch> {
 fn group(routes: [Route], batch_size: Ordinal) -> List<List<Size>> {
   claim is_grouped(result, routes, routes.size, batch_size)
 
+  // `latest` has the index of each route's last group, the only one that may have room.
   var groups = List<List<Size>>(), latest = Map<Route, Size>()
   for place, route in routes {
     invariant is_grouped(groups, routes, place, batch_size)

@@ -173,6 +173,7 @@ pub fn perform(edit outbox: Outbox, input: Input, untaken: [Name], now: Moment) 
   // These come after the responses, so that a rejection and its revision can arrive together.
   refusals += take_documents(edit outbox, input.documents)
 
+  // No query is recorded yet, and each document is the old one or one that was given.
   spec unqueried = outbox
   prove every id, entry in unqueried.entries {
     every i, sent in entry.attempts {
@@ -214,6 +215,7 @@ pub fn perform(edit outbox: Outbox, input: Input, untaken: [Name], now: Moment) 
     }
   }
 
+  // Querying changes no document, and leaves the same ones in doubt.
   prove every id, entry in unpacked.entries {
     unqueried.entries.get(id) is some(was)
       and was.document == entry.document
@@ -248,6 +250,7 @@ pub fn perform(edit outbox: Outbox, input: Input, untaken: [Name], now: Moment) 
     }
   }
 
+  // What's still ready is what packing left out.
   prove every id, after in outbox.entries {
     if outbox.is_ready(id) {
       unpacked.entries.get(id) == after and unpacked.is_ready(id) and after.open_batch() is none
@@ -279,6 +282,12 @@ fn take_responses(edit outbox: Outbox, given: [Response]) -> List<Text> {
     // Each entry reflects just the responses so far. proofs/responses.stet says what that means.
     invariant every id, before in (old outbox).entries {
       outbox.entries.get(id) is some(entry) and rules.has_heard(before, entry, heard, at)
+    }
+
+    // Only an authorization changes a document, by dropping its content.
+    invariant every id, before in (old outbox).entries {
+      outbox.entries.get(id) is some(entry)
+        and (entry.authorization is not none or entry.document == before.document)
     }
 
     spec was = outbox

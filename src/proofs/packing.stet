@@ -48,13 +48,6 @@ proof fn join_group(
   require groups.size == was.size, groups[index] == was[index] + [place]
   require every k in 0..was.size { k == index or groups[k] == was[k] }
   claim is_grouped(groups, routes, place + 1, batch_size)
-
-  prove every places in groups { is_group(places, routes, place + 1, batch_size) }
-  prove every k, places in was {
-    every one in places { groups[k].has(one) }
-  }
-
-  prove groups[index].has(place)
 }
 
 proof fn start_group(
@@ -72,9 +65,6 @@ proof fn start_group(
   require groups.size == was.size + 1, groups[was.size] == [place]
   require every k in 0..was.size { groups[k] == was[k] }
   claim is_grouped(groups, routes, place + 1, batch_size)
-
-  prove every places in groups { is_group(places, routes, place + 1, batch_size) }
-  prove groups[was.size].has(place)
 }
 
 // Whether the queue has each ready document once, the most urgent first, and these are its routes.
