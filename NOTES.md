@@ -84,4 +84,4 @@ None.
 - A request's file has no checksum, so one that's damaged in `staged/` or `outgoing/` is sent as it is.
 - The state has a checksum, which catches accidents and not forgery. A state from the first release
   has none: it's read as it is, and gets one at the next run.
-- Once this release has saved a state, earlier ones may call it damaged.
+- Once this release has saved a document, earlier ones call the state damaged.
