@@ -1,7 +1,11 @@
 # Notes
 
 ## Open questions
-None.
+- Should a document in doubt (unanswered or disputed) be withdrawable? The ticket leaves a withdrawn
+  document out of queries, but rule 8 has every document in doubt queried, and the service may yet
+  authorize it. So for now that withdrawal is refused, and the outbox doesn't keep it for later.
+- Should a run name a withdrawn document that turns out to be authorized? For now only `status` and
+  the totals show it, and withdrawing it again is refused.
 
 ## Rules that must always hold
 1. A document whose outcome is unknown is never sent again until a status query has found that the
@@ -23,6 +27,8 @@ None.
     document back while `--max-open` leaves room.
 12. A batch keeps the issuer that it was written with, and a document that has gone in a named
     issuer's batch keeps that issuer.
+13. A withdrawn document goes in no new batch until a higher revision of it is taken.
+14. Each withdrawal is either made or refused aloud.
 
 ## Other rules
 - The formats are the outbox's own JSON, and a document's content is passed on unread.
@@ -38,7 +44,8 @@ None.
 - `status --issuer` with ids that are all another's shows just the heading. An unknown id still fails.
 - A document is still sent after its deadline, ahead of those that aren't late.
 - A document is as urgent as the earliest deadline among it and all that's waiting for it, however
-  indirectly, whatever its issuer and even if that's held. Ties go by first arrival.
+  indirectly, whatever its issuer and even if that's held. No urgency comes from a withdrawn document,
+  or by way of one. Ties go by first arrival.
 - Dependencies are only those that the provider lists. None is inferred from a document's kind, and
   an authorized cancellation doesn't change its invoice's standing. A correction, cancellation or
   return that lists none is sent at once.
@@ -69,6 +76,13 @@ None.
 - The same document again, or an earlier revision, changes nothing. A different one with the same id
   and revision is refused. So is a revision of one that's authorized, unanswered or disputed, and the
   outbox doesn't keep it for later.
+- Responses about a withdrawn document still count. An authorization that's taken ends the
+  withdrawal: the document shows as authorized, and what depends on it is sent.
+- If a late response puts a withdrawn document in doubt again, it's queried, as rule 8 requires, and
+  its batch may be open again. It stays withdrawn in every other way, and can't be revised meanwhile.
+- A withdrawal is of whichever revision the outbox has, even one that the same run took. A revision
+  that's refused leaves the document withdrawn.
+- A withdrawn document keeps its content, and is on no cycle of dependencies.
 - A response is refused if the outbox never made that request about that document.
 - Queries are repeated without limit, and don't count against `--max-open`. A wait that started
   `--query-after` or more ahead of the clock ends at once.
