@@ -40,6 +40,10 @@ pub type Entry {
   pub readonly document: Document,
   pub readonly attempts: List<Attempt> = [],  // oldest first
   pub readonly authorization: Authorization? = none,
+
+  // The provider doesn't want this revision sent. It's apart from the standing, which a late
+  // response can still change.
+  pub readonly is_withdrawn: Bool = false,
 }
   // The document is in at most one open batch: every batch before its latest has an outcome.
   claim every i in 1..@attempts.size { @attempts[i - 1].outcome is not :unknown }
@@ -74,6 +78,19 @@ pub type Entry {
     if old @authorization is not none { @authorization == old @authorization }
   }
 
+  // A withdrawn document isn't sent, and stays withdrawn until it's revised or authorized.
+  claim every method {
+    if old @is_withdrawn {
+      @attempts.size == (old @attempts).size
+        and (@is_withdrawn
+          or @document.revision > (old @document).revision
+          or @authorization is not none)
+    }
+  }
+
+  // A withdrawal never hides an authorization.
+  claim if @is_withdrawn { @authorization is none }
+
   // Nothing but a response takes a document out of its open batch.
   claim every method except [hear] {
     if (old self).open_batch() is some(batch) { @open_batch() == batch }
@@ -81,16 +98,18 @@ pub type Entry {
 
 pub Entry is Bytes
 
-// Why a line of input was refused. The rest of the run goes on without it.
-pub table Refusal    | message: Str {
-  conflict           | "it differs from the same revision in the outbox"
-  already_authorized | "it's authorized, so it can't be revised"
-  outcome_unknown    | "it can't be revised until its outcome is known"
-  other_issuer       | "it has gone in its issuer's batch, so a revision must keep that issuer"
-  unknown_document   | "the outbox has no such document"
-  never_sent         | "the document wasn't in that batch"
-  never_queried      | "no such query has asked about the document"
-  needs_query        | "only the answer to a query can say not_received"
+// Why a line of input or a withdrawal was refused. The rest of the run goes on without it.
+pub table Refusal        | message: Str {
+  conflict               | "it differs from the same revision in the outbox"
+  already_authorized     | "it's authorized, so it can't be revised"
+  outcome_unknown        | "it can't be revised until its outcome is known"
+  other_issuer           | "it has gone in its issuer's batch, so a revision must keep that issuer"
+  unknown_document       | "the outbox has no such document"
+  never_sent             | "the document wasn't in that batch"
+  never_queried          | "no such query has asked about the document"
+  needs_query            | "only the answer to a query can say not_received"
+  withdrawing_authorized | "it's authorized, so it can't be withdrawn"
+  withdrawing_in_doubt   | "it can't be withdrawn until its outcome is known"
 }
 
 pub fn Entry.new(take document: Document) -> Entry { Entry { document } }
@@ -122,6 +141,9 @@ pub fn Entry.standing(self) -> Standing {
     :rejected(_) => if latest.revision < @document.revision { :queued } else { :rejected }
   }
 }
+
+// Whether the document is to be sent, as soon as all that it depends on is authorized.
+pub fn Entry.is_to_send(self) -> Bool { @standing() is :queued and not @is_withdrawn }
 
 // The batch whose answer the document is waiting for, if any.
 pub fn Entry.open_batch(self) -> Ordinal? {
@@ -206,11 +228,11 @@ pub fn Entry.revise(edit self, take document: Document) {
     self == old self
   }
 
-  // Anything else can be mended.
+  // Anything else can be mended, and that brings back a withdrawn document.
   claim if (old self).standing() is :queued | :rejected
       and not (old self).is_disputed()
       and (old document).revision > (old @document).revision {
-    succeeds and @document == old document and @standing() is :queued
+    succeeds and @document == old document and @standing() is :queued and not @is_withdrawn
   }
 
   if document.revision < @document.revision or @holds(document) { return }
@@ -219,7 +241,10 @@ pub fn Entry.revise(edit self, take document: Document) {
     :authorized => fail Refusal.already_authorized
     :unanswered => fail Refusal.outcome_unknown
     :rejected if @is_disputed() => fail Refusal.outcome_unknown
-    :queued | :rejected => @document = document
+    :queued | :rejected => {
+      @document = document
+      @is_withdrawn = false
+    }
   }
 }
 
@@ -229,9 +254,25 @@ fn Entry.holds(self, document: Document) -> Bool {
     and xxh.xxh64(document.content) == granted.content_hash
 }
 
+// Keeps the document from being sent. Doing that again changes nothing.
+pub fn Entry.withdraw(edit self) {
+  claim @document == old @document and @attempts == old @attempts
+  claim @authorization == old @authorization and @is_withdrawn == succeeds
+
+  // It's refused just if the service has the document, or may have it.
+  claim fails
+    == (not old @is_withdrawn
+      and ((old self).standing() is :authorized | :unanswered or (old self).is_disputed()))
+
+  if @is_withdrawn { return }
+  if @authorization is not none { fail Refusal.withdrawing_authorized }
+  if @batch_to_query() is not none { fail Refusal.withdrawing_in_doubt }
+  @is_withdrawn = true
+}
+
 // Records that the document goes out in this batch.
 pub fn Entry.send(edit self, batch: Ordinal) {
-  proved require @standing() is :queued
+  proved require @standing() is :queued and not @is_withdrawn
   proved require every sent in @attempts { sent.batch < batch }
   claim @open_batch() == batch
   claim @is_after_sending(old self, batch)
@@ -243,6 +284,7 @@ pub fn Entry.send(edit self, batch: Ordinal) {
 pub spec fn Entry.is_after_sending(self, before: Entry, batch: Int) -> Bool {
   @document == before.document
     and @authorization == before.authorization
+    and @is_withdrawn == before.is_withdrawn
     and @attempts.size == before.attempts.size + 1
     and (every i, sent in before.attempts { @attempts[i] == sent })
     and @attempts.last() is some(latest)
@@ -267,6 +309,7 @@ pub fn Entry.ask(edit self, query: Ordinal) {
 pub spec fn Entry.is_after_asking(self, before: Entry, query: Ordinal) -> Bool {
   @document == before.document
     and @authorization == before.authorization
+    and @is_withdrawn == before.is_withdrawn
     and @attempts.size == before.attempts.size
     and (every i in 0..@attempts.size - 1 { @attempts[i] == before.attempts[i] })
     and before.attempts.last() is some(was)
@@ -278,7 +321,9 @@ pub spec fn Entry.is_after_asking(self, before: Entry, query: Ordinal) -> Bool {
 // Applies a response about this document. It may be late, repeated or out of order.
 pub fn Entry.hear(edit self, response: Response) {
   claim if fails { self == old self }
-  claim if @authorization is none { @document == old @document }
+  claim if @authorization is none {
+    @document == old @document and @is_withdrawn == old @is_withdrawn
+  }
 
   // Only the service's own word, about a batch that held the document, authorizes it.
   claim if @authorization != old @authorization {
@@ -365,6 +410,7 @@ pub fn Entry.hear(edit self, response: Response) {
       }
 
       @document.content = ""
+      @is_withdrawn = false
     }
 
     // An earlier sending's rejection is kept too, since an authorization can be late for it.

@@ -223,12 +223,74 @@ test "an authorized document's content is dropped, and a different one is still 
   expect entry.revise(document("a", due: 1)) fails :conflict
 }
 
-// Sends, queries or revises the document, or gives it any answer to any of its requests. It returns
-// the response if it was taken.
+// An entry that was given up as lost on the first of its two queries, and then withdrawn.
+fn lost_and_withdrawn() -> Entry {
+  var entry = queried()
+  entry.hear(response("a", 1, :not_received, query: 1))
+  entry.withdraw()
+  entry
+}
+
+test "only a higher revision brings back a withdrawn document" {
+  var entry = Entry(revision(2))
+  if each(false, true) {
+    entry.send(1)
+    entry.hear(response("a", 1, :rejected))
+  }
+
+  entry.withdraw()
+  before = copy entry
+  entry.withdraw()
+  for number in 1..=2 { entry.revise(revision(number)) }
+  expect entry.revise(Document { ..revision(2), content: "other" }) fails :conflict
+  expect entry == before and entry.is_withdrawn and not entry.is_to_send()
+
+  entry.revise(revision(3))
+  expect entry.is_to_send()
+}
+
+test "a document that the service has, or may have, can't be withdrawn" {
+  var entry = each(queried(), disputed())
+  expect entry.withdraw() fails :withdrawing_in_doubt
+  entry.hear(response("a", entry.attempts.size, :authorized, query: 1))
+  expect entry.withdraw() fails :withdrawing_authorized
+  expect not entry.is_withdrawn
+}
+
+test "an authorization still counts once the document is withdrawn" {
+  var entry = lost_and_withdrawn()
+  entry.hear(response("a", 1, :authorized))
+  expect entry.standing() == :authorized and not entry.is_withdrawn
+}
+
+test "a withdrawn document that's in doubt again is queried, and stays withdrawn" {
+  var entry = lost_and_withdrawn()
+  if each(false, true) {
+    entry.hear(response("a", 1, :processing, query: 2))
+  } else {
+    entry.hear(response("a", 1, :rejected, query: 2))
+    entry.hear(response("a", 1, :authorized))
+  }
+
+  expect entry.batch_to_query() == 1
+  entry.withdraw()
+  expect entry.revise(revision(2)) fails :outcome_unknown
+
+  entry.ask(3)
+  entry.hear(response("a", 1, :not_received, query: 3))
+  expect entry.is_withdrawn and entry.batch_to_query() is none and not entry.is_to_send()
+}
+
+// Sends, queries, revises or withdraws the document, or gives it any answer to any of its requests.
+// It returns the response if it was taken.
 fn Entry.take_any_step(edit self, edit rng: random.Rng) -> Response? {
-  if @attempts.is_empty() or (@standing() is :queued and rng.below(2) == 0) {
+  if @attempts.is_empty() or (@is_to_send() and rng.below(2) == 0) {
     @send(@attempts.size + 1)
     return none
+  }
+
+  if rng.below(8) == 0 {
+    @withdraw() catch _ {}
   }
 
   match rng.below(4) {

@@ -111,6 +111,11 @@ pub fn Outbox.hear(edit self, response: Response) {
   entry.hear(response)
 }
 
+pub fn Outbox.withdraw(edit self, id: Id) {
+  edit entry = @entries.get(id) else fail Refusal.unknown_document
+  entry.withdraw()
+}
+
 pub fn Outbox.is_authorized(self, id: Str) -> Bool {
   claim result == (@entries.get(id) is some(entry) and entry.authorization is not none)
 
@@ -122,12 +127,13 @@ pub fn Outbox.is_ready(self, id: Str) -> Bool {
   claim result
     == (@entries.get(id) is some(entry)
       and entry.standing() is :queued
+      and not entry.is_withdrawn
       and every needed in entry.document.depends_on {
         @entries.get(needed)?.authorization is not none
       })
 
   entry = @entries.get(id) else return false
-  entry.standing() is :queued and entry.document.depends_on.all(needed => @is_authorized(needed))
+  entry.is_to_send() and entry.document.depends_on.all(needed => @is_authorized(needed))
 }
 
 // In the order of their arrival.

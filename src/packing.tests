@@ -65,6 +65,16 @@ test "documents that depend on each other wait, and don't stop the rest" {
   expect packed(edit outbox) == ""
 }
 
+test "a withdrawn document goes in no batch, and nor does what depends on it" {
+  var outbox = outbox_of([document("a"), document("b"), document("return", 1, ["a"])])
+  outbox.withdraw("a")
+  expect outbox.withdraw("c") fails :unknown_document
+  expect packed(edit outbox) == "b"
+
+  outbox.add(Document { ..document("a"), revision: 2 })
+  expect packed(edit outbox) == "a"
+}
+
 fn issued(issuer: Issuer?, id: Id, due: Int, kind: Kind = :invoice) -> Document {
   Document { ..document(id, due), issuer, kind }
 }
