@@ -20,11 +20,11 @@ pub data Blocker {
 pub Blocker is Json
 
 // Has a node for each position in the outbox's entries, and an edge from each document that isn't
-// authorized to each queued one that depends on it.
+// authorized to each one that's to be sent and depends on it.
 fn holding_up(outbox: Outbox) -> Graph {
   needs = Graph.filled_by(outbox.entries.size, (edit edges, position) => {
     entry = outbox.entries.value_at(position)
-    if entry.standing() is not :queued { return }
+    if not entry.is_to_send() { return }
     for id in entry.document.depends_on {
       if outbox.entries.position(id) is some(needed) and not outbox.is_authorized(id) {
         edges.add(needed)
@@ -63,7 +63,8 @@ pub fn blockers(outbox: Outbox) -> List<Blocker> {
     invariant every blocker in found { is_as_rejected(blocker, outbox) }
 
     entry = outbox.entries.value_at(position)
-    if entry.standing() is not :rejected or edges.successors(position).is_empty() { continue }
+    if entry.standing() is not :rejected or entry.is_withdrawn { continue }
+    if edges.successors(position).is_empty() { continue }
 
     // Sharing the marks keeps each search as cheap as what it finds.
     reached = edges.mark_reached(edit is_marked, [position], (_, _) => true)
@@ -91,6 +92,7 @@ pub fn blockers(outbox: Outbox) -> List<Blocker> {
 spec fn is_as_rejected(blocker: Blocker, outbox: Outbox) -> Bool {
   outbox.entries.get(blocker.document) is some(entry)
     and entry.standing() is :rejected
+    and not entry.is_withdrawn
     and entry.is_latest_rejection(blocker.batch, blocker.revision, blocker.reason)
     and blocker.issuer == entry.document.issuer
     and blocker.kind == entry.document.kind
@@ -107,12 +109,21 @@ pub fn on_cycles(outbox: Outbox) -> List<Id> {
   ids
 }
 
-// The ids that queued documents depend on, and that the outbox hasn't been given.
+// The ids that are needed, and that the outbox hasn't been given.
 pub fn missing(outbox: Outbox) -> List<Id> {
+  needed_where(outbox, id => not outbox.entries.has(id))
+}
+
+// The documents that are needed, and are withdrawn.
+pub fn withdrawn(outbox: Outbox) -> List<Id> {
+  needed_where(outbox, id => outbox.entries.get(id)?.is_withdrawn == true)
+}
+
+// Some of the ids that the documents to be sent depend on, in the order of their first mention.
+fn needed_where(outbox: Outbox, is_wanted: fn(Id) -> Bool) -> List<Id> {
   var ids = Set<Id>()
   for _, entry in outbox.entries {
-    if entry.standing() is not :queued { continue }
-    ids.extend(entry.document.depends_on.filter(id => not outbox.entries.has(id)))
+    if entry.is_to_send() { ids.extend(entry.document.depends_on.filter(is_wanted)) }
   }
 
   ids.keys()

@@ -37,6 +37,31 @@ test "cycles and missing dependencies are found, until a revision removes them" 
   expect on_cycles(outbox) == [] and missing(outbox) == []
 }
 
+test "a withdrawn document neither blocks nor is blocked, and no urgency goes by way of it" {
+  var outbox = outbox_of([document("a", 90), document("b", 80, ["a"]), document("c", 70, ["b"])])
+  _ = outbox.open_batch(["a"], minute(0))
+  outbox.hear(response("a", 1, :rejected))
+
+  (id, due, blocked, needed) = each<(Id, List<Int>, List<Id>, List<Id>)>(
+    ("a", [70, 70, 70], [], ["a"]),
+    ("b", [90, 70, 70], [], ["b"]),
+    ("c", [80, 80, 70], ["b"], []),
+  )
+
+  outbox.withdraw(id)
+  expect urgencies(outbox) == due.map(count => minute(count))
+  expect blockers(outbox).flat_map(found => found.blocks) == blocked
+  expect withdrawn(outbox) == needed
+}
+
+test "a withdrawn document needs nothing, and is on no cycle" {
+  var outbox = outbox_of([document("a", 1, ["b", "gone"]), document("b", 1, ["a"])])
+  outbox.withdraw("a")
+  expect on_cycles(outbox) == [] and missing(outbox) == [] and withdrawn(outbox) == ["a"]
+  outbox.withdraw("b")
+  expect withdrawn(outbox) == []
+}
+
 const ids: List<Id> = ["a", "b", "c", "d", "e", "f", "missing"]
 
 // Six documents in any standings, with few deadlines, and dependencies that may form cycles.
@@ -69,6 +94,7 @@ fn waiting_for(outbox: Outbox, id: Id) -> List<Id> {
     found = outbox.entries.keys().filter(other => {
       entry = outbox.entries[other]
       entry.standing() is :queued
+        and not entry.is_withdrawn
         and entry.document.depends_on.any(needed => needed == id or found.has(needed))
     })
   }
@@ -77,14 +103,20 @@ fn waiting_for(outbox: Outbox, id: Id) -> List<Id> {
 }
 
 test "urgencies, blockers and cycles agree with a plain search" (seed: u64) {
-  outbox = tangled_outbox(seed)
+  var outbox = tangled_outbox(seed)
+  for id in each<List<Id>>([], ["a"], ["b", "c"]) {
+    outbox.withdraw(id) catch _ {}
+  }
+
   var earliest = List<Moment>(), cyclic = List<Id>(), blocking = List<(Id, Moment, List<Id>)>()
   for id, entry in outbox.entries {
     behind = waiting_for(outbox, id).sorted_by(other => outbox.entries[other].document.deadline)
     first_due = behind.first().map(other => outbox.entries[other].document.deadline)
     earliest.push(min(entry.document.deadline, first_due else entry.document.deadline))
     if behind.has(id) { cyclic.push(id) }
-    if entry.standing() is :rejected and first_due is some(due) { blocking.push((id, due, behind)) }
+    if entry.standing() is :rejected and not entry.is_withdrawn and first_due is some(due) {
+      blocking.push((id, due, behind))
+    }
   }
 
   expect urgencies(outbox) == earliest
