@@ -21,6 +21,7 @@ type Command =
 data RunOptions {
   documents: List<cli.File>,  // documents to add, in JSON Lines
   responses: List<cli.File>,  // the tax service's responses, in JSON Lines
+  withdraw: List<Id>,  // don't send this document, until a higher revision of it is given
   batch_size: Ordinal = 50,  // the most documents in one batch, which holds 20 events at most
   max_open: Size?,  // the most batches that may be unanswered at once. 0 holds every document
   max_open_per_issuer: Size?,  // the same, for each issuer
@@ -39,6 +40,7 @@ StatusOptions is cli.Cli { issuer as "--issuer ISSUER" }
 RunOptions is cli.Cli {
   documents as "--documents FILE",
   responses as "--responses FILE",
+  withdraw as "--withdraw ID",
   hold as "--hold ISSUER",
   now as "--now TIME"
 }
@@ -107,13 +109,14 @@ claim never uses files except [
   folder.list_blockers,
 ]
 
-const exit_refused: u8 = 1  // Some lines of input were refused, and the rest of the run was done.
+const exit_refused: u8 = 1  // Some of the input was refused, and the rest of the run was done.
 const exit_failed: u8 = 2
 
 fn read_input(options: RunOptions) -> runs.Input {
   runs.Input {
     documents: options.documents.flat_map(file => inputs.read_lines<Document>(file.path())),
     responses: options.responses.flat_map(file => inputs.read_lines<Response>(file.path())),
+    withdrawals: options.withdraw,
     limits: packing.Limits {
       batch_size: options.batch_size,
       max_open: options.max_open,

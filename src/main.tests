@@ -309,6 +309,7 @@ test "two commands at once act as if one ran after the other" with scenarios {
   other = each(
     run_at("10:01", "--responses granted"),
     run_at("10:01", "--documents sale"),
+    run_at("10:01", "--documents sale --withdraw inv-1"),
     "status box",
     "init box",
   )
@@ -1155,5 +1156,128 @@ test "with the sender down, several customers' documents are limited, held and r
 
     expect run_command("status box --issuer zeta")
       == CommandResult { exit_code: 2, stderr: "outbox: the outbox has no issuer zeta\n" }
+  })
+}
+
+test "a withdrawal is remembered until a later run takes a higher revision" with scenarios {
+  with_outbox(() => {
+    write_file("revised", reissued(2, none))
+    lines = [
+      "needed, but withdrawn: inv-1",
+      "0 ready, 1 waiting, 0 unanswered, 0 authorized, 0 rejected, 1 withdrawn",
+    ]
+
+    expect_run("10:00", "--withdraw inv-1 --documents sale --documents revised", lines)
+    for options in ["", "--documents sale", "--documents revised", "--withdraw inv-1"] {
+      expect_run("10:01", options, lines)
+    }
+
+    expect run_command("status box").stdout == """
+      DOCUMENT  KIND     DEADLINE              STANDING   DETAIL
+      inv-1     invoice  2027-01-09T12:00:00Z  withdrawn
+      ret-1     return   2027-01-10T12:00:00Z  waiting    needs inv-1 (withdrawn)
+
+      """
+
+    write_file("revised", reissued(3, none))
+    expect_run("10:02", "--documents revised", [
+      "batch 1: 1 document",
+      "0 ready, 1 waiting, 1 unanswered, 0 authorized, 0 rejected",
+    ])
+  })
+}
+
+test "an unanswered document can't be withdrawn, until a query finds that it was lost"
+    with scenarios {
+  with_outbox(() => {
+    _ = run_and_send("10:00", "--documents sale")
+    expect run_and_send("10:05", "--withdraw inv-1 --withdraw ret-1") == CommandResult {
+      exit_code: 1,
+      stdout: "query 1 about batch 1: 1 document\n"
+        + "0 ready, 0 waiting, 1 unanswered, 0 authorized, 0 rejected, 1 withdrawn\n",
+      stderr: "outbox: refused the withdrawal of inv-1: "
+        + "it can't be withdrawn until its outcome is known\n",
+    }
+
+    write_file("lost", `{"document":"inv-1","batch":1,"query":1,"outcome":"not_received"}`)
+    expect_run("10:06", "--withdraw inv-1 --responses lost", [
+      "0 ready, 0 waiting, 0 unanswered, 0 authorized, 0 rejected, 2 withdrawn",
+    ])
+  })
+}
+
+// inv-1 was queried twice, and was withdrawn once the first query had this outcome. The wait for
+// the next query ends at 10:15.
+fn with_withdrawn_invoice(outcome: Str, scene: fn()) {
+  with_outbox(() => {
+    _ = run_and_send("10:00", "--documents sale")
+    for time in ["10:05", "10:10"] { _ = run_and_send(time) }
+    write_file("answer", granted.replace(`"authorized"`, "\"{outcome}\",\"query\":1"))
+    expect run_and_send("10:11", "--responses answer --withdraw inv-1").exit_code == 0
+    scene()
+  })
+}
+
+test "a withdrawn document that turns out to be authorized is shown as that" with scenarios {
+  with_withdrawn_invoice("not_received", () => {
+    expect_run("10:12", "--responses granted", [
+      "batch 2: 1 document",
+      "0 ready, 0 waiting, 1 unanswered, 1 authorized, 0 rejected",
+    ])
+
+    expect run_command("status box inv-1").stdout.ends_with("batch 1: 135270000000001\n")
+    expect run_command(run_at("10:13", "--withdraw inv-1")).exit_code == 1
+  })
+}
+
+test "a withdrawn document is queried only while it's in doubt again, and isn't sent after that"
+    with scenarios {
+  (outcome, late) = each(
+    ("not_received", `{"document":"inv-1","batch":1,"query":2,"outcome":"processing"}`),
+    ("rejected", granted),
+  )
+
+  with_withdrawn_invoice(outcome, () => {
+    needed = "needed, but withdrawn: inv-1"
+    counts = "0 ready, 1 waiting, 0 unanswered, 0 authorized, 0 rejected, 1 withdrawn"
+    expect_run("10:15", "", [needed, counts])
+
+    write_file("late", late)
+    query = "query 3 about batch 1: 1 document"
+    expect_run("10:16", "--responses late --withdraw inv-1", [query, needed, counts])
+    expect read_file("box/blocking.json") == "[]\n"
+    remove_file("box/outgoing/query-000001-003.json")
+
+    write_file("lost", `{"document":"inv-1","batch":1,"query":3,"outcome":"not_received"}`)
+    for time in ["10:17", "10:30"] { expect_run(time, "--responses lost", [needed, counts]) }
+  })
+}
+
+test "a run names the withdrawn dependencies as it does the missing ones, and just after them"
+    with scenarios {
+  with_outbox(() => {
+    ids = ["a", "b", "c", "d", "e", "f", "unneeded"]
+    write_documents(
+      ids.map(id => document_line(id, none, "invoice", 10)) + [
+        document_line("x", none, "return", 20, `"depends_on":["f","y","gone","b"],`),
+        document_line("y", none, "return", 10, `"depends_on":["x","b","e","d","c","a"],`),
+      ]
+    )
+
+    expect_run("10:00", "--documents documents --withdraw {ids.join(" --withdraw ")}", [
+      "needed, but not in the outbox: gone",
+      "needed, but withdrawn: f, b, e, d, c and 1 more",
+      "in a cycle of dependencies: x, y",
+      "0 ready, 2 waiting, 0 unanswered, 0 authorized, 0 rejected, 7 withdrawn",
+    ])
+  })
+}
+
+test "whatever fails, a run's withdrawals and its batches happen together or not at all"
+    with scenarios {
+  with_issuers(() => {
+    check_all_or_nothing(run_at("10:01", "--withdraw inv-1 --withdraw inv-2"), reads: [
+      "status box",
+    ])
   })
 }

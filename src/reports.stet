@@ -9,8 +9,9 @@ import ./outbox { Outbox }
 import ./packing
 import ./runs
 
-// A standing, with the queued documents split by whether their dependencies are authorized.
-type ShownStanding = ready | waiting | unanswered | authorized | rejected
+// A standing, with the queued documents split by whether their dependencies are authorized. A
+// withdrawn document shows as just that.
+type ShownStanding = ready | waiting | unanswered | authorized | rejected | withdrawn
 
 // What a run wrote, how many requests it found in outgoing/, and how the documents stand after it.
 pub fn summary(outbox: Outbox, output: runs.Output, outgoing_count: Size) -> Text {
@@ -32,11 +33,13 @@ pub fn summary(outbox: Outbox, output: runs.Output, outgoing_count: Size) -> Tex
   text += named("authorized in an older revision", output.older_revisions)
   text += named("blocking rejections", output.blockers.map(blocker => blocker.document))
   text += named("needed, but not in the outbox", dependencies.missing(outbox))
+  text += named("needed, but withdrawn", dependencies.withdrawn(outbox))
   text += named("in a cycle of dependencies", dependencies.on_cycles(outbox))
   text += named("issuers held back", packing.issuers_held_back(outbox))
 
   shown = outbox.entries.map((_, entry) => standing(outbox, entry))
-  counts = ShownStanding.all.map(kind => "{shown.count(each => each == kind)} {kind.name}")
+  kinds = ShownStanding.all.filter(kind => kind is not :withdrawn or shown.has(kind))
+  counts = kinds.map(kind => "{shown.count(each => each == kind)} {kind.name}")
   "{text}{counts.join(", ")}\n"
 }
 
@@ -79,6 +82,7 @@ pub fn status(outbox: Outbox, ids: [Id]) -> Text {
 }
 
 fn standing(outbox: Outbox, entry: Entry) -> ShownStanding {
+  if entry.is_withdrawn { return :withdrawn }
   match entry.standing() {
     :queued => if outbox.is_ready(entry.document.id) { :ready } else { :waiting }
     :unanswered => :unanswered
@@ -88,6 +92,7 @@ fn standing(outbox: Outbox, entry: Entry) -> ShownStanding {
 }
 
 fn detail(outbox: Outbox, entry: Entry) -> Text {
+  if entry.is_withdrawn { return "" }
   if entry.authorization is some(granted) {
     text = in_batch(granted.batch, granted.protocol)
     if not entry.is_authorized_in_older_revision() { return text }

@@ -12,6 +12,7 @@ import ./rules
 pub data Input {
   documents: List<Document>,
   responses: List<Response>,
+  withdrawals: List<Id> = [],
   limits: packing.Limits,
   query_after: Duration,
 }
@@ -172,6 +173,7 @@ pub fn perform(edit outbox: Outbox, input: Input, untaken: [Name], now: Moment) 
 
   // These come after the responses, so that a rejection and its revision can arrive together.
   refusals += take_documents(edit outbox, input.documents)
+  refusals += take_withdrawals(edit outbox, input.withdrawals)
 
   // No query is recorded yet, and each document is the old one or one that was given.
   spec unqueried = outbox
@@ -391,6 +393,20 @@ spec fn is_taken_or_refused(
     or (after.entries.get(given.id) is some(entry)
       and (entry.document == given or entry.document.revision > given.revision))
     or any reason in Refusal.all { refusals.has(refusal_line(given.id, reason)) }
+}
+
+// Returns a line for each withdrawal that's refused.
+fn take_withdrawals(edit outbox: Outbox, ids: [Id]) -> List<Text> {
+  var refusals = List<Text>()
+  for id in ids {
+    outbox.withdraw(id) catch e { refusals.push(withdrawal_refusal_line(id, e)) }
+  }
+
+  refusals
+}
+
+fn withdrawal_refusal_line(id: Id, reason: Refusal) -> Text {
+  "the withdrawal of {id}: {reason.message}"
 }
 
 pub fn Output.files(self) -> List<File> {
