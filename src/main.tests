@@ -1281,3 +1281,115 @@ test "whatever fails, a run's withdrawals and its batches happen together or not
     ])
   })
 }
+
+// What the last release without withdrawals saved, in Base64. acme's inv-1 was rejected in batch 1.
+const state_without_withdrawals =
+  "b3V0Ym94IHN0YXRlIDEKgg/dq+2hA34QEWDZgwDgRGFjbWViRWludi0xg3MbiMb33aEHfAhTDp1FEWwIgY65"
+    + "+MVAAADgwTieQAEB4IdQOxZGiUt8U9hd2YOOucCAO2AeANDaz6FkBkFpRWludi0xRGFjbWUBwCdZ3vHHUk0="
+
+test "an earlier release's document isn't withdrawn, and can be" with scenarios {
+  with_outbox(() => {
+    write_file("box/state", codec.from_base64(state_without_withdrawals) else panic("it's Base64"))
+    expect run_command("status box").stdout.ends_with("rejected  batch 1\n")
+    expect_run("10:01", "--withdraw inv-1", [
+      "0 ready, 0 waiting, 0 unanswered, 0 authorized, 0 rejected, 1 withdrawn",
+    ])
+  })
+}
+
+// As `expect_run`, and expects blocking.json to list nothing.
+fn expect_unblocked_run(time: Str, options: Str, lines: [Str]) {
+  expect_run(time, options, lines)
+  expect read_file("box/blocking.json") == "[]\n"
+}
+
+test "with the sender down, customers drop sales and rejections, and then revise some"
+    with scenarios {
+  with_outbox(() => {
+    write_documents([
+      document_line("a1", "acme", "invoice", 10),
+      document_line("a2", "acme", "invoice", 9),
+      document_line("a3", "acme", "invoice", 11),
+      document_line("ac", "acme", "correction", 20, `"depends_on":["a1"],`),
+      document_line("ax", "acme", "cancellation", 8, `"depends_on":["a3"],`).replace("T12", "T11"),
+      document_line("b1", "beta", "invoice", 9).replace("T12", "T18"),
+      document_line("br", "beta", "return", 21, `"depends_on":["gone"],`),
+    ])
+    expect_unblocked_run(
+      "10:02",
+      "--documents documents --withdraw a2 --withdraw ax --max-open 1",
+      [
+        "batch 1 for beta: 1 document",
+        "needed, but not in the outbox: gone",
+        "issuers held back: acme",
+        "2 ready, 2 waiting, 1 unanswered, 0 authorized, 0 rejected, 2 withdrawn",
+      ],
+    )
+    expect_unblocked_run("10:03", "--documents documents --withdraw br", [
+      "batch 2 for acme: 2 documents",
+      "not yet taken by the sender: 1 file",
+      "0 ready, 1 waiting, 3 unanswered, 0 authorized, 0 rejected, 3 withdrawn",
+    ])
+    expect waiting_batch(2).documents.map(sent => sent.id) == ["a1", "a3"]
+
+    write_file(
+      "responses",
+      """
+        \{"document":"a1","batch":2,"outcome":"rejected","detail":"bad tax code"}
+        \{"document":"a3","batch":2,"outcome":"authorized","detail":"135270000000003"}
+        \{"document":"b1","batch":1,"outcome":"rejected","detail":"unknown buyer"}
+        """,
+    )
+    untaken = "not yet taken by the sender: 2 files"
+    needed = "needed, but withdrawn: a1"
+    expect_unblocked_run("10:04", "--responses responses --withdraw a1 --withdraw a2", [
+      untaken,
+      needed,
+      "0 ready, 1 waiting, 0 unanswered, 1 authorized, 1 rejected, 4 withdrawn",
+    ])
+
+    expect run_command(run_at("10:05", "--withdraw a3 --withdraw nfe-404 --withdraw b1"))
+      == CommandResult {
+        exit_code: 1,
+        stdout: "{untaken}\n{needed}\n"
+          + "0 ready, 1 waiting, 0 unanswered, 1 authorized, 0 rejected, 5 withdrawn\n",
+        stderr: """
+          outbox: refused the withdrawal of a3: it's authorized, so it can't be withdrawn
+          outbox: refused the withdrawal of nfe-404: the outbox has no such document
+
+          """,
+      }
+
+    expect read_file("box/blocking.json") == "[]\n"
+    expect run_command("status box") == CommandResult {
+      stdout: """
+        DOCUMENT  ISSUER  KIND          DEADLINE              STANDING    DETAIL
+        a1        acme    invoice       2027-01-10T12:00:00Z  withdrawn
+        a2        acme    invoice       2027-01-09T12:00:00Z  withdrawn
+        a3        acme    invoice       2027-01-11T12:00:00Z  authorized  batch 2: 135270000000003
+        ac        acme    correction    2027-01-20T12:00:00Z  waiting     needs a1 (withdrawn)
+        ax        acme    cancellation  2027-01-08T11:00:00Z  withdrawn
+        b1        beta    invoice       2027-01-09T18:00:00Z  withdrawn
+        br        beta    return        2027-01-21T12:00:00Z  withdrawn
+
+        """,
+    }
+
+    write_documents([
+      document_line("a1", "acme", "invoice", 10, `"revision":2,`).replace("/>", " mended/>"),
+      document_line("a2", "acme", "invoice", 9, `"revision":2,`).replace("/>", " mended/>"),
+    ])
+    expect_unblocked_run("10:07", "--documents documents", [
+      "batch 3 for acme: 2 documents",
+      untaken,
+      "0 ready, 1 waiting, 2 unanswered, 1 authorized, 0 rejected, 3 withdrawn",
+    ])
+    expect waiting_batch(3).documents.map(sent => "{sent.id} {sent.revision}") == ["a2 2", "a1 2"]
+
+    write_file("responses", `{"document":"a1","batch":3,"outcome":"rejected","detail":"bad total"}`)
+    expect_unblocked_run("10:08", "--responses responses --withdraw ac", [
+      "not yet taken by the sender: 3 files",
+      "0 ready, 0 waiting, 1 unanswered, 1 authorized, 1 rejected, 4 withdrawn",
+    ])
+  })
+}
