@@ -17,13 +17,15 @@ type World {
   rng: random.Rng,
   outbox: Outbox = Outbox(),
   clock: Int = 0,
-  is_mixed: Bool = false,                  // whether the documents have several issuers and kinds
+  is_mixed: Bool = false,  // whether the documents have several issuers and kinds
+  has_withdrawals: Bool = false,
   questions: List<Question> = [],          // on their way to the service
   verdicts: Map<Id, Verdict> = Map(),      // the service's own records
   answers: List<Response> = [],            // all that the service has said
   heard: List<Response> = [],              // what the outbox has been given of that
   last_sent: Map<Id, (Int, Int)> = Map(),  // the batch and the revision
   batch_issuers: List<Issuer?> = [],       // as in each batch's file
+  withdrawn: Map<Id, Int> = Map(),         // the latest revision whose withdrawal wasn't refused
 }
 
 // Depends only on earlier ids, so that every document can be authorized in the end.
@@ -63,7 +65,9 @@ fn World.has_heard(self, id: Str, verdict: Verdict, batch: Int? = none) -> Bool 
 fn urgency(outbox: Outbox, id: Str) -> Moment {
   var earliest = outbox.entries[id].document.deadline
   for other, entry in outbox.entries {
-    if entry.standing() is :queued and entry.document.depends_on.any(needed => needed == id) {
+    if entry.standing() is :queued
+        and not entry.is_withdrawn
+        and entry.document.depends_on.any(needed => needed == id) {
       earliest = min(earliest, urgency(outbox, other))
     }
   }
@@ -73,6 +77,7 @@ fn urgency(outbox: Outbox, id: Str) -> Moment {
 
 fn World.check_sending(self, sent: Document) {
   expect sent.depends_on.all(needed => @has_heard(needed, :authorized))
+  expect sent.revision > (@withdrawn.get(sent.id) else 0)
   if @bound_issuer(sent.id) is some(issuer) { expect sent.issuer == issuer }
   (batch, revision) = @last_sent.get(sent.id) else return
   expect @has_heard(sent.id, :not_received, batch)
@@ -92,17 +97,47 @@ fn World.check_summary(self, output: Output, remarked_before: [Id]) {
   expect (rest else "").cut('\n').0 == gained.first_items(5).join(", ") + more
 }
 
+// Expects each withdrawal to be made unless the service may have the document, and then to last.
+// Returns the refusals that are to be expected.
+fn World.check_withdrawals(edit self, withdrawals: [Id]) -> List<Text> {
+  var refusals = List<Text>()
+  for id in withdrawals {
+    entry = @outbox.entries.get(id) else {
+      refusals.push(withdrawal_refusal_line(id, :unknown_document))
+      continue
+    }
+
+    if entry.standing() is :authorized {
+      refusals.push(withdrawal_refusal_line(id, :withdrawing_authorized))
+    } else if entry.batch_to_query() is none {
+      @withdrawn[id] = entry.document.revision
+    } else if @withdrawn.get(id) != entry.document.revision {
+      refusals.push(withdrawal_refusal_line(id, :withdrawing_in_doubt))
+    }
+  }
+
+  for id, entry in @outbox.entries {
+    expect reports.status(@outbox, [id]).ends_with("withdrawn\n")
+      == (@withdrawn.get(id) == entry.document.revision and entry.standing() is not :authorized)
+  }
+
+  refusals
+}
+
 fn World.run(edit self, given: List<Document>, responses: List<Response>, max_open: Size?) {
+  var withdrawals = List<Id>()
+  if @has_withdrawals and @rng.below(3) == 0 { withdrawals.push(ids[@rng.below(ids.size)]) }
+
   @clock += 3
   @heard.extend(responses)
   limits = packing.Limits { batch_size: 2, max_open }
-  input = Input { documents: given, responses, limits, query_after: 5m }
+  input = Input { documents: given, responses, withdrawals, limits, query_after: 5m }
   remarked_before = remarked(@outbox)
   output = perform(edit @outbox, input, [], minute(@clock))
   @check_summary(output, remarked_before)
   moved = given.filter(one => @bound_issuer(one.id) is some(issuer) and one.issuer != issuer)
   expect output.refusals.filter(refusal => not refusal.contains("can't be revised"))
-    == moved.map(one => refusal_line(one.id, :other_issuer))
+    == moved.map(one => refusal_line(one.id, :other_issuer)) + @check_withdrawals(withdrawals)
 
   var urgencies = List<Moment>()
   for batch in output.batches {
@@ -167,13 +202,15 @@ fn World.take_troubled_step(edit self) {
   }
 }
 
-// The service authorizes all that it's sent, and the provider mends whatever was rejected.
+// The service authorizes all that it's sent, and the provider mends whatever was rejected or
+// withdrawn.
 fn World.take_calm_step(edit self) {
   seen = @answers.size
   for question in replace(edit @questions, []) { @serve(question, :authorized) }
   var given = List<Document>()
   for index, id in ids {
-    if @outbox.entries.get(id)?.standing() is none | some(:rejected) {
+    entry = @outbox.entries.get(id)
+    if entry?.standing() is none | some(:rejected) or entry?.is_withdrawn == true {
       drafted = @draft(index)
       given.push(Document { ..drafted, issuer: @bound_issuer(id) else drafted.issuer })
     }
@@ -189,6 +226,16 @@ test "the rules hold through any outage, and everything is authorized after it" 
     for _ in 0..30 { world.take_calm_step() }
     expect ids.all(id => world.outbox.is_authorized(id))
   }
+}
+
+test "no withdrawn revision is sent through any outage, and a higher one is sent after it" (
+  seed: u64,
+) {
+  var world = World { rng: random.new(seed), is_mixed: true, has_withdrawals: true }
+  for _ in 0..200 { world.take_troubled_step() }
+  world.has_withdrawals = false
+  for _ in 0..30 { world.take_calm_step() }
+  expect ids.all(id => world.outbox.is_authorized(id))
 }
 
 test "status names each older revision that the service has said is authorized" (seed: u64) {

@@ -33,3 +33,9 @@ grep -qx '0 ready, 20000 waiting, 0 unanswered, 19999 authorized, 1 rejected' ou
 
 # The 40 MB of authorized content is gone.
 [ "$(wc -c < box/state)" -lt 5000000 ]
+
+# Every other correction is withdrawn, and each of the rest needs one of those.
+"$PROGRAM" run box $(seq -f '--withdraw c%g' 0 2 19999) --now 2027-01-08T11:02:00Z > out
+grep -qx 'needed, but withdrawn: c0, c2, c4, c6, c8 and 9995 more' out
+grep -qx '0 ready, 10000 waiting, 0 unanswered, 19999 authorized, 1 rejected, 10000 withdrawn' out
+[ "$(cat box/blocking.json)" = '[]' ]
