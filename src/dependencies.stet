@@ -88,7 +88,8 @@ pub fn blockers(outbox: Outbox) -> List<Blocker> {
   found.sorted_by(blocker => blocker.earliest_deadline)
 }
 
-// Whether it gives what the service last rejected, even if the document has been revised since.
+// Whether it gives what the service last rejected, even if the document has been revised since, and
+// the document isn't withdrawn.
 spec fn is_as_rejected(blocker: Blocker, outbox: Outbox) -> Bool {
   outbox.entries.get(blocker.document) is some(entry)
     and entry.standing() is :rejected

@@ -270,6 +270,16 @@ pub fn Entry.withdraw(edit self) {
   @is_withdrawn = true
 }
 
+// Whether this is `before`, withdrawn if that was asked for and can be done, with no other change.
+pub spec fn Entry.is_after_withdrawing(self, before: Entry, is_asked: Bool) -> Bool {
+  @document == before.document
+    and @attempts == before.attempts
+    and @authorization == before.authorization
+    and @is_withdrawn
+      == (before.is_withdrawn
+        or (is_asked and before.authorization is none and before.batch_to_query() is none))
+}
+
 // Records that the document goes out in this batch.
 pub fn Entry.send(edit self, batch: Ordinal) {
   proved require @standing() is :queued and not @is_withdrawn

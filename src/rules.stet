@@ -131,6 +131,17 @@ pub spec fn may_send(document: Document, before: Entry, heard: [Response]) -> Bo
     or (is_rejected and document.revision > was.revision)
 }
 
+// A document stays withdrawn unless it's authorized or a higher revision is taken. Otherwise it's
+// withdrawn only if the run is asked to, and the service neither has it nor may have it.
+pub spec fn withdraws_rightly(before: Entry?, after: Entry, is_asked: Bool) -> Bool {
+  if after.authorization is not none { return not after.is_withdrawn }
+  if before is some(was) and was.is_withdrawn and after.document.revision <= was.document.revision {
+    return after.is_withdrawn
+  }
+
+  after.is_withdrawn == (is_asked and after.batch_to_query() is none)
+}
+
 // Whether they have the same sendings and queries, whatever their outcomes.
 pub spec fn has_same_requests(before: Entry, after: Entry) -> Bool {
   after.attempts.size == before.attempts.size and every i, sent in before.attempts {

@@ -102,6 +102,34 @@ pub fn perform(edit outbox: Outbox, input: Input, untaken: [Name], now: Moment) 
         or (old outbox).leaves_issuer(document))
   }
 
+  // A withdrawn document goes in no batch until a higher revision is taken, and nor does one that
+  // this run was asked to withdraw.
+  claim every batch in result.batches {
+    every document in batch.documents {
+      not input.withdrawals.has(document.id)
+        and if (old outbox).entries.get(document.id) is some(before) and before.is_withdrawn {
+          document.revision > before.document.revision
+        }
+    }
+  }
+
+  // Each withdrawal is made, or else is refused. It's only not made if the document is unknown or
+  // authorized, or an earlier run's batch is in doubt.
+  claim every id in input.withdrawals { is_made_or_refused(id, outbox, result.refusals) }
+  claim every id in input.withdrawals {
+    if outbox.entries.get(id) is some(after) {
+      after.is_withdrawn
+        or after.authorization is not none
+        or (after.batch_to_query() is some(batch) and batch <= (old outbox).batches.size)
+    }
+  }
+
+  // A withdrawal lasts until the document is revised or authorized. No other document is withdrawn,
+  // and none is withdrawn while it's in doubt.
+  claim every id, after in outbox.entries {
+    rules.withdraws_rightly((old outbox).entries.get(id), after, input.withdrawals.has(id))
+  }
+
   // With no limit on open batches, just the held issuers' documents are held back.
   claim every batch in result.batches {
     if batch.issuer is some(name) { not input.limits.held.has(name) }
@@ -173,6 +201,15 @@ pub fn perform(edit outbox: Outbox, input: Input, untaken: [Name], now: Moment) 
 
   // These come after the responses, so that a rejection and its revision can arrive together.
   refusals += take_documents(edit outbox, input.documents)
+  spec revised = outbox
+  prove every id, entry in revised.entries {
+    entry.is_withdrawn
+      == ((old outbox).entries.get(id) is some(was)
+        and was.is_withdrawn
+        and entry.authorization is none
+        and entry.document.revision <= was.document.revision)
+  }
+
   refusals += take_withdrawals(edit outbox, input.withdrawals)
 
   // No query is recorded yet, and each document is the old one or one that was given.
@@ -190,6 +227,13 @@ pub fn perform(edit outbox: Outbox, input: Input, untaken: [Name], now: Moment) 
         or entry.document == before?.document
         or input.documents.has(entry.document))
   }
+
+  // The claims on withdrawals hold already, and no query or batch will change that.
+  prove every id, entry in unqueried.entries {
+    rules.withdraws_rightly((old outbox).entries.get(id), entry, input.withdrawals.has(id))
+  }
+
+  prove every id in input.withdrawals { is_made_or_refused(id, unqueried, refusals) }
 
   // The queries come first, so that a batch is never queried in the run that writes it.
   queries = querying.query_due(edit outbox, input.query_after, now)
@@ -222,8 +266,15 @@ pub fn perform(edit outbox: Outbox, input: Input, untaken: [Name], now: Moment) 
     unqueried.entries.get(id) is some(was)
       and was.document == entry.document
       and was.authorization == entry.authorization
+      and was.is_withdrawn == entry.is_withdrawn
       and was.batch_to_query() == entry.batch_to_query()
   }
+
+  prove every id, entry in unpacked.entries {
+    rules.withdraws_rightly((old outbox).entries.get(id), entry, input.withdrawals.has(id))
+  }
+
+  prove every id in input.withdrawals { not unpacked.is_ready(id) }
 
   batches = packing.pack(edit outbox, input.limits, now)
 
@@ -232,7 +283,10 @@ pub fn perform(edit outbox: Outbox, input: Input, untaken: [Name], now: Moment) 
     outbox.entries.get(id) is some(after)
       and after.document == entry.document
       and after.authorization == entry.authorization
+      and after.is_withdrawn == entry.is_withdrawn
   }
+
+  prove every id in input.withdrawals { outbox.entries.get(id) == unpacked.entries.get(id) }
 
   prove every id, entry in unpacked.entries {
     if entry.batch_to_query() is not none { outbox.entries.get(id) == entry }
@@ -244,6 +298,7 @@ pub fn perform(edit outbox: Outbox, input: Input, untaken: [Name], now: Moment) 
     unqueried.entries.get(id) is some(was)
       and was.document == after.document
       and was.authorization == after.authorization
+      and was.is_withdrawn == after.is_withdrawn
   }
 
   prove every id, after in outbox.entries {
@@ -276,6 +331,7 @@ fn take_responses(edit outbox: Outbox, given: [Response]) -> List<Text> {
       and rules.has_same_requests(before, after)
       and after.document.revision == before.document.revision
       and (after.authorization is not none or after.document == before.document)
+      and after.is_withdrawn == (before.is_withdrawn and after.authorization is none)
   }
 
   heard = responses.in_order(given)
@@ -286,10 +342,11 @@ fn take_responses(edit outbox: Outbox, given: [Response]) -> List<Text> {
       outbox.entries.get(id) is some(entry) and rules.has_heard(before, entry, heard, at)
     }
 
-    // Only an authorization changes a document, by dropping its content.
+    // Only an authorization changes a document, by dropping its content, or ends a withdrawal.
     invariant every id, before in (old outbox).entries {
       outbox.entries.get(id) is some(entry)
         and (entry.authorization is not none or entry.document == before.document)
+        and entry.is_withdrawn == (before.is_withdrawn and entry.authorization is none)
     }
 
     spec was = outbox
@@ -328,11 +385,16 @@ fn take_documents(edit outbox: Outbox, given: [Document]) -> List<Text> {
       and after.authorization == before.authorization
       and after.document.revision >= before.document.revision
       and (after.document == before.document or given.has(after.document))
+      and after.is_withdrawn
+        == (before.is_withdrawn and after.document.revision == before.document.revision)
   }
 
   claim every id, after in outbox.entries {
     (old outbox).entries.has(id)
-      or (after.attempts.is_empty() and after.authorization is none and given.has(after.document))
+      or (after.attempts.is_empty()
+        and after.authorization is none
+        and not after.is_withdrawn
+        and given.has(after.document))
   }
 
   claim every document in given { is_taken_or_refused(document, old outbox, outbox, result) }
@@ -356,10 +418,12 @@ fn take_documents(edit outbox: Outbox, given: [Document]) -> List<Text> {
         and after.authorization == before.authorization
         and after.document.revision >= before.document.revision
         and (after.document == before.document or given.has(after.document))
+        and after.is_withdrawn
+          == (before.is_withdrawn and after.document.revision == before.document.revision)
     }
 
     invariant every id, entry in outbox.entries {
-      (old outbox).entries.has(id) or entry.attempts.is_empty()
+      (old outbox).entries.has(id) or (entry.attempts.is_empty() and not entry.is_withdrawn)
     }
 
     invariant outbox.batches == (old outbox).batches
@@ -397,8 +461,23 @@ spec fn is_taken_or_refused(
 
 // Returns a line for each withdrawal that's refused.
 fn take_withdrawals(edit outbox: Outbox, ids: [Id]) -> List<Text> {
+  claim outbox.batches == (old outbox).batches
+  claim every id, _ in outbox.entries { (old outbox).entries.has(id) }
+  claim every id, before in (old outbox).entries {
+    outbox.entries.get(id) is some(after) and after.is_after_withdrawing(before, ids.has(id))
+  }
+
+  claim every id in ids { is_made_or_refused(id, outbox, result) }
+
   var refusals = List<Text>()
-  for id in ids {
+  for at, id in ids {
+    invariant every other, before in (old outbox).entries {
+      outbox.entries.get(other) is some(after)
+        and after.is_after_withdrawing(before, ids[..at].has(other))
+    }
+
+    invariant every done in ids[..at] { is_made_or_refused(done, outbox, refusals) }
+
     outbox.withdraw(id) catch e { refusals.push(withdrawal_refusal_line(id, e)) }
   }
 
@@ -407,6 +486,12 @@ fn take_withdrawals(edit outbox: Outbox, ids: [Id]) -> List<Text> {
 
 fn withdrawal_refusal_line(id: Id, reason: Refusal) -> Text {
   "the withdrawal of {id}: {reason.message}"
+}
+
+// Whether the document is withdrawn, or its withdrawal is named in a refusal.
+spec fn is_made_or_refused(id: Id, outbox: Outbox, refusals: [Text]) -> Bool {
+  (outbox.entries.get(id) is some(entry) and entry.is_withdrawn)
+    or any reason in Refusal.all { refusals.has(withdrawal_refusal_line(id, reason)) }
 }
 
 pub fn Output.files(self) -> List<File> {
