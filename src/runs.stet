@@ -201,7 +201,17 @@ pub fn perform(edit outbox: Outbox, input: Input, untaken: [Name], now: Moment) 
 
   // These come after the responses, so that a rejection and its revision can arrive together.
   refusals += take_documents(edit outbox, input.documents)
+
+  // Each document is the old one or one that was given, and a higher revision isn't withdrawn.
   spec revised = outbox
+  prove every id, entry in revised.entries {
+    before = (old outbox).entries.get(id)
+    entry.document.revision >= (before?.document.revision else 1)
+      and (entry.authorization is not none
+        or entry.document == before?.document
+        or input.documents.has(entry.document))
+  }
+
   prove every id, entry in revised.entries {
     entry.is_withdrawn
       == ((old outbox).entries.get(id) is some(was)
@@ -212,8 +222,19 @@ pub fn perform(edit outbox: Outbox, input: Input, untaken: [Name], now: Moment) 
 
   refusals += take_withdrawals(edit outbox, input.withdrawals)
 
-  // No query is recorded yet, and each document is the old one or one that was given.
+  // Withdrawing changes nothing else, and no query is recorded yet.
   spec unqueried = outbox
+  prove every id, entry in unqueried.entries {
+    revised.entries.get(id) is some(was)
+      and entry.is_after_withdrawing(was, input.withdrawals.has(id))
+  }
+
+  prove every id, entry in answered.entries {
+    unqueried.entries.get(id) is some(after)
+      and after.attempts == entry.attempts
+      and after.authorization == entry.authorization
+  }
+
   prove every id, entry in unqueried.entries {
     every i, sent in entry.attempts {
       (old outbox).entries.get(id)?.attempts.get(i)?.last_query == sent.last_query
@@ -274,7 +295,15 @@ pub fn perform(edit outbox: Outbox, input: Input, untaken: [Name], now: Moment) 
     rules.withdraws_rightly((old outbox).entries.get(id), entry, input.withdrawals.has(id))
   }
 
+  // So a document that's ready wasn't named for withdrawal, and has been revised since any earlier
+  // one.
   prove every id in input.withdrawals { not unpacked.is_ready(id) }
+  prove every id, before in (old outbox).entries {
+    unpacked.entries.get(id) is some(entry)
+      and if before.is_withdrawn and unpacked.is_ready(id) {
+        entry.document.revision > before.document.revision
+      }
+  }
 
   batches = packing.pack(edit outbox, input.limits, now)
 
