@@ -1393,3 +1393,45 @@ test "with the sender down, customers drop sales and rejections, and then revise
     ])
   })
 }
+
+// A line of input for this revision of an invoice.
+fn invoice(id: Str, revision: Int = 1) -> Text {
+  document_line(id, none, "invoice", 10, "\"revision\":{revision},")
+}
+
+// A line of input that answers this request. It has no `detail` unless one is given.
+fn answer(id: Str, batch: Int, query: Int, outcome: Str, detail: Str = "") -> Text {
+  more = if detail.is_empty() { "" } else { ",\"detail\":\"{detail}\"" }
+  "\{\"document\":\"{id}\",\"batch\":{batch},\"query\":{query},\"outcome\":\"{outcome}\"{more}}\n"
+}
+
+// A run that queries at once. The sender then takes its files.
+fn step(documents: [Text] = [], responses: [Text] = [], options: Str = "") -> CommandResult {
+  write_documents(documents)
+  write_file("responses", responses.join(""))
+  input = "--documents documents --responses responses"
+  result = run_command(run_at("10:00", "{input} --query-after 0s {options}"))
+  for name in outgoing() { remove_file("box/outgoing/{name}") }
+  result
+}
+
+test "a not_received doesn't end a dispute once a later query has said processing" with scenarios {
+  with_outbox(() => {
+    _ = step([invoice("a")])
+    _ = step()
+    _ = step(responses: [answer("a", 1, 1, "rejected"), answer("a", 1, 0, "authorized")])
+
+    // The third query is made, and its answer comes in the last run or the one before.
+    _ = step()
+    var responses: List<Text> = [answer("a", 1, 3, "processing"), answer("a", 1, 2, "not_received")]
+    is_apart = each(false, true)
+    if is_apart { _ = step(responses: [responses.remove(0)]) }
+
+    expect step([invoice("a", 2)], responses) == CommandResult {
+      exit_code: 1,
+      stdout: "query {if is_apart { 5 } else { 4 }} about batch 1: 1 document\n"
+        + "0 ready, 0 waiting, 0 unanswered, 0 authorized, 1 rejected\n",
+      stderr: "outbox: refused document a: it can't be revised until its outcome is known\n",
+    }
+  })
+}
