@@ -1,0 +1,140 @@
+// Gives runs any answers at all, in any order, and keeps a plain record of what was asked and said.
+// What each run does and shows is checked against that record.
+import random
+import ./documents { Document, Id }
+import ./outbox { Outbox }
+import ./packing
+import ./responses { Response, Verdict }
+import ./runs { Input, Output }
+import ./samples { document, minute, outbox_of }
+
+const ids: List<Id> = ["a", "b"]
+
+// One document's part of a batch or a query.
+data Request { id: Id, batch: Int, query: Size }
+
+type History { outbox: Outbox, requests: List<Request> = [], heard: List<Response> = [] }
+
+// A run, and the history on each side of it.
+data Run { before: History, input: Input, output: Output, after: History }
+
+fn History.has_asked(self, said: Response) -> Bool {
+  @requests.has(Request { id: said.document, batch: said.batch, query: said.query })
+}
+
+// Whether the outbox should take it.
+fn History.counts(self, said: Response) -> Bool {
+  @has_asked(said) and (said.outcome is not :not_received or said.query > 0)
+}
+
+fn History.answers(self, id: Str, verdict: Verdict) -> List<Response> {
+  @heard.filter(said => said.document == id and said.outcome == verdict)
+}
+
+fn History.run(self, input: Input) -> Run {
+  var after = copy self
+  output = runs.perform(edit after.outbox, input, [], minute(0))
+  after.heard += input.responses.filter(said => @counts(said))
+  for batch in output.batches {
+    for sent in batch.documents {
+      after.requests.push(Request { id: sent.id, batch: batch.batch, query: 0 })
+    }
+  }
+
+  for query in output.queries {
+    for id in query.documents {
+      after.requests.push(Request { id, batch: query.batch, query: query.query })
+    }
+  }
+
+  Run { before: self, input, output, after }
+}
+
+// An authorization that isn't late ends a document's story, so most are made late.
+fn History.any_response(self, edit rng: random.Rng) -> Response? {
+  verdict = Verdict.all[rng.below(4)]
+  is_late = verdict is :authorized and rng.below(8) > 0
+  choices = if is_late {
+    @requests.filter(asked => @answers(asked.id, :rejected)
+      .any(said => { (asked.batch, asked.query) < (said.batch, said.query) }))
+  } else {
+    copy @requests.last_items(if rng.below(4) == 0 { 20 } else { 5 })
+  }
+
+  Request { id, batch, query } = try rng.choice(choices)
+  Response { document: id, batch, query, outcome: verdict, detail: "said in {batch}.{query}" }
+}
+
+fn History.any_input(self, edit rng: random.Rng) -> Input {
+  var documents = List<Document>(), responses = List<Response>(), withdrawals = List<Id>()
+  for id, entry in @outbox.entries {
+    revision = entry.document.revision + 1
+    if rng.below(4) == 0 { documents.push(Document { ..document(id), revision }) }
+    if rng.below(8) == 0 { withdrawals.push(id) }
+  }
+
+  for _ in 0..rng.below(4) {
+    if @any_response(edit rng) is some(said) { responses.push(said) }
+  }
+
+  limits = packing.Limits { batch_size: 2, max_open: if rng.below(3) == 0 { 0 } else { none } }
+  Input { documents, responses, withdrawals, limits, query_after: 0s }
+}
+
+fn for_each_run(seed: u64, check: fn(Run)) {
+  var rng = random.new(seed)
+  for _ in 0..10 {
+    var history = History { outbox: outbox_of(ids.map(id => document(id))) }
+    for _ in 0..30 {
+      run = history.run(history.any_input(edit rng))
+      check(run)
+      history = run.after
+    }
+  }
+}
+
+// The same run, with just some of its responses.
+fn Run.with_only(self, is_kept: fn(Response) -> Bool) -> Run {
+  @before.run(Input { ..@input, responses: @input.responses.filter(is_kept) })
+}
+
+// Whether it's a `not_received`, and a later query about its batch has said `processing`.
+fn History.is_outdated(self, said: Response) -> Bool {
+  said.outcome is :not_received and @answers(said.document, :processing)
+    .any(other => { other.batch == said.batch and other.query > said.query })
+}
+
+test "a not_received changes nothing once a later query has said processing" (seed: u64) {
+  for_each_run(seed, run => {
+    without = run.with_only(said => not run.after.is_outdated(said))
+    expect run.output.files() == without.output.files()
+    expect run.after.outbox == without.after.outbox
+  })
+}
+
+test "a rejection or any other not_received ends a dispute, if its query came after it" (
+  seed: u64,
+) {
+  for_each_run(seed, run => {
+    for id, entry in run.before.outbox.entries {
+      // An authorization could end the dispute too, or start it afresh.
+      if not entry.is_disputed() { continue }
+      if run.input.responses.any(said => said.document == id and said.outcome is :authorized) {
+        continue
+      }
+
+      latest = entry.attempts[entry.attempts.size - 1]
+      is_settled = run.input.responses.any(said => {
+        said.document == id
+          and said.batch == latest.batch
+          and latest.disputed_after is some(query)
+          and said.query > query
+          and said.outcome is :rejected | :not_received
+          and run.before.counts(said)
+          and not run.after.is_outdated(said)
+      })
+
+      expect run.after.outbox.entries[id].is_disputed() == not is_settled
+    }
+  })
+}
