@@ -29,6 +29,7 @@
     issuer's batch keeps that issuer.
 13. A withdrawn document goes in no new batch until a higher revision of it is taken.
 14. Each withdrawal is either made or refused aloud.
+15. A `not_received` changes nothing if a later query about that batch has already said `processing`.
 
 ## Other rules
 - The formats are the outbox's own JSON, and a document's content is passed on unread.
@@ -71,6 +72,8 @@
 - A run applies rejections, then authorizations, `processing` and `not_received`, whatever the order
   of the files. So an authorization can be late for a rejection in the same run. Of several
   authorizations, it keeps the answer to the latest request. It takes the new documents after those.
+- A `not_received` that has ended a dispute isn't undone by a `processing` in a later run. Nor is it
+  stopped by one for the same query, or by one that an earlier release heard after a rejection.
 - A late authorization starts a dispute only the first time that it's given. One that answers another
   request starts it afresh.
 - The same document again, or an earlier revision, changes nothing. A different one with the same id

@@ -17,6 +17,9 @@ pub data Attempt {
   as_of: Size = 0,       // the request whose answer gave that outcome
   last_query: Size = 0,  // the latest request that named the document
 
+  // The latest request that was answered with `processing`, even if a rejection stands.
+  last_processing: Size = 0,
+
   // Set while a late authorization contradicts a rejection of this sending or an earlier one. Only
   // a query after this one can say which of the two is right.
   disputed_after: Size? = none,
@@ -25,6 +28,36 @@ pub data Attempt {
   // another revision was already authorized.
   set_aside: List<Size> = [],
 }
+
+pub Attempt is Bytes {
+  version = 2
+
+  fn upgrade(take old: AttemptV1) -> Attempt {
+    Attempt {
+      batch: old.batch,
+      revision: old.revision,
+      outcome: old.outcome,
+      as_of: old.as_of,
+      last_query: old.last_query,
+      last_processing: if old.outcome is :unknown { old.as_of } else { 0 },
+      disputed_after: old.disputed_after,
+      set_aside: old.set_aside,
+    }
+  }
+}
+
+// An Attempt as earlier releases saved it.
+data AttemptV1 {
+  batch: Ordinal,
+  revision: Ordinal,
+  outcome: Outcome = :unknown,
+  as_of: Size = 0,
+  last_query: Size = 0,
+  disputed_after: Size? = none,
+  set_aside: List<Size> = [],
+}
+
+pub AttemptV1 is Bytes
 
 pub data Authorization {
   batch: Ordinal,
@@ -96,7 +129,7 @@ pub type Entry {
     if (old self).open_batch() is some(batch) { @open_batch() == batch }
   }
 
-pub Entry is Bytes
+pub Entry is Bytes { is_saved = true }
 
 // Why a line of input or a withdrawal was refused. The rest of the run goes on without it.
 pub table Refusal        | message: Str {
@@ -457,6 +490,9 @@ pub fn Entry.having_heard(self, response: Response) -> Entry {
 
 // Applies a response about this sending, other than an authorization.
 fn Attempt.hear(edit self, response: Response) {
+  if response.outcome is :not_received and response.query < @last_processing { return }
+  if response.outcome is :processing { @last_processing = max(@last_processing, response.query) }
+
   is_after_dispute = @disputed_after is some(query) and response.query > query
   if is_after_dispute and response.outcome is not :processing { @disputed_after = none }
 

@@ -206,12 +206,12 @@ test "a disputed document isn't sent again on the answer to a query from before 
   expect entry.standing() == :queued
 }
 
-test "the answer to a query after a dispute settles it, even if a later one came first" {
+test "a not_received doesn't settle a dispute in an open batch, if a later query found it first" {
   var entry = revised_and_disputed(is_sent_again: true)
   for query in 2..=3 { entry.ask(query) }
   entry.hear(response("a", 2, :processing, query: 3))
   entry.hear(response("a", 2, :not_received, query: 2))
-  expect entry.standing() == :unanswered and not entry.is_disputed()
+  expect entry.standing() == :unanswered and entry.is_disputed()
 }
 
 test "an authorized document's content is dropped, and a different one is still noticed" {

@@ -1435,3 +1435,20 @@ test "a not_received doesn't end a dispute once a later query has said processin
     }
   })
 }
+
+// What the last release with AttemptV1 saved, in Base64. Query 1 about batch 1 rejected a, and the
+// batch's own authorization came late, so it's disputed. Revision 2 is in batch 2, which has had
+// three queries. The second said `processing`.
+const disputed_state =
+  "b3V0Ym94IHN0YXRlIDEKgg/dq+2iA34QEWDZgwEeACjcBIxkBuAD4OBiQWGEcxstdYjG992iB3wIUw6dRRFs"
+    + "CIGOufjFQQABAeDBOJ5DYmFkAQFAAgMAwMwEAgIA4IdQOxZGiUt8U9hd2YOOucCAO2AeADCy7bVkBkF4QWHg"
+    + "AgWpdNiMzpFK"
+
+test "the processing that an earlier release heard still keeps a dispute from ending"
+    with scenarios {
+  with_outbox(() => {
+    write_file("box/state", codec.from_base64(disputed_state) else panic("it's Base64"))
+    result = step(responses: [answer("a", 2, 0, "rejected"), answer("a", 2, 1, "not_received")])
+    expect result.exit_code == 0 and result.stdout.starts_with("query 4 about batch 2")
+  })
+}
