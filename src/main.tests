@@ -1452,3 +1452,23 @@ test "the processing that an earlier release heard still keeps a dispute from en
     expect result.exit_code == 0 and result.stdout.starts_with("query 4 about batch 2")
   })
 }
+
+test "an answer to a query that left the document out is refused, though others named it"
+    with scenarios {
+  with_outbox(() => {
+    _ = step([invoice("a"), invoice("b")])
+    _ = step()
+    expect step([invoice("a", 2)], [answer("a", 1, 1, "rejected")], "--max-open 0").stdout
+      .starts_with("query 2 about batch 1: 1 document\n")
+    expect step(responses: [answer("a", 1, 0, "authorized")]).stdout
+      .starts_with("query 3 about batch 1: 2 documents\n")
+
+    expect step(responses: [answer("a", 1, 2, "rejected")]) == CommandResult {
+      exit_code: 1,
+      stdout: "query 4 about batch 1: 2 documents\n"
+        + "0 ready, 0 waiting, 1 unanswered, 0 authorized, 1 rejected\n",
+      stderr: "outbox: refused the response about a in batch 1: "
+        + "no such query has asked about the document\n",
+    }
+  })
+}
