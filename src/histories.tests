@@ -61,8 +61,19 @@ fn History.any_response(self, edit rng: random.Rng) -> Response? {
     copy @requests.last_items(if rng.below(4) == 0 { 20 } else { 5 })
   }
 
-  Request { id, batch, query } = try rng.choice(choices)
+  var asked = try rng.choice(choices)
+  if rng.below(6) == 0 { asked = stray(asked, edit rng) }
+  Request { id, batch, query } = asked
   Response { document: id, batch, query, outcome: verdict, detail: "said in {batch}.{query}" }
+}
+
+// Something like this request, which may never have been made.
+fn stray(near: Request, edit rng: random.Rng) -> Request {
+  Request {
+    id: ids[rng.below(ids.size)],
+    batch: near.batch + rng.below(4) / 3,
+    query: rng.below(near.query + 3),
+  }
 }
 
 fn History.any_input(self, edit rng: random.Rng) -> Input {
@@ -136,5 +147,17 @@ test "a rejection or any other not_received ends a dispute, if its query came af
 
       expect run.after.outbox.entries[id].is_disputed() == not is_settled
     }
+  })
+}
+
+test "a response counts just if its request named the document, and any other is refused" (
+  seed: u64,
+) {
+  for_each_run(seed, run => {
+    without = run.with_only(said => run.before.counts(said))
+    expect not without.output.refusals.any(line => line.starts_with("the response"))
+    expect run.output.refusals.size - without.output.refusals.size
+      == run.input.responses.size - without.input.responses.size
+    expect run.after.outbox == without.after.outbox
   })
 }
