@@ -30,6 +30,7 @@
 13. A withdrawn document goes in no new batch until a higher revision of it is taken.
 14. Each withdrawal is either made or refused aloud.
 15. A `not_received` changes nothing if a later query about that batch has already said `processing`.
+16. A response counts only if its request named the document, and is otherwise refused.
 
 ## Other rules
 - The formats are the outbox's own JSON, and a document's content is passed on unread.
@@ -86,7 +87,8 @@
 - A withdrawal is of whichever revision the outbox has, even one that the same run took. A revision
   that's refused leaves the document withdrawn.
 - A withdrawn document keeps its content, and is on no cycle of dependencies.
-- A response is refused if the outbox never made that request about that document.
+- Earlier releases recorded only the latest query that named a document. So an answer to one of their
+  queries before that one is taken, whatever it named.
 - Queries are repeated without limit, and don't count against `--max-open`. A wait that started
   `--query-after` or more ahead of the clock ends at once.
 - A request that a crash held up counts as not taken, and so does one that comes back to `outgoing/`.

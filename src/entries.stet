@@ -8,6 +8,9 @@ pub type Standing = queued | unanswered | authorized | rejected
 
 pub type Outcome = unknown | not_received | rejected(reason: Text)
 
+// The queries between these two requests left the document out.
+pub data Gap { after: Size, before: Size }
+
 // One sending of the document. Its requests are numbered: 0 is the batch, and then come the
 // queries.
 pub data Attempt {
@@ -16,6 +19,7 @@ pub data Attempt {
   outcome: Outcome = :unknown,
   as_of: Size = 0,       // the request whose answer gave that outcome
   last_query: Size = 0,  // the latest request that named the document
+  gaps: List<Gap> = [],  // the earlier ones that didn't
 
   // The latest request that was answered with `processing`, even if a rejection stands.
   last_processing: Size = 0,
@@ -39,6 +43,7 @@ pub Attempt is Bytes {
       outcome: old.outcome,
       as_of: old.as_of,
       last_query: old.last_query,
+      gaps: [],  // They weren't recorded, so every query up to the last is taken to have named it.
       last_processing: if old.outcome is :unknown { old.as_of } else { 0 },
       disputed_after: old.disputed_after,
       set_aside: old.set_aside,
@@ -335,6 +340,7 @@ pub spec fn Entry.is_after_sending(self, before: Entry, batch: Int) -> Bool {
     and latest.revision == @document.revision
     and latest.outcome is :unknown
     and latest.last_query == 0
+    and latest.gaps.is_empty()
     and latest.set_aside.is_empty()
 }
 
@@ -345,6 +351,10 @@ pub fn Entry.ask(edit self, query: Ordinal) {
 
   edit latest = @attempts.last() else panic("only a document that was sent is queried")
   if query <= latest.last_query { panic("a batch's queries are numbered in order") }
+  if query > latest.last_query + 1 {
+    latest.gaps.push(Gap { after: latest.last_query, before: query })
+  }
+
   latest.last_query = query
 }
 
@@ -358,7 +368,7 @@ pub spec fn Entry.is_after_asking(self, before: Entry, query: Ordinal) -> Bool {
     and before.attempts.last() is some(was)
     and @attempts.last() is some(latest)
     and latest.last_query == query
-    and Attempt { ..latest, last_query: was.last_query } == was
+    and Attempt { ..latest, last_query: was.last_query, gaps: was.gaps } == was
 }
 
 // Applies a response about this document. It may be late, repeated or out of order.
@@ -424,7 +434,7 @@ pub fn Entry.hear(edit self, response: Response) {
 
   index =
     @attempts.find_last_where(sent => sent.batch == response.batch) else fail Refusal.never_sent
-  if response.query > @attempts[index].last_query { fail Refusal.never_queried }
+  if not @attempts[index].is_named_in(response.query) { fail Refusal.never_queried }
   if response.outcome is :not_received and response.query == 0 { fail Refusal.needs_query }
 
   if @authorization is some(granted) {
@@ -486,6 +496,11 @@ pub fn Entry.having_heard(self, response: Response) -> Entry {
   }
 
   entry
+}
+
+// Whether this request about the sending's batch named the document.
+pub fn Attempt.is_named_in(self, request: Size) -> Bool {
+  request <= @last_query and not @gaps.any(gap => gap.after < request < gap.before)
 }
 
 // Applies a response about this sending, other than an authorization.

@@ -1444,7 +1444,7 @@ const disputed_state =
     + "CIGOufjFQQABAeDBOJ5DYmFkAQFAAgMAwMwEAgIA4IdQOxZGiUt8U9hd2YOOucCAO2AeADCy7bVkBkF4QWHg"
     + "AgWpdNiMzpFK"
 
-test "the processing that an earlier release heard still keeps a dispute from ending"
+test "an earlier release's queries can be answered, and its processing still keeps a dispute open"
     with scenarios {
   with_outbox(() => {
     write_file("box/state", codec.from_base64(disputed_state) else panic("it's Base64"))

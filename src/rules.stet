@@ -12,7 +12,7 @@ import ./responses { Response }
 
 // Whether it answers a request that was really made about this sending of the document.
 pub spec fn is_about(said: Response, entry: Entry, sent: Attempt) -> Bool {
-  said.document == entry.document.id and said.batch == sent.batch and said.query <= sent.last_query
+  said.document == entry.document.id and said.batch == sent.batch and sent.is_named_in(said.query)
 }
 
 // Whether it's about the document's latest sending.
@@ -148,6 +148,7 @@ pub spec fn has_same_requests(before: Entry, after: Entry) -> Bool {
     after.attempts[i].batch == sent.batch
       and after.attempts[i].revision == sent.revision
       and after.attempts[i].last_query == sent.last_query
+      and after.attempts[i].gaps == sent.gaps
   }
 }
 
