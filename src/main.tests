@@ -1222,10 +1222,12 @@ test "a withdrawn document that turns out to be authorized is shown as that" wit
   with_withdrawn_invoice("not_received", () => {
     expect_run("10:12", "--responses granted", [
       "batch 2: 1 document",
+      "authorized though withdrawn: inv-1",
       "0 ready, 0 waiting, 1 unanswered, 1 authorized, 0 rejected",
     ])
 
-    expect run_command("status box inv-1").stdout.ends_with("batch 1: 135270000000001\n")
+    expect run_command("status box inv-1").stdout
+      .ends_with("batch 1: 135270000000001 (was withdrawn)\n")
     expect run_command(run_at("10:13", "--withdraw inv-1")).exit_code == 1
   })
 }
@@ -1469,6 +1471,25 @@ test "an answer to a query that left the document out is refused, though others 
         + "0 ready, 0 waiting, 1 unanswered, 0 authorized, 1 rejected\n",
       stderr: "outbox: refused the response about a in batch 1: "
         + "no such query has asked about the document\n",
+    }
+  })
+}
+
+test "a run names the documents that turn out to be authorized though withdrawn, once"
+    with scenarios {
+  with_outbox(() => {
+    // They don't arrive in the order of their names, and a higher revision brings back "back".
+    ids = ["g", "back", "a", "b", "c", "d", "e"]
+    _ = step(ids.map(id => invoice(id)))
+    withdrawals = "--withdraw {ids.join(" --withdraw ")}"
+    _ = step([], ids.map(id => answer(id, 1, 0, "rejected")), withdrawals)
+    _ = step([invoice("back", 2)], [], "--max-open 0")
+
+    names = "authorized in an older revision: back\n"
+      + "authorized though withdrawn: g, a, b, c, d and 1 more\n"
+    counts = "0 ready, 0 waiting, 0 unanswered, 7 authorized, 0 rejected\n"
+    for stdout in [names + counts, counts] {
+      expect step([], ids.map(id => answer(id, 1, 0, "authorized"))) == CommandResult { stdout }
     }
   })
 }
