@@ -4,6 +4,7 @@ import random
 import ./documents { Document, Id }
 import ./outbox { Outbox }
 import ./packing
+import ./reports
 import ./responses { Response, Verdict }
 import ./runs { Input, Output }
 import ./samples { document, minute, outbox_of }
@@ -159,5 +160,31 @@ test "a response counts just if its request named the document, and any other is
     expect run.output.refusals.size - without.output.refusals.size
       == run.input.responses.size - without.input.responses.size
     expect run.after.outbox == without.after.outbox
+  })
+}
+
+// The last column of the document's row in `status`, if it starts with a batch.
+fn History.detail(self, id: Id) -> Text {
+  (_, rest) = reports.status(@outbox, [id]).cut_text("batch ")
+  if rest is some(text) { "batch {text.trim()}" } else { "" }
+}
+
+// Whether `status` showed the document as withdrawn before the run, and as authorized after it.
+fn Run.ends_withdrawal(self, id: Id) -> Bool {
+  reports.status(@before.outbox, [id]).ends_with("withdrawn\n")
+    and reports.status(@after.outbox, [id]).contains("  authorized  ")
+}
+
+test "a document that's authorized while withdrawn is named by that run, and marked for good" (
+  seed: u64,
+) {
+  for_each_run(seed, run => {
+    ended = ids.filter(id => run.ends_withdrawal(id))
+    (_, rest) = reports.summary(run.after.outbox, run.output, 0).cut_text("though withdrawn: ")
+    expect (rest else "").cut('\n').0 == ended.join(", ")
+    for id in ids {
+      expect run.after.detail(id).ends_with(" (was withdrawn)")
+        == (ended.has(id) or run.before.detail(id).ends_with(" (was withdrawn)"))
+    }
   })
 }
