@@ -1,11 +1,7 @@
 # Notes
 
 ## Open questions
-- Should a document in doubt (unanswered or disputed) be withdrawable? The ticket leaves a withdrawn
-  document out of queries, but rule 8 has every document in doubt queried, and the service may yet
-  authorize it. So for now that withdrawal is refused, and the outbox doesn't keep it for later.
-- Should a run name a withdrawn document that turns out to be authorized? For now only `status` and
-  the totals show it, and withdrawing it again is refused.
+None.
 
 ## Rules that must always hold
 1. A document whose outcome is unknown is never sent again until a status query has found that the
@@ -31,6 +27,7 @@
 14. Each withdrawal is either made or refused aloud.
 15. A `not_received` changes nothing if a later query about that batch has already said `processing`.
 16. A response counts only if its request named the document, and is otherwise refused.
+17. A document that's authorized while withdrawn is always shown as such.
 
 ## Other rules
 - The formats are the outbox's own JSON, and a document's content is passed on unread.
@@ -81,7 +78,8 @@
   and revision is refused. So is a revision of one that's authorized, unanswered or disputed, and the
   outbox doesn't keep it for later.
 - Responses about a withdrawn document still count. An authorization that's taken ends the
-  withdrawal: the document shows as authorized, and what depends on it is sent.
+  withdrawal, even if the same run is given a higher revision. A crash may lose the run's line about
+  that, but not the remark in `status`. There's no remark if an earlier release took the authorization.
 - If a late response puts a withdrawn document in doubt again, it's queried, as rule 8 requires, and
   its batch may be open again. It stays withdrawn in every other way, and can't be revised meanwhile.
 - A withdrawal is of whichever revision the outbox has, even one that the same run took. A revision

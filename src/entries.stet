@@ -72,6 +72,8 @@ pub data Authorization {
   // The content is dropped once it's authorized, or every run would load all that was ever sent.
   // This still tells a repeat of the document from a different one.
   content_hash: u64,
+
+  was_withdrawn: Bool = false,  // whether it ended a withdrawal
 }
 
 pub type Entry {
@@ -460,6 +462,7 @@ pub fn Entry.hear(edit self, response: Response) {
         revision: @attempts[index].revision,
         protocol: response.detail,
         content_hash: xxh.xxh64(@document.content),
+        was_withdrawn: @is_withdrawn,
       }
 
       @document.content = ""

@@ -143,6 +143,11 @@ pub fn Outbox.authorized_in_older_revision(self) -> List<Id> {
   })
 }
 
+// In the order of their arrival.
+pub fn Outbox.withdrawn(self) -> List<Id> {
+  @entries.filter_map((id, entry) => if entry.is_withdrawn { some(id) } else { none })
+}
+
 // The batches that still have an unanswered document.
 pub fn Outbox.open_batches(self) -> Set<Ordinal> {
   claim every batch: Ordinal {

@@ -4,7 +4,7 @@ import time
 import unicode
 import ./dependencies
 import ./documents { Id, Issuer }
-import ./entries { Entry }
+import ./entries { Authorization, Entry }
 import ./outbox { Outbox }
 import ./packing
 import ./runs
@@ -31,6 +31,7 @@ pub fn summary(outbox: Outbox, output: runs.Output, outgoing_count: Size) -> Tex
   }
 
   text += named("authorized in an older revision", output.older_revisions)
+  text += named("authorized though withdrawn", output.ended_withdrawals)
   text += named("blocking rejections", output.blockers.map(blocker => blocker.document))
   text += named("needed, but not in the outbox", dependencies.missing(outbox))
   text += named("needed, but withdrawn", dependencies.withdrawn(outbox))
@@ -94,14 +95,8 @@ fn standing(outbox: Outbox, entry: Entry) -> ShownStanding {
 fn detail(outbox: Outbox, entry: Entry) -> Text {
   if entry.is_withdrawn { return "" }
   if entry.authorization is some(granted) {
-    text = in_batch(granted.batch, granted.protocol)
-    if not entry.is_authorized_in_older_revision() { return text }
-    revisions = entry.reported_revisions().map(revision => "{revision}")
-    if revisions.size > 1 {
-      return "{text} (revisions {revisions.join(" and ")} were each reported as authorized)"
-    }
-
-    return "{text} (for revision {granted.revision}, and not {entry.document.revision})"
+    withdrawal = if granted.was_withdrawn { " (was withdrawn)" } else { "" }
+    return in_batch(granted.batch, granted.protocol) + revisions_remark(entry, granted) + withdrawal
   }
 
   if entry.standing() is :queued { return unmet_dependencies(outbox, entry) }
@@ -114,6 +109,16 @@ fn detail(outbox: Outbox, entry: Entry) -> Text {
   latest = entry.attempts.last() else panic("an unanswered document has been sent")
   queries = latest.last_query.with_noun("query", "queries")
   in_batch(latest.batch, if latest.last_query == 0 { "" } else { "{queries} so far" })
+}
+
+fn revisions_remark(entry: Entry, granted: Authorization) -> Text {
+  if not entry.is_authorized_in_older_revision() { return "" }
+  revisions = entry.reported_revisions().map(revision => "{revision}")
+  if revisions.size > 1 {
+    return " (revisions {revisions.join(" and ")} were each reported as authorized)"
+  }
+
+  " (for revision {granted.revision}, and not {entry.document.revision})"
 }
 
 fn in_batch(batch: Int, said: Str) -> Text {

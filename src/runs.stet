@@ -22,7 +22,8 @@ pub data Output {
   queries: List<Query>,
   blockers: List<Blocker>,
   refusals: List<Text>,
-  older_revisions: List<Id>,  // the documents that this run found to be authorized in one
+  older_revisions: List<Id>,    // the documents that this run found to be authorized in one
+  ended_withdrawals: List<Id>,  // the withdrawn documents that this run found to be authorized
 }
 
 // `untaken` has every request that an earlier run made and the sender hasn't taken.
@@ -192,6 +193,7 @@ pub fn perform(edit outbox: Outbox, input: Input, untaken: [Name], now: Moment) 
   }
 
   known = Set.of(outbox.authorized_in_older_revision())
+  withdrawn = outbox.withdrawn()
   outbox.note_taken(untaken, now)
   var refusals = take_responses(edit outbox, input.responses)
   spec answered = outbox
@@ -343,8 +345,10 @@ pub fn perform(edit outbox: Outbox, input: Input, untaken: [Name], now: Moment) 
     }
   }
 
+  blockers = dependencies.blockers(outbox)
   older_revisions = outbox.authorized_in_older_revision().filter(id => not known.has(id))
-  Output { batches, queries, blockers: dependencies.blockers(outbox), refusals, older_revisions }
+  ended_withdrawals = withdrawn.filter(id => outbox.is_authorized(id))
+  Output { batches, queries, blockers, refusals, older_revisions, ended_withdrawals }
 }
 
 // Returns a line for each response that's refused.
