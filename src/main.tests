@@ -1493,3 +1493,22 @@ test "a run names the documents that turn out to be authorized though withdrawn,
     }
   })
 }
+
+test "a query's authorization about a batch that was rejected is credited to the mended one"
+    with scenarios {
+  (found, own) = (answer("a", 1, 1, "authorized", "135"), answer("a", 2, 0, "authorized", "135"))
+  responses_by_run =
+    each<List<List<Text>>>([[found]], [[found, own]], [[found], [own]], [[own], [found]])
+
+  with_outbox(() => {
+    _ = step([invoice("a")])
+    expect run_command(run_at("10:00", "--query-after 0s")).stdout.starts_with("query 1 ")
+    expect step([invoice("a", 2)], [answer("a", 1, 0, "rejected")]).stdout.starts_with("batch 2: ")
+
+    for responses in responses_by_run {
+      expect step([], responses)
+        == CommandResult { stdout: "0 ready, 0 waiting, 0 unanswered, 1 authorized, 0 rejected\n" }
+      expect run_command("status box").stdout.ends_with("authorized  batch 2: 135\n")
+    }
+  })
+}
