@@ -14,31 +14,74 @@ const ids: List<Id> = ["a", "b"]
 // One document's part of a batch or a query.
 data Request { id: Id, batch: Int, query: Size }
 
-type History { outbox: Outbox, requests: List<Request> = [], heard: List<Response> = [] }
+data Sending { id: Id, batch: Int, revision: Int }
+
+type History {
+  outbox: Outbox,
+  requests: List<Request> = [],
+  sendings: List<Sending> = [],
+  heard: List<Response> = [],
+  credits: Map<Request, Sending> = Map(),  // for each request that was answered with `authorized`
+  granted: Map<Id, Sending> = Map(),       // the credit of the authorization that was taken
+}
 
 // A run, and the history on each side of it.
 data Run { before: History, input: Input, output: Output, after: History }
 
-fn History.has_asked(self, said: Response) -> Bool {
-  @requests.has(Request { id: said.document, batch: said.batch, query: said.query })
+fn request_of(said: Response) -> Request {
+  Request { id: said.document, batch: said.batch, query: said.query }
 }
 
 // Whether the outbox should take it.
 fn History.counts(self, said: Response) -> Bool {
-  @has_asked(said) and (said.outcome is not :not_received or said.query > 0)
+  @requests.has(request_of(said)) and (said.outcome is not :not_received or said.query > 0)
 }
 
 fn History.answers(self, id: Str, verdict: Verdict) -> List<Response> {
   @heard.filter(said => said.document == id and said.outcome == verdict)
 }
 
+fn History.was_rejected(self, id: Str, batch: Int) -> Bool {
+  @answers(id, :rejected).any(said => said.batch == batch)
+}
+
+// Whether a later request was answered with a rejection.
+fn History.is_overruled(self, asked: Request) -> Bool {
+  @answers(asked.id, :rejected).any(said => (asked.batch, asked.query) < (said.batch, said.query))
+}
+
+// The sending that an `authorized` for this request would mean, if it came now.
+fn History.credit(self, asked: Request) -> Sending {
+  from_then = @sendings.filter(sent => sent.id == asked.id and sent.batch >= asked.batch)
+  if asked.query == 0 { return from_then[0] }
+  from_then.first_where(sent => not @was_rejected(sent.id, sent.batch)) else from_then[0]
+}
+
+fn History.note(edit self, responses: [Response]) {
+  // An authorization is final, so nothing can reject its batch in a later run.
+  taken = responses.filter(said => {
+    @counts(said)
+      and (said.outcome is not :rejected or @granted.get(said.document)?.batch != said.batch)
+  })
+
+  @heard += taken
+  granting = taken.filter(said => said.outcome is :authorized).map(said => request_of(said))
+  for asked in granting.sorted_by(one => (-one.batch, -one.query)) {
+    if not @credits.has(asked) { @credits[asked] = @credit(asked) }
+    if not @granted.has(asked.id) and not @is_overruled(asked) {
+      @granted[asked.id] = @credits[asked]
+    }
+  }
+}
+
 fn History.run(self, input: Input) -> Run {
   var after = copy self
   output = runs.perform(edit after.outbox, input, [], minute(0))
-  after.heard += input.responses.filter(said => @counts(said))
+  after.note(input.responses)
   for batch in output.batches {
     for sent in batch.documents {
       after.requests.push(Request { id: sent.id, batch: batch.batch, query: 0 })
+      after.sendings.push(Sending { id: sent.id, batch: batch.batch, revision: sent.revision })
     }
   }
 
@@ -56,8 +99,7 @@ fn History.any_response(self, edit rng: random.Rng) -> Response? {
   verdict = Verdict.all[rng.below(4)]
   is_late = verdict is :authorized and rng.below(8) > 0
   choices = if is_late {
-    @requests.filter(asked => @answers(asked.id, :rejected)
-      .any(said => { (asked.batch, asked.query) < (said.batch, said.query) }))
+    @requests.filter(asked => @is_overruled(asked))
   } else {
     copy @requests.last_items(if rng.below(4) == 0 { 20 } else { 5 })
   }
@@ -185,6 +227,35 @@ test "a document that's authorized while withdrawn is named by that run, and mar
     for id in ids {
       expect run.after.detail(id).ends_with(" (was withdrawn)")
         == (ended.has(id) or run.before.detail(id).ends_with(" (was withdrawn)"))
+    }
+  })
+}
+
+// What `status` should say about an authorized document's revisions.
+fn History.expected_remark(self, granted: Sending) -> Text {
+  credited = @credits.values().filter(sent => sent.id == granted.id)
+  revisions = Set.of(credited.map(sent => sent.revision)).keys().sorted().map(one => "{one}")
+  latest = @outbox.entries[granted.id].document.revision
+  if revisions.size > 1 {
+    "revisions {revisions.join(" and ")} were each reported as authorized"
+  } else if granted.revision < latest {
+    "for revision {granted.revision}, and not {latest}"
+  } else {
+    ""
+  }
+}
+
+test "status gives the batch and the revisions that the authorizations are credited to" (
+  seed: u64,
+) {
+  for_each_run(seed, run => {
+    for id in ids {
+      expect run.after.outbox.is_authorized(id) == run.after.granted.has(id)
+      granted = run.after.granted.get(id) else continue
+      detail = run.after.detail(id)
+      (start, remark) = detail.trim_suffix(" (was withdrawn)").cut_text(" (")
+      expect start.cut(':').0 == "batch {granted.batch}"
+      expect (remark else "").trim_suffix(")") == run.after.expected_remark(granted)
     }
   })
 }
