@@ -57,8 +57,11 @@ None.
 - "Late" goes by the request that a response answers, by batch and then by query, and never by clocks.
 - An authorization from a batch that was given up as lost still counts, unless a later request was
   rejected. If it was revised meanwhile, `status` says which revision was authorized.
-- A query's `authorized` means the revision in the batch that was asked about. So if a lost batch
-  arrives after all and its own answer never comes, `status` credits the wrong revision.
+- Every authorization is credited when it's first heard, even a late one, and a repeat keeps that
+  credit. An earlier release's credits stand too, but it didn't record which request's authorization
+  it took. So a repeat of that one counts as new, and `status` may then name a second revision.
+- Once a document is authorized, a later run's rejection about the authorized batch is dropped. One
+  about another batch only changes what later answers to queries are credited to.
 - If the service reports several revisions as authorized, `status` names them all.
 - A run names a document as authorized in an older revision only when `status` first gains a remark
   about its revisions. The names go by arrival. A crash may lose the line, but not the remark.

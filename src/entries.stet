@@ -11,6 +11,12 @@ pub type Outcome = unknown | not_received | rejected(reason: Text)
 // The queries between these two requests left the document out.
 pub data Gap { after: Size, before: Size }
 
+// An authorization that wasn't taken.
+pub data Grant {
+  query: Size,        // the request that it answers
+  revision: Ordinal,  // the one that it was credited to, when it was first heard
+}
+
 // One sending of the document. Its requests are numbered: 0 is the batch, and then come the
 // queries.
 pub data Attempt {
@@ -28,9 +34,8 @@ pub data Attempt {
   // a query after this one can say which of the two is right.
   disputed_after: Size? = none,
 
-  // The requests that were answered with an authorization that wasn't taken, since it was late or
-  // another revision was already authorized.
-  set_aside: List<Size> = [],
+  // The authorizations that were late, or were credited to another batch than the authorized one.
+  set_aside: List<Grant> = [],
 }
 
 pub Attempt is Bytes {
@@ -46,7 +51,7 @@ pub Attempt is Bytes {
       gaps: [],  // They weren't recorded, so every query up to the last is taken to have named it.
       last_processing: if old.outcome is :unknown { old.as_of } else { 0 },
       disputed_after: old.disputed_after,
-      set_aside: old.set_aside,
+      set_aside: old.set_aside.map(query => Grant { query, revision: old.revision }),
     }
   }
 }
@@ -132,7 +137,7 @@ pub type Entry {
   claim if @is_withdrawn { @authorization is none }
 
   // Nothing but a response takes a document out of its open batch.
-  claim every method except [hear] {
+  claim every method except [hear, hear_authorization] {
     if (old self).open_batch() is some(batch) { @open_batch() == batch }
   }
 
@@ -231,12 +236,12 @@ pub spec fn Entry.is_latest_rejection(self, batch: Int, revision: Int, reason: T
 // its answer may be due to another sending, and there can be several.
 pub fn Entry.reported_revisions(self) -> List<Ordinal> {
   var revisions = List<Ordinal>()
+  if @authorization is some(granted) { revisions.push(granted.revision) }
   for sent in @attempts {
-    if @authorization?.batch == sent.batch or not sent.set_aside.is_empty() {
-      _ = revisions.push_unique(sent.revision)
-    }
+    for grant in sent.set_aside { _ = revisions.push_unique(grant.revision) }
   }
 
+  revisions.sort()
   revisions
 }
 
@@ -439,42 +444,50 @@ pub fn Entry.hear(edit self, response: Response) {
   if not @attempts[index].is_named_in(response.query) { fail Refusal.never_queried }
   if response.outcome is :not_received and response.query == 0 { fail Refusal.needs_query }
 
-  if @authorization is some(granted) {
-    if response.outcome is :authorized and @attempts[index].revision != granted.revision {
-      _ = @attempts[index].set_aside.push_unique(response.query)
-    }
-
-    return
-  }
-
   match response.outcome {
-    :authorized if @is_late(response) => {
-      if @attempts[index].set_aside.has(response.query) { return }
-      @attempts[index].set_aside.push(response.query)
-      edit latest = @attempts[@attempts.size - 1]
-      latest.disputed_after = latest.last_query
-    }
+    :authorized => @hear_authorization(index, response)
 
-    // It counts even if its batch was given up as lost, since another sending would be a duplicate.
-    :authorized => {
-      @authorization = Authorization {
-        batch: response.batch,
-        revision: @attempts[index].revision,
-        protocol: response.detail,
-        content_hash: xxh.xxh64(@document.content),
-        was_withdrawn: @is_withdrawn,
-      }
-
-      @document.content = ""
-      @is_withdrawn = false
-    }
-
-    // An earlier sending's rejection is kept too, since an authorization can be late for it.
-    :rejected => @attempts[index].hear(response)
-    :processing | :not_received => if index == @attempts.size - 1 {
+    // Another sending's rejection is kept too, since it decides what's late and what's credited.
+    :rejected => if @authorization?.batch != response.batch { @attempts[index].hear(response) }
+    :processing | :not_received => if @authorization is none and index == @attempts.size - 1 {
       @attempts[index].hear(response)
     }
   }
+}
+
+// Applies an authorization that answers a request about the sending at this index.
+fn Entry.hear_authorization(edit self, index: Size, response: Response) {
+  Attempt { batch, revision, .. } = @attempts[@credited(index, response.query)]
+  if @authorization is none and not @is_late(response) {
+    // It counts even if its batch was given up as lost, since another sending would be a duplicate.
+    @authorization = Authorization {
+      batch,
+      revision,
+      protocol: response.detail,
+      content_hash: xxh.xxh64(@document.content),
+      was_withdrawn: @is_withdrawn,
+    }
+
+    @document.content = ""
+    @is_withdrawn = false
+    return
+  }
+
+  is_repeat = @attempts[index].set_aside.any(grant => grant.query == response.query)
+  if is_repeat or @authorization?.batch == batch { return }
+  @attempts[index].set_aside.push(Grant { query: response.query, revision })
+  if @authorization is none {
+    edit latest = @attempts[@attempts.size - 1]
+    latest.disputed_after = latest.last_query
+  }
+}
+
+// The index of the sending that an authorization is credited to, if it answers this request about
+// the one at `index`. A query names no revision, so once its own batch is rejected, it's likelier
+// to have found a later sending.
+fn Entry.credited(self, index: Size, request: Size) -> Size {
+  if request == 0 { return index }
+  index + (@attempts[index..].find_where(sent => sent.outcome is not :rejected(_)) else 0)
 }
 
 // Whether a later request than the one that this answers was answered with a rejection.
@@ -487,7 +500,7 @@ fn Entry.is_late(self, response: Response) -> Bool {
 // Whether an authorization that answers the same request has been heard, and wasn't taken.
 pub spec fn Entry.has_set_aside(self, response: Response) -> Bool {
   any sent in @attempts {
-    sent.batch == response.batch and sent.set_aside.has(response.query)
+    sent.batch == response.batch and sent.set_aside.any(grant => grant.query == response.query)
   }
 }
 

@@ -322,3 +322,36 @@ test "a response that was heard before changes nothing, whatever has happened si
     }
   }
 }
+
+test "a late authorization keeps the credit that it got when it was first heard" {
+  var entry = queried()
+  entry.hear(response("a", 1, :rejected, query: 2))
+  entry.revise(revision(2))
+  late = response("a", 1, :authorized, query: 1)
+  is_before_batch = each(false, true)
+  if is_before_batch {
+    entry.hear(late)
+    entry.ask(3)
+    entry.hear(response("a", 1, :rejected, query: 3))
+  }
+
+  entry.send(2)
+  entry.hear(late)
+  expect entry.standing() == :unanswered and entry.is_disputed() == not is_before_batch
+
+  entry.hear(response("a", 2, :authorized))
+  expect entry.reported_revisions().size == if is_before_batch { 2 } else { 1 }
+}
+
+test "a rejection that follows the authorization still decides what a query is credited to" {
+  var entry = queried()
+  entry.hear(response("a", 1, :not_received, query: 1))
+  entry.revise(revision(2))
+  entry.send(2)
+  entry.hear(response("a", 2, :authorized))
+
+  // The second of these contradicts the authorization, and is dropped.
+  for batch in 1..=2 { entry.hear(response("a", batch, :rejected)) }
+  entry.hear(response("a", 1, :authorized, query: 2))
+  expect not entry.is_authorized_in_older_revision()
+}

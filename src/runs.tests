@@ -248,6 +248,9 @@ test "status names each older revision that the service has said is authorized" 
     if said.outcome is not :authorized or entry.standing() is not :authorized { continue }
     sent = entry.attempts.first_where(one => one.batch == said.batch) else panic("it was sent")
     if sent.revision == entry.document.revision { continue }
+
+    // Such an answer may be credited to a later batch, which histories.tests checks.
+    if said.query > 0 and sent.outcome is :rejected(_) { continue }
     (_, remark) = reports.status(world.outbox, [said.document]).cut('(')
     expect (remark else "").replace(",", "").words().has("{sent.revision}")
   }
