@@ -1512,3 +1512,132 @@ test "a query's authorization about a batch that was rejected is credited to the
     }
   })
 }
+
+test "a response with no detail doesn't lose the protocol number or the reason" with scenarios {
+  full: List<Text> = [
+    answer("a", 1, 0, "authorized", "135"),
+    answer("b", 1, 0, "rejected", "bad NCM"),
+  ]
+  bare: List<Text> = [answer("a", 1, 1, "authorized"), answer("b", 1, 1, "rejected")]
+  responses_by_run = each<List<List<Text>>>([full + bare], [full, bare], [bare, full])
+
+  with_outbox(() => {
+    _ = step([invoice("a"), invoice("b")])
+    _ = step()
+    for responses in responses_by_run { expect step([], responses).exit_code == 0 }
+    expect run_command("status box").stdout == """
+      DOCUMENT  KIND     DEADLINE              STANDING    DETAIL
+      a         invoice  2027-01-10T12:00:00Z  authorized  batch 1: 135
+      b         invoice  2027-01-10T12:00:00Z  rejected    batch 1: bad NCM
+
+      """
+  })
+}
+
+fn blocking_reasons() -> List<Text> {
+  listed = read_file("box/blocking.json") else panic("a run writes it")
+  json.decode<List<dependencies.Blocker>>(listed).map(one => "{one.document}: {one.reason}")
+}
+
+test "with the sender down, dropped sales are authorized and missing details come later"
+    with scenarios {
+  with_outbox(() => {
+    write_documents(
+      ["a1", "a2", "a3", "a4", "a5", "b1"].map(id => invoice(id)) + [
+        document_line("ac", none, "correction", 20, `"depends_on":["a1"],`),
+        document_line("bc", none, "correction", 20, `"depends_on":["b1"],`),
+      ]
+    )
+    expect_run("10:02", "--documents documents", [
+      "batch 1: 6 documents",
+      "0 ready, 2 waiting, 6 unanswered, 0 authorized, 0 rejected",
+    ])
+
+    write_documents([invoice("a4", 2).replace("/>", " mended/>")])
+    write_file(
+      "responses",
+      [
+        answer("a1", 1, 0, "rejected", "unknown buyer"),
+        answer("a2", 1, 0, "rejected", "unknown buyer"),
+        answer("a3", 1, 0, "authorized"),
+        answer("a4", 1, 0, "rejected", "bad tax code"),
+        answer("a5", 1, 0, "authorized", "135270000000005"),
+        answer("a5", 1, 0, "authorized"),
+        answer("b1", 1, 0, "rejected"),
+      ].join(""),
+    )
+    (blocking, needed) = ("blocking rejections: b1", "needed, but withdrawn: a1")
+    withdrawals = "--withdraw a4 --withdraw a2 --withdraw a1"
+    expect_run("10:03", "--documents documents --responses responses {withdrawals}", [
+      "not yet taken by the sender: 1 file",
+      blocking,
+      needed,
+      "0 ready, 2 waiting, 0 unanswered, 2 authorized, 1 rejected, 3 withdrawn",
+    ])
+
+    write_documents([invoice("a2", 2).replace("/>", " mended/>")])
+    expect_run("10:04", "--documents documents", [
+      "batch 2: 1 document",
+      "not yet taken by the sender: 1 file",
+      blocking,
+      needed,
+      "0 ready, 2 waiting, 1 unanswered, 2 authorized, 1 rejected, 2 withdrawn",
+    ])
+
+    write_file(
+      "responses",
+      [
+        answer("a4", 1, 0, "authorized", "135270000000004"),
+        answer("a1", 1, 0, "authorized", "135270000000001"),
+        answer("a2", 2, 0, "authorized", "135270000000002"),
+        answer("a3", 1, 0, "authorized", "135270000000003"),
+        answer("b1", 1, 0, "rejected", "bad NCM"),
+      ].join(""),
+    )
+    counts = "0 ready, 1 waiting, 1 unanswered, 5 authorized, 1 rejected"
+    expect_run("10:05", "--responses responses", [
+      "batch 3: 1 document",
+      "not yet taken by the sender: 2 files",
+      "authorized in an older revision: a4",
+      "authorized though withdrawn: a1, a4",
+      blocking,
+      counts,
+    ])
+    expect waiting_batch(3).documents.map(sent => sent.id) == ["ac"]
+    expect blocking_reasons() == ["b1: bad NCM"]
+
+    status = CommandResult {
+      stdout: """
+        DOCUMENT  KIND        DEADLINE              STANDING    DETAIL
+        a1        invoice     2027-01-10T12:00:00Z  authorized  batch 1: 135270000000001 (was withdrawn)
+        a2        invoice     2027-01-10T12:00:00Z  authorized  batch 2: 135270000000002
+        a3        invoice     2027-01-10T12:00:00Z  authorized  batch 1: 135270000000003
+        a4        invoice     2027-01-10T12:00:00Z  authorized  batch 1: 135270000000004 (for revision 1, and not 2) (was withdrawn)
+        a5        invoice     2027-01-10T12:00:00Z  authorized  batch 1: 135270000000005
+        b1        invoice     2027-01-10T12:00:00Z  rejected    batch 1: bad NCM
+        ac        correction  2027-01-20T12:00:00Z  unanswered  batch 3
+        bc        correction  2027-01-20T12:00:00Z  waiting     needs b1 (rejected)
+
+        """,
+    }
+
+    expect run_command("status box") == status
+
+    write_file(
+      "responses",
+      [
+        answer("a1", 1, 0, "authorized"),
+        answer("a3", 1, 0, "authorized", "135270000000009"),
+        answer("a4", 1, 0, "authorized", "135270000000004"),
+        answer("b1", 1, 0, "rejected"),
+      ].join(""),
+    )
+    expect_run("10:07", "--responses responses", [
+      "not yet taken by the sender: 3 files",
+      blocking,
+      counts,
+    ])
+    expect blocking_reasons() == ["b1: bad NCM"]
+    expect run_command("status box") == status
+  })
+}
