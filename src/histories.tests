@@ -64,7 +64,7 @@ fn History.note(edit self, responses: [Response]) {
       and (said.outcome is not :rejected or @granted.get(said.document)?.batch != said.batch)
   })
 
-  @heard += taken
+  @heard += taken.sorted_by(said => said.detail[..])
   granting = taken.filter(said => said.outcome is :authorized).map(said => request_of(said))
   for asked in granting.sorted_by(one => (-one.batch, -one.query)) {
     if not @credits.has(asked) { @credits[asked] = @credit(asked) }
@@ -107,7 +107,8 @@ fn History.any_response(self, edit rng: random.Rng) -> Response? {
   var asked = try rng.choice(choices)
   if rng.below(6) == 0 { asked = stray(asked, edit rng) }
   Request { id, batch, query } = asked
-  Response { document: id, batch, query, outcome: verdict, detail: "said in {batch}.{query}" }
+  detail = if rng.below(2) == 0 { "" } else { "{rng.below(1000)}" }
+  Response { document: id, batch, query, outcome: verdict, detail }
 }
 
 // Something like this request, which may never have been made.
@@ -256,6 +257,51 @@ test "status gives the batch and the revisions that the authorizations are credi
       (start, remark) = detail.trim_suffix(" (was withdrawn)").cut_text(" (")
       expect start.cut(':').0 == "batch {granted.batch}"
       expect (remark else "").trim_suffix(")") == run.after.expected_remark(granted)
+    }
+  })
+}
+
+// The protocol number or the reason that `status` shows, if any.
+fn History.shown_detail(self, id: Id) -> Text {
+  @detail(id).cut_text(" (").0.cut_text(": ").1 else ""
+}
+
+// Of the answers that have a detail, that of the latest request. A tie goes to the first.
+fn best_detail(answers: [Response]) -> Text? {
+  full = answers.filter(said => not said.detail.is_empty())
+  full.sorted_by(said => (-said.batch, -said.query)).first()?.detail
+}
+
+test "status has a protocol number if any was given for the revision, and it never changes" (
+  seed: u64,
+) {
+  for_each_run(seed, run => {
+    for id, granted in run.after.granted {
+      shown = run.before.shown_detail(id)
+      if run.before.granted.has(id) and not shown.is_empty() {
+        expect run.after.shown_detail(id) == shown
+        continue
+      }
+
+      given = run.after.answers(id, :authorized).filter(said => {
+        run.after.credits[request_of(said)].revision == granted.revision
+      })
+
+      in_this_run = given.filter(said => run.input.responses.has(said))
+      expect run.after.shown_detail(id)
+        == (best_detail(in_this_run) else best_detail(given) else "")
+    }
+  })
+}
+
+test "status has the latest reason that was given about the rejected batch" (seed: u64) {
+  for_each_run(seed, run => {
+    for id, entry in run.after.outbox.entries {
+      if entry.standing() is not :rejected or entry.is_withdrawn { continue }
+      rejections = run.after.answers(id, :rejected)
+      latest = rejections.map(said => said.batch).max()
+      expect run.after.shown_detail(id)
+        == (best_detail(rejections.filter(said => said.batch == latest)) else "")
     }
   })
 }
