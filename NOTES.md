@@ -8,7 +8,8 @@ None.
    service doesn't have it, or the service has rejected it and the provider has revised it.
 2. Nothing is sent until every document that it depends on is authorized.
 3. No document is in two open batches.
-4. A late response never undoes a later confirmed status, and an authorization is final.
+4. A late response never undoes a later confirmed status, and an authorization is final. It can only
+   gain a missing protocol number.
 5. No batch starts with a document while a more urgent one that may be sent is left out, and none
    passes over a more urgent one that could share it.
 6. A crash or a second run at the same time never loses an accepted document, and never hands the
@@ -28,6 +29,8 @@ None.
 15. A `not_received` changes nothing if a later query about that batch has already said `processing`.
 16. A response counts only if its request named the document, and is otherwise refused.
 17. A document that's authorized while withdrawn is always shown as such.
+18. A protocol number, once shown, never changes, and no response without a detail erases one or a
+    reason.
 
 ## Other rules
 - The formats are the outbox's own JSON, and a document's content is passed on unread.
@@ -75,6 +78,10 @@ None.
   authorizations, it keeps the answer to the latest request. It takes the new documents after those.
 - A `not_received` that has ended a dispute isn't undone by a `processing` in a later run. Nor is it
   stopped by one for the same query, or by one that an earlier release heard after a rejection.
+- An empty `detail` is none. Of the reasons given about a batch, the latest request's is shown, and a
+  later batch's rejection never shows an earlier batch's reason.
+- A missing protocol number comes from the run's answer to the latest request that has one for that
+  revision, or else from a late authorization in an earlier run. Earlier releases didn't keep those.
 - A late authorization starts a dispute only the first time that it's given. One that answers another
   request starts it afresh.
 - The same document again, or an earlier revision, changes nothing. A different one with the same id

@@ -15,6 +15,7 @@ pub data Gap { after: Size, before: Size }
 pub data Grant {
   query: Size,        // the request that it answers
   revision: Ordinal,  // the one that it was credited to, when it was first heard
+  protocol: Text = "",
 }
 
 // One sending of the document. Its requests are numbered: 0 is the batch, and then come the
@@ -23,9 +24,10 @@ pub data Attempt {
   batch: Ordinal,
   revision: Ordinal,
   outcome: Outcome = :unknown,
-  as_of: Size = 0,       // the request whose answer gave that outcome
-  last_query: Size = 0,  // the latest request that named the document
-  gaps: List<Gap> = [],  // the earlier ones that didn't
+  as_of: Size = 0,         // the request whose answer gave that outcome
+  reason_as_of: Size = 0,  // the one whose answer gave a rejection's reason
+  last_query: Size = 0,    // the latest request that named the document
+  gaps: List<Gap> = [],    // the earlier ones that didn't
 
   // The latest request that was answered with `processing`, even if a rejection stands.
   last_processing: Size = 0,
@@ -47,6 +49,7 @@ pub Attempt is Bytes {
       revision: old.revision,
       outcome: old.outcome,
       as_of: old.as_of,
+      reason_as_of: old.as_of,
       last_query: old.last_query,
       gaps: [],  // They weren't recorded, so every query up to the last is taken to have named it.
       last_processing: if old.outcome is :unknown { old.as_of } else { 0 },
@@ -457,7 +460,9 @@ pub fn Entry.hear(edit self, response: Response) {
 
 // Applies an authorization that answers a request about the sending at this index.
 fn Entry.hear_authorization(edit self, index: Size, response: Response) {
-  Attempt { batch, revision, .. } = @attempts[@credited(index, response.query)]
+  credited = @credited(index, response.query)
+  batch = @attempts[credited].batch
+  var revision = @attempts[credited].revision
   if @authorization is none and not @is_late(response) {
     // It counts even if its batch was given up as lost, since another sending would be a duplicate.
     @authorization = Authorization {
@@ -473,12 +478,34 @@ fn Entry.hear_authorization(edit self, index: Size, response: Response) {
     return
   }
 
-  is_repeat = @attempts[index].set_aside.any(grant => grant.query == response.query)
-  if is_repeat or @authorization?.batch == batch { return }
-  @attempts[index].set_aside.push(Grant { query: response.query, revision })
-  if @authorization is none {
+  // A repeat keeps its credit, and starts no dispute.
+  edit set_aside = @attempts[index].set_aside
+  if edit set_aside.first_where(grant => grant.query == response.query) is some(known) {
+    if known.protocol.is_empty() { known.protocol = response.detail }
+    revision = known.revision
+  } else if @authorization?.batch != batch {
+    set_aside.push(Grant { query: response.query, revision, protocol: response.detail })
     edit latest = @attempts[@attempts.size - 1]
-    latest.disputed_after = latest.last_query
+    if @authorization is none { latest.disputed_after = latest.last_query }
+  }
+
+  edit granted = @authorization else return
+  if granted.revision == revision and granted.protocol.is_empty() {
+    granted.protocol = response.detail
+  }
+}
+
+// Fills in a missing protocol number from an authorization of the same revision that was set aside.
+// That waits until all of a run's responses are heard, since one of those may have a newer number.
+pub fn Entry.recall_protocol(edit self) {
+  edit granted = @authorization else return
+  if not granted.protocol.is_empty() { return }
+  for sent in reverse @attempts {
+    known = sent.set_aside.filter(one => one.revision == granted.revision and one.protocol != "")
+    if known.max_by(one => one.query) is some(latest) {
+      granted.protocol = latest.protocol
+      return
+    }
   }
 }
 
@@ -527,17 +554,21 @@ fn Attempt.hear(edit self, response: Response) {
   is_after_dispute = @disputed_after is some(query) and response.query > query
   if is_after_dispute and response.outcome is not :processing { @disputed_after = none }
 
-  is_newer = response.query > @as_of
-  outcome: Outcome = match (@outcome, response.outcome) {
-    // A rejection is a decision, so it counts even if a later query found none.
-    (:unknown | :not_received, :rejected) => :rejected(response.detail)
-    (_, :rejected) if is_newer => :rejected(response.detail)
-    (:rejected(_), _) => return
-    (_, :processing) if is_newer => :unknown
-    (_, :not_received) if is_newer => :not_received
-    else => return
+  if response.outcome is :rejected { return @reject(response.query, response.detail) }
+  if @outcome is not :rejected(_) and response.query > @as_of {
+    @outcome = if response.outcome is :not_received { :not_received } else { :unknown }
+    @as_of = response.query
+  }
+}
+
+// A rejection is a decision, so it counts even if a later query found none.
+fn Attempt.reject(edit self, request: Size, detail: Text) {
+  @as_of = if @outcome is :rejected(_) { max(@as_of, request) } else { request }
+  if @outcome is :rejected(reason)
+      and (detail.is_empty() or (not reason.is_empty() and request <= @reason_as_of)) {
+    return
   }
 
-  @outcome = outcome
-  @as_of = response.query
+  @outcome = :rejected(detail)
+  @reason_as_of = request
 }

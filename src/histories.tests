@@ -305,3 +305,11 @@ test "status has the latest reason that was given about the rejected batch" (see
     }
   })
 }
+
+test "giving a run all that was heard before changes nothing" (seed: u64) {
+  for_each_run(seed, run => {
+    again = run.after.run(Input { ..run.input, responses: run.after.heard })
+    quiet = run.after.run(Input { ..run.input, responses: [] })
+    expect again.after.outbox == quiet.after.outbox
+  })
+}

@@ -111,6 +111,10 @@ pub fn Outbox.hear(edit self, response: Response) {
   entry.hear(response)
 }
 
+pub fn Outbox.recall_protocols(edit self) {
+  for _, edit entry in @entries { entry.recall_protocol() }
+}
+
 pub fn Outbox.withdraw(edit self, id: Id) {
   edit entry = @entries.get(id) else fail Refusal.unknown_document
   entry.withdraw()

@@ -405,6 +405,7 @@ fn take_responses(edit outbox: Outbox, given: [Response]) -> List<Text> {
     rules.heard_all(before, outbox.entries[id], heard, given)
   }
 
+  outbox.recall_protocols()
   refusals
 }
 

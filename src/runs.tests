@@ -327,3 +327,13 @@ test "the order of a run's responses makes no difference" {
     }
   }
 }
+
+test "a late authorization's protocol number is kept, for a confirmation that has none" {
+  late = Response { ..response("a", 1, :authorized), detail: "135" }
+  disputed = after_run(sent_twice(), [late, response("a", 2, :rejected)])
+  bare = Response { ..response("a", 2, :authorized, query: 2), detail: "" }
+  expect after_run(disputed, [bare]).entries["a"].authorization?.protocol == "135"
+
+  newer = Response { ..bare, query: 1, detail: "136" }
+  expect after_run(disputed, [bare, newer]).entries["a"].authorization?.protocol == "136"
+}
