@@ -3,6 +3,7 @@ import bytes { Bytes }
 import xxh
 import ./documents { Document, Ordinal }
 import ./responses { Response }
+import ./rules
 
 pub type Standing = queued | unanswered | authorized | rejected
 
@@ -84,6 +85,13 @@ pub data Authorization {
   was_withdrawn: Bool = false,  // whether it ended a withdrawal
 }
 
+// Whether it's the same as `before`, unless that had no protocol number and it has gained one.
+pub spec fn is_kept(granted: Authorization?, before: Authorization) -> Bool {
+  granted is some(now)
+    and Authorization { ..now, protocol: before.protocol } == before
+    and (before.protocol.is_empty() or now.protocol == before.protocol)
+}
+
 pub type Entry {
   pub readonly document: Document,
   pub readonly attempts: List<Attempt> = [],  // oldest first
@@ -118,12 +126,17 @@ pub type Entry {
     if sent.outcome is :not_received { 1 <= sent.as_of <= sent.last_query }
   }
 
+  // The batch itself and the latest query named the document.
+  claim every sent in @attempts {
+    every gap in sent.gaps { gap.before <= sent.last_query }
+  }
+
   // A document never goes back to a revision before one that was sent.
   claim every sent in @attempts { sent.revision <= @document.revision }
 
-  // An authorization is final.
+  // An authorization is final, and so is its protocol number once it has one.
   claim every method {
-    if old @authorization is not none { @authorization == old @authorization }
+    if old @authorization is some(granted) { is_kept(@authorization, granted) }
   }
 
   // A withdrawn document isn't sent, and stays withdrawn until it's revised or authorized.
@@ -378,12 +391,21 @@ pub spec fn Entry.is_after_asking(self, before: Entry, query: Ordinal) -> Bool {
     and before.attempts.last() is some(was)
     and @attempts.last() is some(latest)
     and latest.last_query == query
+    and latest.is_named_as(was)
     and Attempt { ..latest, last_query: was.last_query, gaps: was.gaps } == was
 }
 
 // Applies a response about this document. It may be late, repeated or out of order.
 pub fn Entry.hear(edit self, response: Response) {
   claim if fails { self == old self }
+
+  // It counts just if its request named the document.
+  claim succeeds
+    == ((response.outcome is not :not_received or response.query >= 1)
+      and (old @attempts).any(
+        sent => sent.batch == response.batch and sent.is_named_in(response.query)
+      ))
+
   claim if @authorization is none {
     @document == old @document and @is_withdrawn == old @is_withdrawn
   }
@@ -406,7 +428,7 @@ pub fn Entry.hear(edit self, response: Response) {
   // An answer to an earlier request than any that was rejected never authorizes the document.
   claim every sent in old @attempts {
     if sent.outcome is :rejected(_) and response.is_before(sent.batch, sent.as_of) {
-      @authorization == old @authorization
+      (@authorization is none) == (old @authorization is none)
     }
   }
 
@@ -426,11 +448,31 @@ pub fn Entry.hear(edit self, response: Response) {
     }
   }
 
+  // It changes nothing at all once a later query about its batch has said `processing`.
+  claim every sent in old @attempts {
+    if response.outcome is :not_received
+        and response.batch == sent.batch
+        and response.query < sent.last_processing {
+      self == old self
+    }
+  }
+
+  // A response with no detail leaves every reason as it was.
+  claim every i, sent in old @attempts {
+    if response.detail.is_empty() and sent.outcome is :rejected(_) {
+      @attempts.get(i)?.outcome == sent.outcome
+    }
+  }
+
   // An authorization is only ignored if it's late, and has been heard before.
   claim if succeeds and response.outcome is :authorized {
     @standing() is :authorized
       or ((old self).is_late(response)
-        and if (old self).has_set_aside(response) { self == old self } else { @is_disputed() })
+        and if (old self).has_set_aside(response) {
+          rules.keeps_answers(old self, self) and rules.has_same_requests(old self, self)
+        } else {
+          @is_disputed()
+        })
   }
 
   // No other response comes to count as a repeat.
@@ -460,6 +502,8 @@ pub fn Entry.hear(edit self, response: Response) {
 
 // Applies an authorization that answers a request about the sending at this index.
 fn Entry.hear_authorization(edit self, index: Size, response: Response) {
+  proved require index < @attempts.size
+
   credited = @credited(index, response.query)
   batch = @attempts[credited].batch
   var revision = @attempts[credited].revision
@@ -498,6 +542,10 @@ fn Entry.hear_authorization(edit self, index: Size, response: Response) {
 // Fills in a missing protocol number from an authorization of the same revision that was set aside.
 // That waits until all of a run's responses are heard, since one of those may have a newer number.
 pub fn Entry.recall_protocol(edit self) {
+  claim @document == old @document and @attempts == old @attempts
+  claim @is_withdrawn == old @is_withdrawn
+  claim (@authorization is none) == (old @authorization is none)
+
   edit granted = @authorization else return
   if not granted.protocol.is_empty() { return }
   for sent in reverse @attempts {
@@ -513,6 +561,16 @@ pub fn Entry.recall_protocol(edit self) {
 // the one at `index`. A query names no revision, so once its own batch is rejected, it's likelier
 // to have found a later sending.
 fn Entry.credited(self, index: Size, request: Size) -> Size {
+  proved require index < @attempts.size
+  claim index <= result < @attempts.size
+  claim every i in index..result { @attempts[i].outcome is :rejected(_) }
+  claim if request == 0
+      or (every i in index..@attempts.size { @attempts[i].outcome is :rejected(_) }) {
+    result == index
+  } else {
+    @attempts[result].outcome is not :rejected(_)
+  }
+
   if request == 0 { return index }
   index + (@attempts[index..].find_where(sent => sent.outcome is not :rejected(_)) else 0)
 }
@@ -544,6 +602,13 @@ pub fn Entry.having_heard(self, response: Response) -> Entry {
 // Whether this request about the sending's batch named the document.
 pub fn Attempt.is_named_in(self, request: Size) -> Bool {
   request <= @last_query and not @gaps.any(gap => gap.after < request < gap.before)
+}
+
+// Whether the requests that named the document are those that had in `before`, and its latest.
+pub spec fn Attempt.is_named_as(self, before: Attempt) -> Bool {
+  every request: Size {
+    @is_named_in(request) == (before.is_named_in(request) or request == @last_query)
+  }
 }
 
 // Applies a response about this sending, other than an authorization.

@@ -40,7 +40,7 @@ pub type Outbox {
   claim every method {
     every id, entry in old @entries {
       @entries.get(id) is some(kept)
-        and (entry.authorization is none or kept.authorization == entry.authorization)
+        and if entry.authorization is some(granted) { entries.is_kept(kept.authorization, granted) }
     }
   }
 
@@ -112,6 +112,15 @@ pub fn Outbox.hear(edit self, response: Response) {
 }
 
 pub fn Outbox.recall_protocols(edit self) {
+  claim @batches == old @batches and every id, _ in @entries { (old @entries).has(id) }
+  claim every id, before in old @entries {
+    @entries.get(id) is some(entry)
+      and entry.document == before.document
+      and entry.attempts == before.attempts
+      and entry.is_withdrawn == before.is_withdrawn
+      and (entry.authorization is none) == (before.authorization is none)
+  }
+
   for _, edit entry in @entries { entry.recall_protocol() }
 }
 
@@ -149,6 +158,10 @@ pub fn Outbox.authorized_in_older_revision(self) -> List<Id> {
 
 // In the order of their arrival.
 pub fn Outbox.withdrawn(self) -> List<Id> {
+  claim every id: Id {
+    result.has(id) == (@entries.get(id) is some(entry) and entry.is_withdrawn)
+  }
+
   @entries.filter_map((id, entry) => if entry.is_withdrawn { some(id) } else { none })
 }
 

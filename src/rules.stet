@@ -5,7 +5,7 @@
 part proofs/responses
 
 import ./documents { Document }
-import ./entries { Attempt, Entry }
+import ./entries { Attempt, Authorization, Entry }
 import ./outbox { BatchRecord }
 import ./requests { Name }
 import ./responses { Response }
@@ -41,17 +41,37 @@ pub spec fn is_late(said: Response, before: Entry, heard: [Response]) -> Bool {
   }
 }
 
-// A document becomes authorized only by an authorization of it, about a batch that held it, that
-// isn't late. And any that isn't late does authorize it.
+// Whether the sending was rejected, in this run or an earlier one.
+pub spec fn is_rejected(sent: Attempt, before: Entry, heard: [Response]) -> Bool {
+  sent.outcome is :rejected(_) or any said in heard { rejects(said, before, sent) }
+}
+
+// Whether this authorization is to be reported as that sending's. A batch's own answer is that
+// batch's. A query's goes to the first sending from there on that wasn't rejected, if there is one.
+pub spec fn is_credited(said: Response, sent: Attempt, before: Entry, heard: [Response]) -> Bool {
+  if said.query == 0 { return sent.batch == said.batch }
+  if is_rejected(sent, before, heard) {
+    sent.batch == said.batch and every other in before.attempts {
+      if other.batch >= said.batch { is_rejected(other, before, heard) }
+    }
+  } else {
+    sent.batch >= said.batch and every other in before.attempts {
+      if said.batch <= other.batch < sent.batch { is_rejected(other, before, heard) }
+    }
+  }
+}
+
+// A document becomes authorized only by an authorization of it, for a request that named it, that
+// isn't late. And any that isn't late does authorize it. It records whether it ended a withdrawal.
 pub spec fn authorizes_rightly(before: Entry, after: Entry, heard: [Response]) -> Bool {
-  if before.authorization is not none { return after.authorization == before.authorization }
+  if before.authorization is some(granted) { return entries.is_kept(after.authorization, granted) }
   if after.authorization is some(granted) {
-    any said in heard {
-      said.outcome is :authorized
-        and said.document == before.document.id
-        and said.batch == granted.batch
-        and before.attempts.any(sent => sent.batch == said.batch)
-        and not is_late(said, before, heard)
+    granted.was_withdrawn == before.is_withdrawn and any said in heard {
+      grants(said, before) and not is_late(said, before, heard) and any sent in before.attempts {
+        sent.batch == granted.batch
+          and sent.revision == granted.revision
+          and is_credited(said, sent, before, heard)
+      }
     }
   } else {
     every said in heard {
@@ -69,7 +89,7 @@ pub spec fn disputes_rightly(before: Entry, after: Entry, heard: [Response]) -> 
   if now.disputed_after == was.last_query { return true }
   if heard.any(said => is_new_grant(said, before)) { return false }
   query = was.disputed_after else return now.disputed_after is none
-  now.disputed_after == query or heard.any(said => settles(said, before, query))
+  now.disputed_after == query or heard.any(said => settles(said, before, query, heard))
 }
 
 pub spec fn is_new_grant(said: Response, entry: Entry) -> Bool {
@@ -77,8 +97,31 @@ pub spec fn is_new_grant(said: Response, entry: Entry) -> Bool {
 }
 
 // Whether it says that the document isn't authorized, in answer to a later query than this one.
-pub spec fn settles(said: Response, entry: Entry, query: Int) -> Bool {
-  said.outcome is :rejected | :not_received and answers(said, entry) and said.query > query
+pub spec fn settles(said: Response, entry: Entry, query: Int, heard: [Response]) -> Bool {
+  answers(said, entry)
+    and said.query > query
+    and (said.outcome is :rejected
+      or (said.outcome is :not_received and not is_outdated(said, entry, heard)))
+}
+
+// Whether a later query about the latest sending has said `processing`, in this run or an earlier
+// one.
+pub spec fn is_outdated(said: Response, entry: Entry, heard: [Response]) -> Bool {
+  (entry.attempts.last() is some(sent) and said.query < sent.last_processing)
+    or any other in heard {
+      other.outcome is :processing and answers(other, entry) and said.query < other.query
+    }
+}
+
+// The latest `processing` about the latest sending is recorded, so that a later run can tell what's
+// outdated.
+pub spec fn keeps_processing(before: Entry, after: Entry, heard: [Response]) -> Bool {
+  if after.authorization is not none { return true }
+  was = before.attempts.last() else return true
+  now = after.attempts.get(before.attempts.size - 1) else return false
+  now.last_processing >= was.last_processing and every said in heard {
+    if said.outcome is :processing and answers(said, before) { now.last_processing >= said.query }
+  }
 }
 
 // Whether a query didn't find the document, and no answer to that query or a later one says that
@@ -88,6 +131,7 @@ pub spec fn is_lost(before: Entry, heard: [Response]) -> Bool {
     said.outcome is :not_received
       and said.query >= 1
       and answers(said, before)
+      and not is_outdated(said, before, [])
       and every other in heard {
         if answers(other, before) and other.query >= said.query { other.outcome is :not_received }
       }
@@ -105,6 +149,22 @@ pub spec fn keeps_rejections(before: Entry, after: Entry, heard: [Response]) -> 
         if rejects(said, before, was) { now.outcome is :rejected(_) and now.as_of >= said.query }
       }
   }
+}
+
+// Until the document is authorized, a sending has a reason if it had one or any rejection gives
+// one.
+pub spec fn keeps_reasons(before: Entry, after: Entry, heard: [Response]) -> Bool {
+  before.authorization is not none or every i, was in before.attempts {
+    after.attempts.get(i) is some(now)
+      and (if has_reason(was) { has_reason(now) })
+      and every said in heard {
+        if rejects(said, before, was) and not said.detail.is_empty() { has_reason(now) }
+      }
+  }
+}
+
+spec fn has_reason(sent: Attempt) -> Bool {
+  sent.outcome is :rejected(reason) and not reason.is_empty()
 }
 
 // The latest sending's outcome is only ever what the service said about it.
@@ -154,15 +214,18 @@ pub spec fn has_same_requests(before: Entry, after: Entry) -> Bool {
 
 // Whether all that the service has said about the document is left as it was.
 pub spec fn keeps_answers(before: Entry, after: Entry) -> Bool {
-  after.authorization == before.authorization
-    and after.attempts.size >= before.attempts.size
-    and every i, sent in before.attempts {
-      after.attempts[i].outcome == sent.outcome
-        and after.attempts[i].as_of == sent.as_of
-        and after.attempts[i].disputed_after == sent.disputed_after
-        and after.attempts[i].batch == sent.batch
-        and after.attempts[i].revision == sent.revision
-    }
+  after.authorization == before.authorization and has_same_answers(before, after)
+}
+
+spec fn has_same_answers(before: Entry, after: Entry) -> Bool {
+  after.attempts.size >= before.attempts.size and every i, sent in before.attempts {
+    after.attempts[i].outcome == sent.outcome
+      and after.attempts[i].as_of == sent.as_of
+      and after.attempts[i].last_processing == sent.last_processing
+      and after.attempts[i].disputed_after == sent.disputed_after
+      and after.attempts[i].batch == sent.batch
+      and after.attempts[i].revision == sent.revision
+  }
 }
 
 // When the wait for a batch's answer starts, for a run that finds these requests untaken. It's none

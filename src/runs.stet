@@ -33,6 +33,8 @@ pub fn perform(edit outbox: Outbox, input: Input, untaken: [Name], now: Moment) 
     outbox.entries.get(id) is some(after)
       and rules.authorizes_rightly(before, after, input.responses)
       and rules.keeps_rejections(before, after, input.responses)
+      and rules.keeps_reasons(before, after, input.responses)
+      and rules.keeps_processing(before, after, input.responses)
       and rules.settles_rightly(before, after, input.responses)
       and rules.disputes_rightly(before, after, input.responses)
   }
@@ -131,6 +133,14 @@ pub fn perform(edit outbox: Outbox, input: Input, untaken: [Name], now: Moment) 
     rules.withdraws_rightly((old outbox).entries.get(id), after, input.withdrawals.has(id))
   }
 
+  // The run names just the withdrawn documents that it found to be authorized.
+  claim every id: Id {
+    result.ended_withdrawals.has(id)
+      == ((old outbox).entries.get(id) is some(before)
+        and before.is_withdrawn
+        and outbox.is_authorized(id))
+  }
+
   // With no limit on open batches, just the held issuers' documents are held back.
   claim every batch in result.batches {
     if batch.issuer is some(name) { not input.limits.held.has(name) }
@@ -161,6 +171,17 @@ pub fn perform(edit outbox: Outbox, input: Input, untaken: [Name], now: Moment) 
         or any query in result.queries {
           query.batch == sent.batch and query.query == sent.last_query and query.documents.has(id)
         }
+    }
+  }
+
+  // The queries that left a document out stay on record as such, whatever names it later.
+  claim every id, after in outbox.entries {
+    every i, sent in after.attempts {
+      if (old outbox).entries.get(id)?.attempts.get(i) is some(was) {
+        sent.is_named_as(was)
+      } else {
+        sent.gaps.is_empty()
+      }
     }
   }
 
@@ -307,6 +328,8 @@ pub fn perform(edit outbox: Outbox, input: Input, untaken: [Name], now: Moment) 
       }
   }
 
+  prove every document in input.documents { unpacked.entries.has(document.id) }
+
   batches = packing.pack(edit outbox, input.limits, now)
 
   // Packing changes no document, no authorization and nothing that's in doubt.
@@ -359,6 +382,8 @@ fn take_responses(edit outbox: Outbox, given: [Response]) -> List<Text> {
     outbox.entries.get(id) is some(after)
       and rules.authorizes_rightly(before, after, given)
       and rules.keeps_rejections(before, after, given)
+      and rules.keeps_reasons(before, after, given)
+      and rules.keeps_processing(before, after, given)
       and rules.settles_rightly(before, after, given)
       and rules.disputes_rightly(before, after, given)
       and rules.has_same_requests(before, after)
@@ -398,6 +423,8 @@ fn take_responses(edit outbox: Outbox, given: [Response]) -> List<Text> {
     outbox.entries.get(id) is some(after)
       and rules.authorizes_rightly(before, after, given)
       and rules.keeps_rejections(before, after, given)
+      and rules.keeps_reasons(before, after, given)
+      and rules.keeps_processing(before, after, given)
       and rules.settles_rightly(before, after, given)
       and rules.disputes_rightly(before, after, given)
       and rules.has_same_requests(before, after)
@@ -405,7 +432,16 @@ fn take_responses(edit outbox: Outbox, given: [Response]) -> List<Text> {
     rules.heard_all(before, outbox.entries[id], heard, given)
   }
 
+  // This changes only protocol numbers, and only missing ones.
+  spec unfilled = outbox
   outbox.recall_protocols()
+  prove every id, before in (old outbox).entries {
+    unfilled.entries.get(id) is some(was)
+      and outbox.entries.get(id) is some(after)
+      and rules.authorizes_rightly(before, was, given)
+      and rules.authorizes_rightly(before, after, given)
+  }
+
   refusals
 }
 

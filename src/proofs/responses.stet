@@ -21,6 +21,10 @@ pub spec fn has_heard(before: Entry, entry: Entry, heard: [Response], count: Int
             rejections_so_far(before, sent, entry.attempts[i], heard, count)
           })
             and authorizations_so_far(before, entry, heard, count)
+            and (every i, sent in before.attempts {
+              reasons_so_far(before, sent, entry.attempts[i], heard, count)
+            })
+            and processing_so_far(before, entry, was, now, heard, count)
             and disputes_so_far(before, entry, was, now, heard, count)
             and losses_so_far(before, entry, was, now, heard, count)
             and ((any i in 0..count { heard[i].outcome is not :rejected })
@@ -29,8 +33,14 @@ pub spec fn has_heard(before: Entry, entry: Entry, heard: [Response], count: Int
                   or (entry.attempts[i].outcome == sent.outcome
                     and entry.attempts[i].as_of == sent.as_of)
               }))
+        } else if before.authorization is some(granted) {
+          entries.is_kept(entry.authorization, granted) and every i, sent in before.attempts {
+            entry.attempts[i].outcome == sent.outcome
+              or (entry.attempts[i].outcome is :rejected(_)
+                and any j in 0..count { rejects(heard[j], before, sent) })
+          }
         } else {
-          keeps_answers(before, entry)
+          entry.authorization is none
         }
 }
 
@@ -55,9 +65,45 @@ spec fn rejections_so_far(
     }
 }
 
+spec fn reasons_so_far(
+  before: Entry,
+  was: Attempt,
+  now: Attempt,
+  heard: [Response],
+  count: Int,
+) -> Bool {
+  (if has_reason(was) { has_reason(now) }) and every i in 0..count {
+    if rejects(heard[i], before, was) and not heard[i].detail.is_empty() { has_reason(now) }
+  }
+}
+
+spec fn processing_so_far(
+  before: Entry,
+  entry: Entry,
+  was: Attempt,
+  now: Attempt,
+  heard: [Response],
+  count: Int,
+) -> Bool {
+  now.last_processing >= was.last_processing
+    and (entry.authorization is not none or every i in 0..count {
+      if heard[i].outcome is :processing and answers(heard[i], before) {
+        now.last_processing >= heard[i].query
+      }
+    })
+}
+
 spec fn is_overruled(said: Response, entry: Entry) -> Bool {
   any sent in entry.attempts {
     sent.outcome is :rejected(_) and said.is_before(sent.batch, sent.as_of)
+  }
+}
+
+spec fn is_due_to(granted: Authorization, said: Response, entry: Entry) -> Bool {
+  any sent in entry.attempts {
+    sent.batch == granted.batch
+      and sent.revision == granted.revision
+      and is_credited(said, sent, entry, [])
   }
 }
 
@@ -65,15 +111,13 @@ spec fn is_overruled(said: Response, entry: Entry) -> Bool {
 // late.
 spec fn authorizations_so_far(before: Entry, entry: Entry, heard: [Response], count: Int) -> Bool {
   if entry.authorization is some(granted) {
-    any i in 0..count {
-      heard[i].outcome is :authorized
-        and heard[i].document == before.document.id
-        and heard[i].batch == granted.batch
-        and before.attempts.any(sent => sent.batch == granted.batch)
+    granted.was_withdrawn == before.is_withdrawn and any i in 0..count {
+      grants(heard[i], before)
         and not is_overruled(heard[i], entry)
+        and is_due_to(granted, heard[i], entry)
     }
   } else {
-    every i in 0..count {
+    entry.is_withdrawn == before.is_withdrawn and every i in 0..count {
       if grants(heard[i], before) { is_overruled(heard[i], entry) }
     }
   }
@@ -91,11 +135,18 @@ spec fn disputes_so_far(
   entry.authorization is not none
     or now.disputed_after == was.last_query
     or ((every i in 0..count { not is_new_grant(heard[i], before) })
-      and (every i, sent in before.attempts { entry.attempts[i].set_aside == sent.set_aside })
+      and has_same_set_aside(before, entry)
       and (now.disputed_after == was.disputed_after
         or (now.disputed_after is none
           and was.disputed_after is some(query)
-          and any i in 0..count { settles(heard[i], before, query) })))
+          and any i in 0..count { settles(heard[i], before, query, heard) })))
+}
+
+spec fn has_same_set_aside(before: Entry, after: Entry) -> Bool {
+  every i, sent in before.attempts {
+    after.attempts[i].set_aside.size == sent.set_aside.size
+      and every j, grant in sent.set_aside { after.attempts[i].set_aside[j].query == grant.query }
+  }
 }
 
 // An unanswered sending is lost only as of a query that's later than every sign of its arrival.
@@ -120,6 +171,7 @@ spec fn losses_so_far(
         and answers(heard[i], before)
         and heard[i].query == now.as_of
     })
+      and now.as_of >= was.last_processing
       and every i in 0..count {
         if answers(heard[i], before) and heard[i].outcome is not :not_received {
           heard[i].query < now.as_of
@@ -153,8 +205,17 @@ pub proof fn heard_next(before: Entry, entry: Entry, next: Entry, heard: [Respon
       }
     }
 
+    prove authorizations_so_far(before, entry, heard, count)
+    prove if entry.authorization is some(granted) and next.authorization is some(kept) {
+      every said: Response {
+        if is_due_to(granted, said, entry) { is_due_to(kept, said, next) }
+      }
+    }
+
     prove authorizations_so_far(before, next, heard, count + 1)
     latest = entry.attempts[entry.attempts.size - 1]
+    prove processing_so_far(before, entry, was, latest, heard, count)
+    prove processing_so_far(before, next, was, now, heard, count + 1)
     prove disputes_so_far(before, entry, was, latest, heard, count)
     prove disputes_so_far(before, next, was, now, heard, count + 1)
     prove losses_so_far(before, entry, was, latest, heard, count)
@@ -166,7 +227,18 @@ pub proof fn heard_next(before: Entry, entry: Entry, next: Entry, heard: [Respon
 proof fn heard_one(entry: Entry, next: Entry, said: Response) {
   require next == entry.having_heard(said)
   claim has_same_requests(entry, next)
-  claim if entry.authorization is not none { keeps_answers(entry, next) }
+  claim if entry.authorization is some(granted) { entries.is_kept(next.authorization, granted) }
+  claim if entry.authorization is not none {
+    every i, was in entry.attempts {
+      next.attempts[i].outcome == was.outcome
+        or (next.attempts[i].outcome is :rejected(_) and rejects(said, entry, was))
+    }
+  }
+
+  claim if entry.authorization is not none and said.outcome is not :rejected {
+    has_same_answers(entry, next)
+  }
+
   claim if entry.authorization is none {
     every i, was in entry.attempts { records_rejection(entry, was, next.attempts[i], said) }
   }
@@ -176,7 +248,22 @@ proof fn heard_one(entry: Entry, next: Entry, said: Response) {
   }
 
   claim if entry.authorization is none and next.authorization is some(granted) {
-    granted.batch == said.batch
+    is_due_to(granted, said, next) and granted.was_withdrawn == entry.is_withdrawn
+  }
+
+  claim if next.authorization is none { next.is_withdrawn == entry.is_withdrawn }
+  claim every i, was in entry.attempts {
+    next.attempts[i].last_processing >= was.last_processing
+      and if has_reason(was)
+          or (entry.authorization is none
+            and rejects(said, entry, was)
+            and not said.detail.is_empty()) {
+              has_reason(next.attempts[i])
+            }
+  }
+
+  claim if entry.authorization is none and said.outcome is :processing and answers(said, entry) {
+    next.attempts.last() is some(now) and now.last_processing >= said.query
   }
 
   claim if next.authorization is none
@@ -185,9 +272,9 @@ proof fn heard_one(entry: Entry, next: Entry, said: Response) {
     if is_new_grant(said, entry) {
       now.disputed_after == was.last_query
     } else {
-      (every i, sent in entry.attempts { next.attempts[i].set_aside == sent.set_aside })
+      has_same_set_aside(entry, next)
         and now.disputed_after
-          == if was.disputed_after is some(query) and settles(said, entry, query) {
+          == if was.disputed_after is some(query) and settles(said, entry, query, []) {
             none
           } else {
             was.disputed_after
@@ -218,7 +305,28 @@ pub proof fn heard_all(before: Entry, after: Entry, heard: [Response], given: [R
   require has_heard(before, after, heard, heard.size), is_permutation(heard, given)
   claim authorizes_rightly(before, after, given)
   claim keeps_rejections(before, after, given)
+  claim keeps_reasons(before, after, given)
+  claim keeps_processing(before, after, given)
   claim settles_rightly(before, after, given)
   claim disputes_rightly(before, after, given)
   claim has_same_requests(before, after)
+
+  // By now the entry itself shows which sendings were rejected, so it shows what's credited.
+  if before.authorization is none and after.authorization is some(granted) {
+    prove has_same_requests(before, after)
+    prove every i, sent in before.attempts {
+      (after.attempts[i].outcome is :rejected(_)) == is_rejected(sent, before, given)
+    }
+
+    prove every said in given { is_overruled(said, after) == is_late(said, before, given) }
+    prove every said in given {
+      every i, sent in before.attempts {
+        if is_credited(said, after.attempts[i], after, []) {
+          is_credited(said, sent, before, given)
+        }
+      }
+    }
+
+    prove authorizations_so_far(before, after, heard, heard.size)
+  }
 }
