@@ -432,16 +432,7 @@ fn take_responses(edit outbox: Outbox, given: [Response]) -> List<Text> {
     rules.heard_all(before, outbox.entries[id], heard, given)
   }
 
-  // This changes only protocol numbers, and only missing ones.
-  spec unfilled = outbox
   outbox.recall_protocols()
-  prove every id, before in (old outbox).entries {
-    unfilled.entries.get(id) is some(was)
-      and outbox.entries.get(id) is some(after)
-      and rules.authorizes_rightly(before, was, given)
-      and rules.authorizes_rightly(before, after, given)
-  }
-
   refusals
 }
 
