@@ -56,7 +56,7 @@ None.
 - A document leaves its batch as soon as it's authorized, rejected or not received. A batch is open
   until all of its documents have left.
 - Only `authorized` and `rejected` count as confirmed. So a late one of those overrules a later
-  query's `processing` or `not_received`.
+  query's `processing` or `not_received`, though a rejection does that only within its own batch.
 - "Late" goes by the request that a response answers, by batch and then by query, and never by clocks.
 - An authorization from a batch that was given up as lost still counts, unless a later request was
   rejected. If it was revised meanwhile, `status` says which revision was authorized.
@@ -79,7 +79,8 @@ None.
 - A `not_received` that has ended a dispute isn't undone by a `processing` in a later run. Nor is it
   stopped by one for the same query, or by one that an earlier release heard after a rejection.
 - An empty `detail` is none. Of the reasons given about a batch, the latest request's is shown, and a
-  later batch's rejection never shows an earlier batch's reason.
+  later batch's rejection never shows an earlier batch's reason. Earlier releases didn't keep a reason
+  that a bare rejection had erased, so it comes back only if its line is given again.
 - A missing protocol number comes from the run's answer to the latest request that has one for that
   revision, or else from a late authorization in an earlier run. Earlier releases didn't keep those.
 - A late authorization starts a dispute only the first time that it's given. One that answers another
@@ -111,4 +112,3 @@ None.
 - A request's file has no checksum, so one that's damaged in `staged/` or `outgoing/` is sent as it is.
 - The state has a checksum, which catches accidents and not forgery. A state from the first release
   has none: it's read as it is, and gets one at the next run.
-- Once this release has saved a document, earlier ones call the state damaged.
