@@ -1641,3 +1641,112 @@ test "with the sender down, dropped sales are authorized and missing details com
     expect run_command("status box") == status
   })
 }
+
+test "with the sender down, a run names its own late authorizations, and no earlier run's"
+    with scenarios {
+  with_outbox(() => {
+    needs = `"depends_on":["g1","g2","g3","g4","g5","g6"],`
+    write_file("invoices", ["a1", "a2", "w1", "w2", "m1"].map(id => invoice(id)).join(""))
+    write_documents([
+      document_line("x", none, "correction", 20, `"depends_on":["y"],`),
+      document_line("y", none, "correction", 20, `"depends_on":["x"],`),
+      document_line("z", none, "return", 20, needs),
+    ])
+    expect_run("10:02", "--documents invoices --documents documents", [
+      "batch 1: 5 documents",
+      "needed, but not in the outbox: g1, g2, g3, g4, g5 and 1 more",
+      "in a cycle of dependencies: x, y",
+      "0 ready, 3 waiting, 5 unanswered, 0 authorized, 0 rejected",
+    ])
+
+    write_documents(
+      ["a1", "a2", "m1"].map(id => invoice(id, 2))
+        + [document_line("x", none, "correction", 20, `"revision":2,`)]
+    )
+    rejections = ["a1", "a2", "w1", "w2", "m1"].map(id => answer(id, 1, 0, "rejected", "bad NCM"))
+    write_file("responses", rejections.join(""))
+    input = "--documents documents --responses responses"
+    expect_run("10:03", "{input} --withdraw w1 --withdraw w2 --withdraw z", [
+      "batch 2: 3 documents",
+      "batch 3: 1 document",
+      "not yet taken by the sender: 1 file",
+      "0 ready, 1 waiting, 4 unanswered, 0 authorized, 0 rejected, 3 withdrawn",
+    ])
+    expect waiting_batch(3).documents.map(sent => sent.id) == ["x"]
+
+    write_documents([invoice("m1", 3)])
+    write_file(
+      "responses",
+      answer("a1", 1, 0, "authorized", "135270000000001")
+        + answer("w1", 1, 0, "authorized", "135270000000002")
+        + answer("m1", 2, 0, "rejected", "bad CFOP"),
+    )
+    write_file(
+      "unasked",
+      answer("x", 3, 0, "not_received") + answer("x", 3, 1, "authorized", "135270000000009"),
+    )
+    expect run_command(run_at("10:04", "{input} --responses unasked")) == CommandResult {
+      exit_code: 1,
+      stdout: """
+        batch 4: 1 document
+        not yet taken by the sender: 3 files
+        authorized in an older revision: a1
+        authorized though withdrawn: w1
+        0 ready, 1 waiting, 3 unanswered, 2 authorized, 0 rejected, 2 withdrawn
+
+        """,
+      stderr: """
+        outbox: refused the response about x in batch 3: no such query has asked about the document
+        outbox: refused the response about x in batch 3: only the answer to a query can say not_received
+
+        """,
+    }
+
+    expect waiting_batch(4).documents.map(sent => sent.id) == ["m1"]
+
+    // The good line isn't taken either.
+    saved = read_file_bytes("box/state")
+    write_file(
+      "responses",
+      answer("x", 3, 0, "authorized", "135270000000009")
+        + answer("a2", 2, 0, "authorized", "null").replace(`"null"`, "null"),
+    )
+    result = run_command(run_at("10:05", "--responses responses"))
+    expect result.exit_code == 2 and result.stdout == "" and result.stderr.contains("detail")
+    expect read_file_bytes("box/state") == saved
+
+    // An earlier run named a1 and w1.
+    write_file(
+      "responses",
+      [
+        answer("m1", 1, 0, "authorized", "135270000000005"),
+        answer("m1", 4, 0, "authorized", "135270000000007"),
+        answer("m1", 2, 0, "authorized", "135270000000006"),
+        answer("w2", 1, 0, "authorized", "135270000000004"),
+        answer("a2", 1, 0, "authorized", "135270000000003"),
+      ].join(""),
+    )
+    expect_run("10:06", "--responses responses", [
+      "not yet taken by the sender: 4 files",
+      "authorized in an older revision: a2, m1",
+      "authorized though withdrawn: w2",
+      "0 ready, 1 waiting, 1 unanswered, 5 authorized, 0 rejected, 1 withdrawn",
+    ])
+
+    expect run_command("init box") == CommandResult {}
+    expect run_command("status box") == CommandResult {
+      stdout: """
+        DOCUMENT  KIND        DEADLINE              STANDING    DETAIL
+        a1        invoice     2027-01-10T12:00:00Z  authorized  batch 1: 135270000000001 (for revision 1, and not 2)
+        a2        invoice     2027-01-10T12:00:00Z  authorized  batch 1: 135270000000003 (for revision 1, and not 2)
+        w1        invoice     2027-01-10T12:00:00Z  authorized  batch 1: 135270000000002 (was withdrawn)
+        w2        invoice     2027-01-10T12:00:00Z  authorized  batch 1: 135270000000004 (was withdrawn)
+        m1        invoice     2027-01-10T12:00:00Z  authorized  batch 4: 135270000000007 (revisions 1 and 2 and 3 were each reported as authorized)
+        x         correction  2027-01-20T12:00:00Z  unanswered  batch 3
+        y         correction  2027-01-20T12:00:00Z  waiting     needs x (unanswered)
+        z         return      2027-01-20T12:00:00Z  withdrawn
+
+        """,
+    }
+  })
+}
