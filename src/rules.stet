@@ -61,6 +61,16 @@ pub spec fn is_credited(said: Response, sent: Attempt, before: Entry, heard: [Re
   }
 }
 
+// Whether the document's outcome follows from all of the responses together.
+pub spec fn follows_responses(before: Entry, after: Entry, heard: [Response]) -> Bool {
+  authorizes_rightly(before, after, heard)
+    and keeps_rejections(before, after, heard)
+    and keeps_reasons(before, after, heard)
+    and keeps_processing(before, after, heard)
+    and settles_rightly(before, after, heard)
+    and disputes_rightly(before, after, heard)
+}
+
 // A document becomes authorized only by an authorization of it, for a request that named it, that
 // isn't late. And any that isn't late does authorize it. It records whether it ended a withdrawal.
 pub spec fn authorizes_rightly(before: Entry, after: Entry, heard: [Response]) -> Bool {
@@ -189,6 +199,14 @@ pub spec fn may_send(document: Document, before: Entry, heard: [Response]) -> Bo
   was.outcome is :not_received
     or (was.outcome is :unknown and is_lost(before, heard))
     or (is_rejected and document.revision > was.revision)
+}
+
+// What's waiting to be authorized is just as the provider gave it, and is never an older revision.
+pub spec fn is_as_given(before: Entry?, after: Entry, given: [Document]) -> Bool {
+  after.document.revision >= (before?.document.revision else 1)
+    and (after.authorization is not none
+      or after.document == before?.document
+      or given.has(after.document))
 }
 
 // A document stays withdrawn unless it's authorized or a higher revision is taken. Otherwise it's

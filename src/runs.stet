@@ -31,16 +31,10 @@ pub fn perform(edit outbox: Outbox, input: Input, untaken: [Name], now: Moment) 
   // No document is dropped, and each one's outcome follows from all of the responses together.
   claim every id, before in (old outbox).entries {
     outbox.entries.get(id) is some(after)
-      and rules.authorizes_rightly(before, after, input.responses)
-      and rules.keeps_rejections(before, after, input.responses)
-      and rules.keeps_reasons(before, after, input.responses)
-      and rules.keeps_processing(before, after, input.responses)
-      and rules.settles_rightly(before, after, input.responses)
-      and rules.disputes_rightly(before, after, input.responses)
+      and rules.follows_responses(before, after, input.responses)
   }
 
-  // A document that's new is kept, and no response of this run can be about it.
-  claim every document in input.documents { outbox.entries.has(document.id) }
+  // No response of this run can be about a document that's new.
   claim every id, after in outbox.entries {
     (old outbox).entries.has(id) or after.standing() is :queued | :unanswered
   }
@@ -83,11 +77,7 @@ pub fn perform(edit outbox: Outbox, input: Input, untaken: [Name], now: Moment) 
   // What's waiting to be authorized is just as the provider gave it, and is never an older
   // revision.
   claim every id, after in outbox.entries {
-    before = (old outbox).entries.get(id)
-    after.document.revision >= (before?.document.revision else 1)
-      and (after.authorization is not none
-        or after.document == before?.document
-        or input.documents.has(after.document))
+    rules.is_as_given((old outbox).entries.get(id), after, input.documents)
   }
 
   // A higher revision replaces its document, unless a still higher one does, or else is refused.
@@ -95,8 +85,9 @@ pub fn perform(edit outbox: Outbox, input: Input, untaken: [Name], now: Moment) 
     is_taken_or_refused(document, old outbox, outbox, result.refusals)
   }
 
-  // A document only stays at a lower revision if it's authorized, if an earlier run's batch is in
-  // doubt, or if the revision would leave an issuer whose batch it has gone in.
+  // Each document that's given is kept. It only stays at a lower revision if it's authorized, if an
+  // earlier run's batch is in doubt, or if the revision would leave an issuer whose batch it has
+  // gone in.
   claim every document in input.documents {
     outbox.entries.get(document.id) is some(after)
       and (after.document.revision >= document.revision
@@ -228,11 +219,7 @@ pub fn perform(edit outbox: Outbox, input: Input, untaken: [Name], now: Moment) 
   // Each document is the old one or one that was given, and a higher revision isn't withdrawn.
   spec revised = outbox
   prove every id, entry in revised.entries {
-    before = (old outbox).entries.get(id)
-    entry.document.revision >= (before?.document.revision else 1)
-      and (entry.authorization is not none
-        or entry.document == before?.document
-        or input.documents.has(entry.document))
+    rules.is_as_given((old outbox).entries.get(id), entry, input.documents)
   }
 
   prove every id, entry in revised.entries {
@@ -265,11 +252,7 @@ pub fn perform(edit outbox: Outbox, input: Input, untaken: [Name], now: Moment) 
   }
 
   prove every id, entry in unqueried.entries {
-    before = (old outbox).entries.get(id)
-    entry.document.revision >= (before?.document.revision else 1)
-      and (entry.authorization is not none
-        or entry.document == before?.document
-        or input.documents.has(entry.document))
+    rules.is_as_given((old outbox).entries.get(id), entry, input.documents)
   }
 
   // The claims on withdrawals hold already, and no query or batch will change that.
@@ -380,12 +363,7 @@ fn take_responses(edit outbox: Outbox, given: [Response]) -> List<Text> {
   claim every id, _ in outbox.entries { (old outbox).entries.has(id) }
   claim every id, before in (old outbox).entries {
     outbox.entries.get(id) is some(after)
-      and rules.authorizes_rightly(before, after, given)
-      and rules.keeps_rejections(before, after, given)
-      and rules.keeps_reasons(before, after, given)
-      and rules.keeps_processing(before, after, given)
-      and rules.settles_rightly(before, after, given)
-      and rules.disputes_rightly(before, after, given)
+      and rules.follows_responses(before, after, given)
       and rules.has_same_requests(before, after)
       and after.document.revision == before.document.revision
       and (after.authorization is not none or after.document == before.document)
@@ -421,12 +399,7 @@ fn take_responses(edit outbox: Outbox, given: [Response]) -> List<Text> {
 
   prove every id, before in (old outbox).entries {
     outbox.entries.get(id) is some(after)
-      and rules.authorizes_rightly(before, after, given)
-      and rules.keeps_rejections(before, after, given)
-      and rules.keeps_reasons(before, after, given)
-      and rules.keeps_processing(before, after, given)
-      and rules.settles_rightly(before, after, given)
-      and rules.disputes_rightly(before, after, given)
+      and rules.follows_responses(before, after, given)
       and rules.has_same_requests(before, after)
   } by {
     rules.heard_all(before, outbox.entries[id], heard, given)
@@ -439,7 +412,6 @@ fn take_responses(edit outbox: Outbox, given: [Response]) -> List<Text> {
 // Returns a line for each document that's refused.
 fn take_documents(edit outbox: Outbox, given: [Document]) -> List<Text> {
   claim outbox.batches == (old outbox).batches
-  claim every document in given { outbox.entries.has(document.id) }
   claim every id, before in (old outbox).entries {
     outbox.entries.get(id) is some(after)
       and after.attempts == before.attempts

@@ -303,12 +303,7 @@ spec fn records_rejection(entry: Entry, was: Attempt, now: Attempt, said: Respon
 
 pub proof fn heard_all(before: Entry, after: Entry, heard: [Response], given: [Response]) {
   require has_heard(before, after, heard, heard.size), is_permutation(heard, given)
-  claim authorizes_rightly(before, after, given)
-  claim keeps_rejections(before, after, given)
-  claim keeps_reasons(before, after, given)
-  claim keeps_processing(before, after, given)
-  claim settles_rightly(before, after, given)
-  claim disputes_rightly(before, after, given)
+  claim follows_responses(before, after, given)
   claim has_same_requests(before, after)
 
   // By now the entry itself shows which sendings were rejected, so it shows what's credited.
