@@ -2,6 +2,7 @@
 // and repeated. The rules are checked from outside, by what went in and what came out.
 import random
 import ./documents { Id, Issuer, Kind }
+import ./intake
 import ./reports
 import ./responses { Verdict }
 import ./samples { document, minute, outbox_of, response }
@@ -103,16 +104,16 @@ fn World.check_withdrawals(edit self, withdrawals: [Id]) -> List<Text> {
   var refusals = List<Text>()
   for id in withdrawals {
     entry = @outbox.entries.get(id) else {
-      refusals.push(withdrawal_refusal_line(id, :unknown_document))
+      refusals.push(intake.withdrawal_refusal_line(id, :unknown_document))
       continue
     }
 
     if entry.standing() is :authorized {
-      refusals.push(withdrawal_refusal_line(id, :withdrawing_authorized))
+      refusals.push(intake.withdrawal_refusal_line(id, :withdrawing_authorized))
     } else if entry.batch_to_query() is none {
       @withdrawn[id] = entry.document.revision
     } else if @withdrawn.get(id) != entry.document.revision {
-      refusals.push(withdrawal_refusal_line(id, :withdrawing_in_doubt))
+      refusals.push(intake.withdrawal_refusal_line(id, :withdrawing_in_doubt))
     }
   }
 
@@ -137,7 +138,8 @@ fn World.run(edit self, given: List<Document>, responses: List<Response>, max_op
   @check_summary(output, remarked_before)
   moved = given.filter(one => @bound_issuer(one.id) is some(issuer) and one.issuer != issuer)
   expect output.refusals.filter(refusal => not refusal.contains("can't be revised"))
-    == moved.map(one => refusal_line(one.id, :other_issuer)) + @check_withdrawals(withdrawals)
+    == moved.map(one => intake.refusal_line(one.id, :other_issuer))
+      + @check_withdrawals(withdrawals)
 
   var urgencies = List<Moment>()
   for batch in output.batches {
