@@ -2,14 +2,18 @@
 //
 // `before` and `after` are the outbox at the start and the end of the run. rules.stet has the terms
 // that are about one document.
+part proofs/guarantees
+
 import ./documents { Document, Id }
 import ./entries { Entry }
 import ./intake
 import ./outbox { Outbox }
 import ./packing { Limits }
+import ./querying
 import ./requests { Batch, Name, Query }
 import ./responses { Response }
 import ./rules
+import ./runs
 
 // No document is dropped, and each one's outcome follows from all of the responses together. None
 // of them can be about a document that's new.
@@ -50,6 +54,7 @@ pub spec fn makes_withdrawals(before: Outbox, after: Outbox, ids: [Id], refusals
     rules.withdraws_rightly(before.entries.get(id), entry, ids.has(id))
   })
     and (every id in ids { intake.is_made_or_refused(id, after, refusals) })
+    // It's only not made if the document is unknown, or the service may have it.
     and every id in ids {
       if after.entries.get(id) is some(entry) {
         entry.is_withdrawn or may_be_with_service(entry, before)
@@ -71,7 +76,7 @@ pub spec fn names_ended_withdrawals(before: Outbox, after: Outbox, named: [Id]) 
   }
 }
 
-// Each query has a new number, and the outbox records just which documents it named.
+// Each query has a new number, and the outbox records it.
 pub spec fn records_queries(before: Outbox, after: Outbox, queries: [Query]) -> Bool {
   (every i, record in before.batches {
     after.batches.get(i) is some(kept) and kept.query_count >= record.query_count
@@ -81,16 +86,19 @@ pub spec fn records_queries(before: Outbox, after: Outbox, queries: [Query]) -> 
       after.knows_query(query)
         and before.batches.get(query.batch - 1)?.query_count == query.query - 1
     })
-    // A document counts as queried only if one of them names it.
-    and (every id, entry in after.entries {
-      every i, sent in entry.attempts {
-        sent.last_query == (before.entries.get(id)?.attempts.get(i)?.last_query else 0)
-          or any query in queries {
-            query.batch == sent.batch and query.query == sent.last_query and query.documents.has(id)
-          }
-      }
-    })
-    // The queries that left it out stay on record as such, whatever names it later.
+}
+
+// A document counts as queried only if one of the queries names it. Those that left it out stay on
+// record as such, whatever names it later.
+pub spec fn records_named_documents(before: Outbox, after: Outbox, queries: [Query]) -> Bool {
+  (every id, entry in after.entries {
+    every i, sent in entry.attempts {
+      sent.last_query == (before.entries.get(id)?.attempts.get(i)?.last_query else 0)
+        or any query in queries {
+          query.batch == sent.batch and query.query == sent.last_query and query.documents.has(id)
+        }
+    }
+  })
     and every id, entry in after.entries {
       every i, sent in entry.attempts {
         if before.entries.get(id)?.attempts.get(i) is some(was) {
@@ -156,11 +164,14 @@ pub spec fn records_batches(before: Outbox, after: Outbox, batches: [Batch]) -> 
     })
     // An earlier batch keeps its issuer.
     and (every i, record in before.batches { after.batches[i].issuer == record.issuer })
-    // A sending is recorded only if it's in one of the new batches.
-    and every id, entry in after.entries {
-      entry.attempts.size == (before.entries.get(id)?.attempts.size else 0)
-        or any batch in batches { batch.documents.has(entry.document) }
-    }
+}
+
+// A sending is recorded only if it's in one of the new batches.
+pub spec fn records_sendings(before: Outbox, after: Outbox, batches: [Batch]) -> Bool {
+  every id, entry in after.entries {
+    entry.attempts.size == (before.entries.get(id)?.attempts.size else 0)
+      or any batch in batches { batch.documents.has(entry.document) }
+  }
 }
 
 // Nothing is sent before its dependencies are authorized, or while its outcome is unknown.

@@ -1,12 +1,43 @@
 // Takes a run's responses, documents and withdrawals into the outbox.
 import ./documents { Document, Id }
-import ./entries { Refusal }
+import ./entries { Entry, Refusal }
+import ./guarantees
 import ./outbox { Outbox }
 import ./responses { Response }
 import ./rules
 
+// Returns a line for each part of the input that's refused.
+pub fn take_input(
+  edit outbox: Outbox,
+  heard: [Response],
+  given: [Document],
+  withdrawals: [Id],
+) -> List<Text> {
+  claim guarantees.hears_responses(old outbox, outbox, heard)
+  claim guarantees.takes_documents(old outbox, outbox, given, result)
+  claim guarantees.makes_withdrawals(old outbox, outbox, withdrawals, result)
+  claim outbox.batches == (old outbox).batches and makes_no_request(old outbox, outbox)
+
+  // The responses come first, so that a rejection and its revision can arrive together.
+  var refusals = take_responses(edit outbox, heard)
+  refusals += take_documents(edit outbox, given)
+  refusals += take_withdrawals(edit outbox, withdrawals)
+  refusals
+}
+
+// Whether no document has been sent or queried since `before`.
+pub spec fn makes_no_request(before: Outbox, after: Outbox) -> Bool {
+  every id, entry in after.entries {
+    if before.entries.get(id) is some(was) {
+      rules.has_same_requests(was, entry)
+    } else {
+      entry.attempts.is_empty()
+    }
+  }
+}
+
 // Returns a line for each response that's refused.
-pub fn take_responses(edit outbox: Outbox, given: [Response]) -> List<Text> {
+fn take_responses(edit outbox: Outbox, given: [Response]) -> List<Text> {
   claim outbox.batches == (old outbox).batches
   claim every id, _ in outbox.entries { (old outbox).entries.has(id) }
   claim every id, before in (old outbox).entries {
@@ -58,16 +89,10 @@ pub fn take_responses(edit outbox: Outbox, given: [Response]) -> List<Text> {
 }
 
 // Returns a line for each document that's refused.
-pub fn take_documents(edit outbox: Outbox, given: [Document]) -> List<Text> {
+fn take_documents(edit outbox: Outbox, given: [Document]) -> List<Text> {
   claim outbox.batches == (old outbox).batches
   claim every id, before in (old outbox).entries {
-    outbox.entries.get(id) is some(after)
-      and after.attempts == before.attempts
-      and after.authorization == before.authorization
-      and after.document.revision >= before.document.revision
-      and (after.document == before.document or given.has(after.document))
-      and after.is_withdrawn
-        == (before.is_withdrawn and after.document.revision == before.document.revision)
+    outbox.entries.get(id) is some(after) and is_at_most_revised(before, after, given)
   }
 
   claim every id, after in outbox.entries {
@@ -94,13 +119,7 @@ pub fn take_documents(edit outbox: Outbox, given: [Document]) -> List<Text> {
     }
 
     invariant every id, before in (old outbox).entries {
-      outbox.entries.get(id) is some(after)
-        and after.attempts == before.attempts
-        and after.authorization == before.authorization
-        and after.document.revision >= before.document.revision
-        and (after.document == before.document or given.has(after.document))
-        and after.is_withdrawn
-          == (before.is_withdrawn and after.document.revision == before.document.revision)
+      outbox.entries.get(id) is some(after) and is_at_most_revised(before, after, given)
     }
 
     invariant every id, entry in outbox.entries {
@@ -124,6 +143,16 @@ pub fn take_documents(edit outbox: Outbox, given: [Document]) -> List<Text> {
   refusals
 }
 
+// Whether the only change, if any, is to one of the given revisions, which ends a withdrawal.
+spec fn is_at_most_revised(before: Entry, after: Entry, given: [Document]) -> Bool {
+  after.attempts == before.attempts
+    and after.authorization == before.authorization
+    and after.document.revision >= before.document.revision
+    and (after.document == before.document or given.has(after.document))
+    and after.is_withdrawn
+      == (before.is_withdrawn and after.document.revision == before.document.revision)
+}
+
 pub fn refusal_line(id: Id, reason: Refusal) -> Text { "document {id}: {reason.message}" }
 
 // Whether a document that's new, or a higher revision, is in the outbox, has been overtaken there
@@ -141,7 +170,7 @@ pub spec fn is_taken_or_refused(
 }
 
 // Returns a line for each withdrawal that's refused.
-pub fn take_withdrawals(edit outbox: Outbox, ids: [Id]) -> List<Text> {
+fn take_withdrawals(edit outbox: Outbox, ids: [Id]) -> List<Text> {
   claim outbox.batches == (old outbox).batches
   claim every id, _ in outbox.entries { (old outbox).entries.has(id) }
   claim every id, before in (old outbox).entries {
