@@ -1,8 +1,9 @@
 // Takes a run's responses, documents and withdrawals into the outbox.
 import ./documents { Document, Id }
-import ./entries { Entry, Refusal }
+import ./entries { Entry }
 import ./guarantees
 import ./outbox { Outbox }
+import ./refusals { Refusal }
 import ./responses { Response }
 import ./rules
 

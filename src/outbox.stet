@@ -1,7 +1,8 @@
 // The outbox as a whole, and every change that a run can make to it. Nothing here uses a port.
 import bytes { Bytes }
 import ./documents { Document, Id, Issuer, Ordinal, Route }
-import ./entries { Entry, Refusal }
+import ./entries { Entry }
+import ./refusals { Refusal }
 import ./requests { Batch, Name, Query }
 import ./responses { Response }
 import ./rules

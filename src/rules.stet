@@ -4,8 +4,9 @@
 // all of that run's responses, in any order.
 part proofs/responses
 
+import ./attempts { Attempt }
 import ./documents { Document }
-import ./entries { Attempt, Authorization, Entry }
+import ./entries { Authorization, Entry }
 import ./outbox { BatchRecord }
 import ./requests { Name }
 import ./responses { Response }
