@@ -1,5 +1,6 @@
 // One sending of a document, and what the service has said about it.
 import bytes { Bytes }
+import ./authorizations { OtherAuthorization }
 import ./documents { Ordinal }
 import ./responses { Response }
 
@@ -7,13 +8,6 @@ pub type Outcome = unknown | not_received | rejected(reason: Text)
 
 // The queries between these two requests left the document out.
 pub data Gap { after: Size, before: Size }
-
-// An authorization that wasn't taken.
-pub data Grant {
-  query: Size,        // the request that it answers
-  revision: Ordinal,  // the one that it was credited to, when it was first heard
-  protocol: Text = "",
-}
 
 // One sending of the document. Its requests are numbered: 0 is the batch, and then come the
 // queries.
@@ -33,8 +27,10 @@ pub data Attempt {
   // a query after this one can say which of the two is right.
   disputed_after: Size? = none,
 
-  // The authorizations that were late, or were credited to another batch than the authorized one.
-  set_aside: List<Grant> = [],
+  // The authorizations that answered its requests and weren't taken. `Entry.hear_late` adds those
+  // that a rejection overrules, and `Entry.hear_further` those that follow the one that was taken.
+  // They share a list because the saved state doesn't tell them apart, and nothing needs to.
+  other_authorizations: List<OtherAuthorization> = [],
 }
 
 // Whether this request about the sending's batch named the document.
@@ -47,6 +43,11 @@ pub spec fn Attempt.is_named_as(self, before: Attempt) -> Bool {
   every request: Size {
     @is_named_in(request) == (before.is_named_in(request) or request == @last_query)
   }
+}
+
+// The one of its other authorizations that answers this request, if any.
+pub fn Attempt.other_authorization(self, request: Size) -> edit OtherAuthorization? {
+  @other_authorizations.first_where(other => other.query == request)
 }
 
 // Applies a response about this sending, other than an authorization.
@@ -78,6 +79,7 @@ fn Attempt.reject(edit self, request: Size, detail: Text) {
 
 pub Attempt is Bytes {
   version = 2
+  other_authorizations as "set_aside"
 
   fn upgrade(take old: AttemptV1) -> Attempt {
     Attempt {
@@ -90,7 +92,10 @@ pub Attempt is Bytes {
       gaps: [],  // They weren't recorded, so every query up to the last is taken to have named it.
       last_processing: if old.outcome is :unknown { old.as_of } else { 0 },
       disputed_after: old.disputed_after,
-      set_aside: old.set_aside.map(query => Grant { query, revision: old.revision }),
+      other_authorizations: old.set_aside.map(query => OtherAuthorization {
+        query,
+        revision: old.revision,
+      }),
     }
   }
 }

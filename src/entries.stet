@@ -1,32 +1,14 @@
 // What the outbox remembers about one document, and how each event changes that.
 import bytes { Bytes }
 import xxh
-import ./attempts { Attempt, Gap, Grant }
+import ./attempts { Attempt, Gap }
+import ./authorizations { Authorization, OtherAuthorization, is_kept }
 import ./documents { Document, Ordinal }
 import ./refusals { Refusal }
 import ./responses { Response }
 import ./rules
 
 pub type Standing = queued | unanswered | authorized | rejected
-
-pub data Authorization {
-  batch: Ordinal,
-  revision: Ordinal,
-  protocol: Text,
-
-  // The content is dropped once it's authorized, or every run would load all that was ever sent.
-  // This still tells a repeat of the document from a different one.
-  content_hash: u64,
-
-  was_withdrawn: Bool = false,  // whether it ended a withdrawal
-}
-
-// Whether it's the same as `before`, unless that had no protocol number and it has gained one.
-pub spec fn is_kept(granted: Authorization?, before: Authorization) -> Bool {
-  granted is some(now)
-    and Authorization { ..now, protocol: before.protocol } == before
-    and (before.protocol.is_empty() or now.protocol == before.protocol)
-}
 
 pub type Entry {
   pub readonly document: Document,
@@ -89,7 +71,7 @@ pub type Entry {
   claim if @is_withdrawn { @authorization is none }
 
   // Nothing but a response takes a document out of its open batch.
-  claim every method except [hear, hear_authorization] {
+  claim every method except [hear, hear_authorization, authorize] {
     if (old self).open_batch() is some(batch) { @open_batch() == batch }
   }
 
@@ -176,7 +158,7 @@ pub fn Entry.reported_revisions(self) -> List<Ordinal> {
   var revisions = List<Ordinal>()
   if @authorization is some(granted) { revisions.push(granted.revision) }
   for sent in @attempts {
-    for grant in sent.set_aside { _ = revisions.push_unique(grant.revision) }
+    for other in sent.other_authorizations { _ = revisions.push_unique(other.revision) }
   }
 
   revisions.sort()
@@ -286,7 +268,7 @@ pub spec fn Entry.is_after_sending(self, before: Entry, batch: Int) -> Bool {
     and latest.outcome is :unknown
     and latest.last_query == 0
     and latest.gaps.is_empty()
-    and latest.set_aside.is_empty()
+    and latest.other_authorizations.is_empty()
 }
 
 // Records that this query asks about the document's latest sending.
@@ -390,7 +372,7 @@ pub fn Entry.hear(edit self, response: Response) {
   claim if succeeds and response.outcome is :authorized {
     @standing() is :authorized
       or ((old self).is_late(response)
-        and if (old self).has_set_aside(response) {
+        and if (old self).has_other_authorization(response) {
           rules.keeps_answers(old self, self) and rules.has_same_requests(old self, self)
         } else {
           @is_disputed()
@@ -399,7 +381,7 @@ pub fn Entry.hear(edit self, response: Response) {
 
   // No other response comes to count as a repeat.
   claim every said: Response {
-    if @has_set_aside(said) and not (old self).has_set_aside(said) {
+    if @has_other_authorization(said) and not (old self).has_other_authorization(said) {
       response.outcome is :authorized
         and said.batch == response.batch
         and said.query == response.query
@@ -426,55 +408,86 @@ pub fn Entry.hear(edit self, response: Response) {
 fn Entry.hear_authorization(edit self, index: Size, response: Response) {
   proved require index < @attempts.size
 
-  credited = @credited(index, response.query)
-  batch = @attempts[credited].batch
-  var revision = @attempts[credited].revision
   if @authorization is none and not @is_late(response) {
-    // It counts even if its batch was given up as lost, since another sending would be a duplicate.
-    @authorization = Authorization {
-      batch,
-      revision,
-      protocol: response.detail,
-      content_hash: xxh.xxh64(@document.content),
-      was_withdrawn: @is_withdrawn,
-    }
-
-    @document.content = ""
-    @is_withdrawn = false
-    return
-  }
-
-  // A repeat keeps its credit, and starts no dispute.
-  edit set_aside = @attempts[index].set_aside
-  if edit set_aside.first_where(grant => grant.query == response.query) is some(known) {
-    if known.protocol.is_empty() { known.protocol = response.detail }
-    revision = known.revision
-  } else if @authorization?.batch != batch {
-    set_aside.push(Grant { query: response.query, revision, protocol: response.detail })
-    edit latest = @attempts[@attempts.size - 1]
-    if @authorization is none { latest.disputed_after = latest.last_query }
-  }
-
-  edit granted = @authorization else return
-  if granted.revision == revision and granted.protocol.is_empty() {
-    granted.protocol = response.detail
+    @authorize(index, response)
+  } else if @attempts[index].other_authorization(response.query) is not none {
+    @hear_repeat(index, response)
+  } else if @authorization is none {
+    @hear_late(index, response)
+  } else {
+    @hear_further(index, response)
   }
 }
 
-// Fills in a missing protocol number from an authorization of the same revision that was set aside.
-// That waits until all of a run's responses are heard, since one of those may have a newer number.
+// Takes the authorization. It counts even if its batch was given up as lost, since another sending
+// would be a duplicate.
+fn Entry.authorize(edit self, index: Size, response: Response) {
+  proved require index < @attempts.size and @authorization is none
+
+  credited = @attempts[@credited(index, response.query)]
+  @authorization = Authorization {
+    batch: credited.batch,
+    revision: credited.revision,
+    protocol: response.detail,
+    content_hash: xxh.xxh64(@document.content),
+    was_withdrawn: @is_withdrawn,
+  }
+
+  @document.content = ""
+  @is_withdrawn = false
+}
+
+// An authorization that has been heard before keeps its credit, and starts no dispute. All that it
+// can add is a protocol number.
+fn Entry.hear_repeat(edit self, index: Size, response: Response) {
+  proved require index < @attempts.size
+
+  edit first = @attempts[index].other_authorization(response.query) else panic("it's a repeat")
+  first.fill_in_protocol(response.detail)
+  if edit @authorization is some(granted) {
+    granted.fill_in_protocol(first.revision, response.detail)
+  }
+}
+
+// An authorization that a later rejection overrules starts a dispute, or starts it afresh.
+fn Entry.hear_late(edit self, index: Size, response: Response) {
+  proved require index < @attempts.size and @is_late(response)
+
+  @remember(index, response, @attempts[@credited(index, response.query)].revision)
+  edit latest = @attempts[@attempts.size - 1]
+  latest.disputed_after = latest.last_query
+}
+
+// One that follows the authorization may have its protocol number. If it's credited to another
+// batch, it's remembered too, since it may be for another revision.
+fn Entry.hear_further(edit self, index: Size, response: Response) {
+  proved require index < @attempts.size
+
+  Attempt { batch, revision, .. } = @attempts[@credited(index, response.query)]
+  edit granted = @authorization else panic("the document is authorized")
+  granted.fill_in_protocol(revision, response.detail)
+  if batch != granted.batch { @remember(index, response, revision) }
+}
+
+fn Entry.remember(edit self, index: Size, response: Response, revision: Ordinal) {
+  proved require index < @attempts.size
+
+  other = OtherAuthorization { query: response.query, revision, protocol: response.detail }
+  @attempts[index].other_authorizations.push(other)
+}
+
+// Offers the authorization the protocol numbers of the others, the latest request's first. That
+// waits until all of a run's responses are heard, since one of those may have a newer number.
 pub fn Entry.recall_protocol(edit self) {
   claim @document == old @document and @attempts == old @attempts
   claim @is_withdrawn == old @is_withdrawn
   claim (@authorization is none) == (old @authorization is none)
 
   edit granted = @authorization else return
-  if not granted.protocol.is_empty() { return }
   for sent in reverse @attempts {
-    known = sent.set_aside.filter(one => one.revision == granted.revision and one.protocol != "")
-    if known.max_by(one => one.query) is some(latest) {
-      granted.protocol = latest.protocol
-      return
+    if not granted.protocol.is_empty() { return }
+    for other in sent.other_authorizations.sorted_by(one => -one.query) {
+      granted.fill_in_protocol(other.revision, other.protocol)
     }
   }
 }
@@ -494,7 +507,11 @@ fn Entry.credited(self, index: Size, request: Size) -> Size {
   }
 
   if request == 0 { return index }
-  index + (@attempts[index..].find_where(sent => sent.outcome is not :rejected(_)) else 0)
+
+  // If every sending from there on was rejected, the credit stays with the one that was asked
+  // about.
+  offset = @attempts[index..].find_where(sent => sent.outcome is not :rejected(_)) else return index
+  index + offset
 }
 
 // Whether a later request than the one that this answers was answered with a rejection.
@@ -505,9 +522,10 @@ fn Entry.is_late(self, response: Response) -> Bool {
 }
 
 // Whether an authorization that answers the same request has been heard, and wasn't taken.
-pub spec fn Entry.has_set_aside(self, response: Response) -> Bool {
+pub spec fn Entry.has_other_authorization(self, response: Response) -> Bool {
   any sent in @attempts {
-    sent.batch == response.batch and sent.set_aside.any(grant => grant.query == response.query)
+    sent.batch == response.batch
+      and sent.other_authorizations.any(other => other.query == response.query)
   }
 }
 

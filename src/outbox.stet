@@ -1,5 +1,6 @@
 // The outbox as a whole, and every change that a run can make to it. Nothing here uses a port.
 import bytes { Bytes }
+import ./authorizations { is_kept }
 import ./documents { Document, Id, Issuer, Ordinal, Route }
 import ./entries { Entry }
 import ./refusals { Refusal }
@@ -41,7 +42,7 @@ pub type Outbox {
   claim every method {
     every id, entry in old @entries {
       @entries.get(id) is some(kept)
-        and if entry.authorization is some(granted) { entries.is_kept(kept.authorization, granted) }
+        and if entry.authorization is some(granted) { is_kept(kept.authorization, granted) }
     }
   }
 

@@ -2,9 +2,10 @@
 import printf
 import time
 import unicode
+import ./authorizations { Authorization }
 import ./dependencies
 import ./documents { Id, Issuer }
-import ./entries { Authorization, Entry }
+import ./entries { Entry }
 import ./outbox { Outbox }
 import ./packing
 import ./runs

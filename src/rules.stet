@@ -5,8 +5,9 @@
 part proofs/responses
 
 import ./attempts { Attempt }
+import ./authorizations { Authorization, is_kept }
 import ./documents { Document }
-import ./entries { Authorization, Entry }
+import ./entries { Entry }
 import ./outbox { BatchRecord }
 import ./requests { Name }
 import ./responses { Response }
@@ -75,7 +76,7 @@ pub spec fn follows_responses(before: Entry, after: Entry, heard: [Response]) ->
 // A document becomes authorized only by an authorization of it, for a request that named it, that
 // isn't late. And any that isn't late does authorize it. It records whether it ended a withdrawal.
 pub spec fn authorizes_rightly(before: Entry, after: Entry, heard: [Response]) -> Bool {
-  if before.authorization is some(granted) { return entries.is_kept(after.authorization, granted) }
+  if before.authorization is some(granted) { return is_kept(after.authorization, granted) }
   if after.authorization is some(granted) {
     granted.was_withdrawn == before.is_withdrawn and any said in heard {
       grants(said, before) and not is_late(said, before, heard) and any sent in before.attempts {
@@ -104,7 +105,7 @@ pub spec fn disputes_rightly(before: Entry, after: Entry, heard: [Response]) -> 
 }
 
 pub spec fn is_new_grant(said: Response, entry: Entry) -> Bool {
-  grants(said, entry) and not entry.has_set_aside(said)
+  grants(said, entry) and not entry.has_other_authorization(said)
 }
 
 // Whether it says that the document isn't authorized, in answer to a later query than this one.

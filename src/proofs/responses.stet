@@ -34,7 +34,7 @@ pub spec fn has_heard(before: Entry, entry: Entry, heard: [Response], count: Int
                     and entry.attempts[i].as_of == sent.as_of)
               }))
         } else if before.authorization is some(granted) {
-          entries.is_kept(entry.authorization, granted) and every i, sent in before.attempts {
+          is_kept(entry.authorization, granted) and every i, sent in before.attempts {
             entry.attempts[i].outcome == sent.outcome
               or (entry.attempts[i].outcome is :rejected(_)
                 and any j in 0..count { rejects(heard[j], before, sent) })
@@ -135,17 +135,19 @@ spec fn disputes_so_far(
   entry.authorization is not none
     or now.disputed_after == was.last_query
     or ((every i in 0..count { not is_new_grant(heard[i], before) })
-      and has_same_set_aside(before, entry)
+      and has_same_other_authorizations(before, entry)
       and (now.disputed_after == was.disputed_after
         or (now.disputed_after is none
           and was.disputed_after is some(query)
           and any i in 0..count { settles(heard[i], before, query, heard) })))
 }
 
-spec fn has_same_set_aside(before: Entry, after: Entry) -> Bool {
+spec fn has_same_other_authorizations(before: Entry, after: Entry) -> Bool {
   every i, sent in before.attempts {
-    after.attempts[i].set_aside.size == sent.set_aside.size
-      and every j, grant in sent.set_aside { after.attempts[i].set_aside[j].query == grant.query }
+    after.attempts[i].other_authorizations.size == sent.other_authorizations.size
+      and every j, other in sent.other_authorizations {
+        after.attempts[i].other_authorizations[j].query == other.query
+      }
   }
 }
 
@@ -227,7 +229,7 @@ pub proof fn heard_next(before: Entry, entry: Entry, next: Entry, heard: [Respon
 proof fn heard_one(entry: Entry, next: Entry, said: Response) {
   require next == entry.having_heard(said)
   claim has_same_requests(entry, next)
-  claim if entry.authorization is some(granted) { entries.is_kept(next.authorization, granted) }
+  claim if entry.authorization is some(granted) { is_kept(next.authorization, granted) }
   claim if entry.authorization is not none {
     every i, was in entry.attempts {
       next.attempts[i].outcome == was.outcome
@@ -272,7 +274,7 @@ proof fn heard_one(entry: Entry, next: Entry, said: Response) {
     if is_new_grant(said, entry) {
       now.disputed_after == was.last_query
     } else {
-      has_same_set_aside(entry, next)
+      has_same_other_authorizations(entry, next)
         and now.disputed_after
           == if was.disputed_after is some(query) and settles(said, entry, query, []) {
             none
