@@ -111,12 +111,12 @@ pub fn on_cycles(outbox: Outbox) -> List<Id> {
 }
 
 // The ids that are needed, and that the outbox hasn't been given.
-pub fn missing(outbox: Outbox) -> List<Id> {
+pub fn needed_but_missing(outbox: Outbox) -> List<Id> {
   needed_where(outbox, id => not outbox.entries.has(id))
 }
 
 // The documents that are needed, and are withdrawn.
-pub fn withdrawn(outbox: Outbox) -> List<Id> {
+pub fn needed_but_withdrawn(outbox: Outbox) -> List<Id> {
   needed_where(outbox, id => outbox.entries.get(id)?.is_withdrawn == true)
 }
 

@@ -12,7 +12,7 @@ test "a blocker lists all that's waiting for it, and a rejection that blocks not
     document("urgent", 60, ["b"]),
   ])
 
-  _ = outbox.open_batch(["a", "b", "alone"], minute(0))
+  _ = outbox.make_batch(["a", "b", "alone"], minute(0))
   expect blockers(outbox) == []
   for id in ["a", "b", "alone"] { outbox.hear(response(id, 1, :rejected)) }
   expect blockers(outbox).map(found => "{found.document}: {found.blocks.join(" ")}")
@@ -29,17 +29,17 @@ test "cycles and missing dependencies are found, until a revision removes them" 
     document("behind", 1, ["b", "gone"]),
   ])
 
-  expect on_cycles(outbox) == ["a", "b"] and missing(outbox) == ["gone"]
+  expect on_cycles(outbox) == ["a", "b"] and needed_but_missing(outbox) == ["gone"]
   for id in ["a", "behind"] {
     outbox.add(documents.Document { ..document(id), revision: 2 })
   }
 
-  expect on_cycles(outbox) == [] and missing(outbox) == []
+  expect on_cycles(outbox) == [] and needed_but_missing(outbox) == []
 }
 
 test "a withdrawn document neither blocks nor is blocked, and no urgency goes by way of it" {
   var outbox = outbox_of([document("a", 90), document("b", 80, ["a"]), document("c", 70, ["b"])])
-  _ = outbox.open_batch(["a"], minute(0))
+  _ = outbox.make_batch(["a"], minute(0))
   outbox.hear(response("a", 1, :rejected))
 
   (id, due, blocked, needed) = each<(Id, List<Int>, List<Id>, List<Id>)>(
@@ -51,15 +51,17 @@ test "a withdrawn document neither blocks nor is blocked, and no urgency goes by
   outbox.withdraw(id)
   expect urgencies(outbox) == due.map(count => minute(count))
   expect blockers(outbox).flat_map(found => found.blocks) == blocked
-  expect withdrawn(outbox) == needed
+  expect needed_but_withdrawn(outbox) == needed
 }
 
 test "a withdrawn document needs nothing, and is on no cycle" {
   var outbox = outbox_of([document("a", 1, ["b", "gone"]), document("b", 1, ["a"])])
   outbox.withdraw("a")
-  expect on_cycles(outbox) == [] and missing(outbox) == [] and withdrawn(outbox) == ["a"]
+  expect on_cycles(outbox) == []
+    and needed_but_missing(outbox) == []
+    and needed_but_withdrawn(outbox) == ["a"]
   outbox.withdraw("b")
-  expect withdrawn(outbox) == []
+  expect needed_but_withdrawn(outbox) == []
 }
 
 const ids: List<Id> = ["a", "b", "c", "d", "e", "f", "missing"]
@@ -79,7 +81,7 @@ fn tangled_outbox(seed: u64) -> Outbox {
   for _ in 0..rng.below(8) {
     id = ids[rng.below(6)]
     if not outbox.is_ready(id) { continue }
-    batch = outbox.open_batch([id], minute(0))
+    batch = outbox.make_batch([id], minute(0))
     outbox.hear(response(id, batch.batch, responses.Verdict.all[rng.below(3)]))
   }
 

@@ -220,7 +220,7 @@ pub spec fn Outbox.knows_query(self, query: Query) -> Bool {
 }
 
 // Puts these documents in a new batch.
-pub fn Outbox.open_batch(edit self, ids: [Id], now: Moment) -> Batch {
+pub fn Outbox.make_batch(edit self, ids: [Id], now: Moment) -> Batch {
   proved require every id in ids { @is_ready(id) }
   proved require ids.all_distinct(id => id)
   proved require ids.size >= 1 and every id in ids {

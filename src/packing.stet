@@ -94,7 +94,7 @@ pub fn pack(edit outbox: Outbox, limits: Limits, now: Moment) -> List<Batch> {
 
     spec was = outbox
     proof group_is_ready(at, groups, queue, routes, batches, limits, old outbox, outbox, urgencies)
-    batch = outbox.open_batch(places.map(place => queue[place]), now)
+    batch = outbox.make_batch(places.map(place => queue[place]), now)
     prove sends(batch, places, queue, was, outbox)
     proof send_group(
       at,

@@ -144,7 +144,7 @@ fn pack_plainly(edit outbox: Outbox, limits: Limits) -> List<Batch> {
     })
 
     most = if is_event(first.kind) { min(limits.batch_size, 20) } else { limits.batch_size }
-    batches.push(outbox.open_batch(sharing.first_items(most).map(one => one.id), minute(0)))
+    batches.push(outbox.make_batch(sharing.first_items(most).map(one => one.id), minute(0)))
   }
 
   batches

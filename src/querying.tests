@@ -3,9 +3,9 @@ import ./samples { document, minute, outbox_of, response }
 // The sender has had a and b in batch 1 since minute 100, and c in batch 2 since minute 103.
 fn waiting() -> Outbox {
   var outbox = outbox_of([document("a"), document("b"), document("c")])
-  _ = outbox.open_batch(["a", "b"], minute(100))
+  _ = outbox.make_batch(["a", "b"], minute(100))
   outbox.note_taken([], minute(100))
-  _ = outbox.open_batch(["c"], minute(103))
+  _ = outbox.make_batch(["c"], minute(103))
   outbox.note_taken([], minute(103))
   outbox
 }

@@ -34,8 +34,8 @@ pub fn summary(outbox: Outbox, output: runs.Output, outgoing_count: Size) -> Tex
   text += named("authorized in an older revision", output.older_revisions)
   text += named("authorized though withdrawn", output.ended_withdrawals)
   text += named("blocking rejections", output.blockers.map(blocker => blocker.document))
-  text += named("needed, but not in the outbox", dependencies.missing(outbox))
-  text += named("needed, but withdrawn", dependencies.withdrawn(outbox))
+  text += named("needed, but not in the outbox", dependencies.needed_but_missing(outbox))
+  text += named("needed, but withdrawn", dependencies.needed_but_withdrawn(outbox))
   text += named("in a cycle of dependencies", dependencies.on_cycles(outbox))
   text += named("issuers held back", packing.issuers_held_back(outbox))
 

@@ -23,7 +23,7 @@ pub spec fn answers(said: Response, entry: Entry) -> Bool {
 }
 
 // Whether it's an authorization that answers a request about any of the document's sendings.
-pub spec fn grants(said: Response, entry: Entry) -> Bool {
+pub spec fn is_authorization(said: Response, entry: Entry) -> Bool {
   said.outcome is :authorized and any sent in entry.attempts { is_about(said, entry, sent) }
 }
 
@@ -79,15 +79,17 @@ pub spec fn authorizes_rightly(before: Entry, after: Entry, heard: [Response]) -
   if before.authorization is some(granted) { return is_kept(after.authorization, granted) }
   if after.authorization is some(granted) {
     granted.was_withdrawn == before.is_withdrawn and any said in heard {
-      grants(said, before) and not is_late(said, before, heard) and any sent in before.attempts {
-        sent.batch == granted.batch
-          and sent.revision == granted.revision
-          and is_credited(said, sent, before, heard)
-      }
+      is_authorization(said, before)
+        and not is_late(said, before, heard)
+        and any sent in before.attempts {
+          sent.batch == granted.batch
+            and sent.revision == granted.revision
+            and is_credited(said, sent, before, heard)
+        }
     }
   } else {
     every said in heard {
-      if grants(said, before) { is_late(said, before, heard) }
+      if is_authorization(said, before) { is_late(said, before, heard) }
     }
   }
 }
@@ -99,13 +101,13 @@ pub spec fn disputes_rightly(before: Entry, after: Entry, heard: [Response]) -> 
   was = before.attempts.last() else return true
   now = after.attempts.get(before.attempts.size - 1) else return false
   if now.disputed_after == was.last_query { return true }
-  if heard.any(said => is_new_grant(said, before)) { return false }
+  if heard.any(said => is_new_authorization(said, before)) { return false }
   query = was.disputed_after else return now.disputed_after is none
   now.disputed_after == query or heard.any(said => settles(said, before, query, heard))
 }
 
-pub spec fn is_new_grant(said: Response, entry: Entry) -> Bool {
-  grants(said, entry) and not entry.has_other_authorization(said)
+pub spec fn is_new_authorization(said: Response, entry: Entry) -> Bool {
+  is_authorization(said, entry) and not entry.has_other_authorization(said)
 }
 
 // Whether it says that the document isn't authorized, in answer to a later query than this one.

@@ -276,7 +276,7 @@ fn sent_twice() -> Outbox {
   var outbox = outbox_of([document("a")])
   for batch in 1..=2 {
     if batch == 2 { outbox.hear(response("a", 1, :not_received, query: 1)) }
-    _ = outbox.open_batch(["a"], minute(0))
+    _ = outbox.make_batch(["a"], minute(0))
     for _ in 0..2 { _ = outbox.query(batch, ["a"], minute(0)) }
   }
 

@@ -4,7 +4,7 @@ import ./samples { document, minute, outbox_of, response }
 
 test "a state is refused if any one bit is changed, or if it's cut short or added to" {
   var outbox = outbox_of([document("a"), document("b"), document("c", 5, ["a"])])
-  _ = outbox.open_batch(["a", "b"], minute(0))
+  _ = outbox.make_batch(["a", "b"], minute(0))
   outbox.hear(response("a", 1, :authorized))
   saved = encode(outbox)
   expect decode(saved) == outbox
@@ -22,7 +22,7 @@ test "a state is refused if any one bit is changed, or if it's cut short or adde
 
 test "a damaged state with no checksum is refused, or else can be run" {
   var outbox = outbox_of([document("a"), document("b"), document("c")])
-  for id in ["a", "b"] { _ = outbox.open_batch([id], minute(0)) }
+  for id in ["a", "b"] { _ = outbox.make_batch([id], minute(0)) }
   _ = outbox.query(2, ["b"], minute(0))
   saved = bytes.encode(outbox)
 

@@ -112,13 +112,13 @@ spec fn is_due_to(granted: Authorization, said: Response, entry: Entry) -> Bool 
 spec fn authorizations_so_far(before: Entry, entry: Entry, heard: [Response], count: Int) -> Bool {
   if entry.authorization is some(granted) {
     granted.was_withdrawn == before.is_withdrawn and any i in 0..count {
-      grants(heard[i], before)
+      is_authorization(heard[i], before)
         and not is_overruled(heard[i], entry)
         and is_due_to(granted, heard[i], entry)
     }
   } else {
     entry.is_withdrawn == before.is_withdrawn and every i in 0..count {
-      if grants(heard[i], before) { is_overruled(heard[i], entry) }
+      if is_authorization(heard[i], before) { is_overruled(heard[i], entry) }
     }
   }
 }
@@ -134,7 +134,7 @@ spec fn disputes_so_far(
 ) -> Bool {
   entry.authorization is not none
     or now.disputed_after == was.last_query
-    or ((every i in 0..count { not is_new_grant(heard[i], before) })
+    or ((every i in 0..count { not is_new_authorization(heard[i], before) })
       and has_same_other_authorizations(before, entry)
       and (now.disputed_after == was.disputed_after
         or (now.disputed_after is none
@@ -200,7 +200,7 @@ pub proof fn heard_next(before: Entry, entry: Entry, next: Entry, heard: [Respon
       every i in 0..count { heard[i].outcome is :rejected }
     }
 
-    prove grants(heard[count], before) == grants(heard[count], entry)
+    prove is_authorization(heard[count], before) == is_authorization(heard[count], entry)
     prove every said: Response {
       if heard[count].outcome is not :rejected {
         is_overruled(said, next) == is_overruled(said, entry)
@@ -246,7 +246,8 @@ proof fn heard_one(entry: Entry, next: Entry, said: Response) {
   }
 
   claim if entry.authorization is none {
-    (next.authorization is not none) == (grants(said, entry) and not is_overruled(said, entry))
+    (next.authorization is not none)
+      == (is_authorization(said, entry) and not is_overruled(said, entry))
   }
 
   claim if entry.authorization is none and next.authorization is some(granted) {
@@ -271,7 +272,7 @@ proof fn heard_one(entry: Entry, next: Entry, said: Response) {
   claim if next.authorization is none
       and entry.attempts.last() is some(was)
       and next.attempts.last() is some(now) {
-    if is_new_grant(said, entry) {
+    if is_new_authorization(said, entry) {
       now.disputed_after == was.last_query
     } else {
       has_same_other_authorizations(entry, next)
