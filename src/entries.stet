@@ -171,7 +171,15 @@ pub fn Entry.is_authorized_in_older_revision(self) -> Bool {
     and (granted.revision != @document.revision or @reported_revisions().size > 1)
 }
 
-// The batch to ask about, if the document's outcome is in doubt.
+// Whether the service may have the document, though it isn't known to be authorized. It's then
+// queried, and can't be sent, revised or withdrawn.
+pub fn Entry.is_in_doubt(self) -> Bool {
+  claim result == (@standing() is :unanswered or @is_disputed())
+
+  @batch_to_query() is not none
+}
+
+// The batch to ask about, if the document is in doubt.
 pub fn Entry.batch_to_query(self) -> Ordinal? {
   claim match @standing() {
     :unanswered => result == @open_batch()
@@ -189,28 +197,21 @@ pub fn Entry.revise(edit self, take document: Document) {
   claim @attempts == old @attempts and @authorization == old @authorization
 
   // What the service has, or may have, is never replaced.
-  claim if (old self).standing() is :authorized | :unanswered or (old self).is_disputed() {
-    self == old self
-  }
+  claim if (old self).standing() is :authorized or (old self).is_in_doubt() { self == old self }
 
   // Anything else can be mended, and that brings back a withdrawn document.
-  claim if (old self).standing() is :queued | :rejected
-      and not (old self).is_disputed()
+  claim if (old self).standing() is not :authorized
+      and not (old self).is_in_doubt()
       and (old document).revision > (old @document).revision {
     succeeds and @document == old document and @standing() is :queued and not @is_withdrawn
   }
 
   if document.revision < @document.revision or @holds(document) { return }
   if document.revision == @document.revision { fail Refusal.conflict }
-  match @standing() {
-    :authorized => fail Refusal.already_authorized
-    :unanswered => fail Refusal.outcome_unknown
-    :rejected if @is_disputed() => fail Refusal.outcome_unknown
-    :queued | :rejected => {
-      @document = document
-      @is_withdrawn = false
-    }
-  }
+  if @authorization is not none { fail Refusal.already_authorized }
+  if @is_in_doubt() { fail Refusal.outcome_unknown }
+  @document = document
+  @is_withdrawn = false
 }
 
 fn Entry.holds(self, document: Document) -> Bool {
@@ -227,11 +228,11 @@ pub fn Entry.withdraw(edit self) {
   // It's refused just if the service has the document, or may have it.
   claim fails
     == (not old @is_withdrawn
-      and ((old self).standing() is :authorized | :unanswered or (old self).is_disputed()))
+      and ((old self).standing() is :authorized or (old self).is_in_doubt()))
 
   if @is_withdrawn { return }
   if @authorization is not none { fail Refusal.withdrawing_authorized }
-  if @batch_to_query() is not none { fail Refusal.withdrawing_in_doubt }
+  if @is_in_doubt() { fail Refusal.withdrawing_in_doubt }
   @is_withdrawn = true
 }
 
@@ -242,7 +243,7 @@ pub spec fn Entry.is_after_withdrawing(self, before: Entry, is_asked: Bool) -> B
     and @authorization == before.authorization
     and @is_withdrawn
       == (before.is_withdrawn
-        or (is_asked and before.authorization is none and before.batch_to_query() is none))
+        or (is_asked and before.authorization is none and not before.is_in_doubt()))
 }
 
 // Records that the document goes out in this batch.

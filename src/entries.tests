@@ -278,7 +278,7 @@ test "a withdrawn document that's in doubt again is queried, and stays withdrawn
 
   entry.ask(3)
   entry.hear(response("a", 1, :not_received, query: 3))
-  expect entry.is_withdrawn and entry.batch_to_query() is none and not entry.is_to_send()
+  expect entry.is_withdrawn and not entry.is_in_doubt() and not entry.is_to_send()
 }
 
 // Sends, queries, revises or withdraws the document, or gives it any answer to any of its requests.
@@ -294,7 +294,7 @@ fn Entry.take_any_step(edit self, edit rng: random.Rng) -> Response? {
   }
 
   match rng.below(4) {
-    0 => if @batch_to_query() is not none { @ask(@attempts[@attempts.size - 1].last_query + 1) }
+    0 => if @is_in_doubt() { @ask(@attempts[@attempts.size - 1].last_query + 1) }
     1 => @revise(revision(@document.revision + 1)) catch _ {}
     else => {
       about = @attempts[rng.below(@attempts.size)]

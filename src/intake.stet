@@ -109,7 +109,7 @@ fn take_documents(edit outbox: Outbox, given: [Document]) -> List<Text> {
     outbox.entries.get(document.id) is some(after)
       and (after.document.revision >= document.revision
         or after.authorization is not none
-        or after.batch_to_query() is not none
+        or after.is_in_doubt()
         or (old outbox).leaves_issuer(document))
   }
 
@@ -133,7 +133,7 @@ fn take_documents(edit outbox: Outbox, given: [Document]) -> List<Text> {
       outbox.entries.get(done.id) is some(entry)
         and (entry.document.revision >= done.revision
           or entry.authorization is not none
-          or entry.batch_to_query() is not none
+          or entry.is_in_doubt()
           or (old outbox).leaves_issuer(done))
     }
 

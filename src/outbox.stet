@@ -74,7 +74,7 @@ pub fn Outbox.add(edit self, take document: Document) {
     fails
       == ((old self).leaves_issuer(old document)
         or entry.authorization is not none
-        or entry.batch_to_query() is not none)
+        or entry.is_in_doubt())
   }
 
   // Unless it's refused, only an earlier revision or a repeat of an authorized one is left out.

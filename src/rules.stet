@@ -221,7 +221,7 @@ pub spec fn withdraws_rightly(before: Entry?, after: Entry, is_asked: Bool) -> B
     return after.is_withdrawn
   }
 
-  after.is_withdrawn == (is_asked and after.batch_to_query() is none)
+  after.is_withdrawn == (is_asked and not after.is_in_doubt())
 }
 
 // Whether they have the same sendings and queries, whatever their outcomes.

@@ -110,7 +110,7 @@ fn World.check_withdrawals(edit self, withdrawals: [Id]) -> List<Text> {
 
     if entry.standing() is :authorized {
       refusals.push(intake.withdrawal_refusal_line(id, :withdrawing_authorized))
-    } else if entry.batch_to_query() is none {
+    } else if not entry.is_in_doubt() {
       @withdrawn[id] = entry.document.revision
     } else if @withdrawn.get(id) != entry.document.revision {
       refusals.push(intake.withdrawal_refusal_line(id, :withdrawing_in_doubt))

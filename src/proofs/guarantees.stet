@@ -171,7 +171,7 @@ proof fn requests_are_recorded(
   }
 
   prove every id, entry in unpacked.entries {
-    if entry.batch_to_query() is not none { after.entries.get(id) == entry }
+    if entry.is_in_doubt() { after.entries.get(id) == entry }
   }
 }
 
