@@ -69,7 +69,7 @@ pub spec fn follows_responses(before: Entry, after: Entry, heard: [Response]) ->
     and keeps_rejections(before, after, heard)
     and keeps_reasons(before, after, heard)
     and keeps_processing(before, after, heard)
-    and settles_rightly(before, after, heard)
+    and invents_no_outcome(before, after, heard)
     and disputes_rightly(before, after, heard)
 }
 
@@ -103,15 +103,17 @@ pub spec fn disputes_rightly(before: Entry, after: Entry, heard: [Response]) -> 
   if now.disputed_after == was.last_query { return true }
   if heard.any(said => is_new_authorization(said, before)) { return false }
   query = was.disputed_after else return now.disputed_after is none
-  now.disputed_after == query or heard.any(said => settles(said, before, query, heard))
+  now.disputed_after == query or heard.any(said => ends_dispute(said, before, query, heard))
 }
 
+// Whether it's an authorization, and isn't a repeat of one that wasn't taken.
 pub spec fn is_new_authorization(said: Response, entry: Entry) -> Bool {
   is_authorization(said, entry) and not entry.has_other_authorization(said)
 }
 
-// Whether it says that the document isn't authorized, in answer to a later query than this one.
-pub spec fn settles(said: Response, entry: Entry, query: Int, heard: [Response]) -> Bool {
+// Whether it ends a dispute that began after this query, by saying in answer to a later one that
+// the document isn't authorized.
+pub spec fn ends_dispute(said: Response, entry: Entry, query: Int, heard: [Response]) -> Bool {
   answers(said, entry)
     and said.query > query
     and (said.outcome is :rejected
@@ -138,14 +140,14 @@ pub spec fn keeps_processing(before: Entry, after: Entry, heard: [Response]) -> 
   }
 }
 
-// Whether a query didn't find the document, and no answer to that query or a later one says that
-// the service has it.
+// Whether a query didn't find the document, that isn't outdated, and none of this run's answers to
+// that query or a later one says that the service has it.
 pub spec fn is_lost(before: Entry, heard: [Response]) -> Bool {
   any said in heard {
     said.outcome is :not_received
       and said.query >= 1
       and answers(said, before)
-      and not is_outdated(said, before, [])
+      and not is_outdated(said, before, heard)
       and every other in heard {
         if answers(other, before) and other.query >= said.query { other.outcome is :not_received }
       }
@@ -182,12 +184,11 @@ spec fn has_reason(sent: Attempt) -> Bool {
 }
 
 // The latest sending's outcome is only ever what the service said about it.
-pub spec fn settles_rightly(before: Entry, after: Entry, heard: [Response]) -> Bool {
+pub spec fn invents_no_outcome(before: Entry, after: Entry, heard: [Response]) -> Bool {
   was = before.attempts.last() else return true
   now = after.attempts.get(before.attempts.size - 1) else return false
   match now.outcome {
-    :rejected(_) => was.outcome is :rejected(_)
-      or any said in heard { said.outcome is :rejected and answers(said, before) }
+    :rejected(_) => is_rejected(was, before, heard)
     :not_received =>
       was.outcome is :not_received or (was.outcome is :unknown and is_lost(before, heard))
     :unknown => was.outcome is not :rejected(_)
@@ -198,11 +199,9 @@ pub spec fn settles_rightly(before: Entry, after: Entry, heard: [Response]) -> B
 pub spec fn may_send(document: Document, before: Entry, heard: [Response]) -> Bool {
   if before.authorization is not none { return false }
   was = before.attempts.last() else return true
-  is_rejected = was.outcome is :rejected(_)
-    or any said in heard { said.outcome is :rejected and answers(said, before) }
   was.outcome is :not_received
     or (was.outcome is :unknown and is_lost(before, heard))
-    or (is_rejected and document.revision > was.revision)
+    or (is_rejected(was, before, heard) and document.revision > was.revision)
 }
 
 // What's waiting to be authorized is just as the provider gave it, and is never an older revision.
@@ -234,19 +233,34 @@ pub spec fn has_same_requests(before: Entry, after: Entry) -> Bool {
   }
 }
 
-// Whether all that the service has said about the document is left as it was.
+// Whether all that the service has said about the document is left as it was, except that an
+// authorization that wasn't taken may gain a missing protocol number.
 pub spec fn keeps_answers(before: Entry, after: Entry) -> Bool {
-  after.authorization == before.authorization and has_same_answers(before, after)
+  after.authorization == before.authorization
+    and has_same_outcomes(before, after)
+    and has_same_other_authorizations(before, after)
 }
 
-spec fn has_same_answers(before: Entry, after: Entry) -> Bool {
+spec fn has_same_outcomes(before: Entry, after: Entry) -> Bool {
   after.attempts.size >= before.attempts.size and every i, sent in before.attempts {
     after.attempts[i].outcome == sent.outcome
       and after.attempts[i].as_of == sent.as_of
+      and after.attempts[i].reason_as_of == sent.reason_as_of
       and after.attempts[i].last_processing == sent.last_processing
       and after.attempts[i].disputed_after == sent.disputed_after
       and after.attempts[i].batch == sent.batch
       and after.attempts[i].revision == sent.revision
+  }
+}
+
+spec fn has_same_other_authorizations(before: Entry, after: Entry) -> Bool {
+  every i, sent in before.attempts {
+    others = after.attempts[i].other_authorizations
+    others.size == sent.other_authorizations.size and every j, was in sent.other_authorizations {
+      others[j].query == was.query
+        and others[j].revision == was.revision
+        and (was.protocol.is_empty() or others[j].protocol == was.protocol)
+    }
   }
 }
 

@@ -99,11 +99,18 @@ spec fn is_overruled(said: Response, entry: Entry) -> Bool {
   }
 }
 
+// A run hears its rejections first, so they're all in the entry by the time of an authorization,
+// and no list of responses has any to add.
+spec fn is_credited_on_record(said: Response, sent: Attempt, entry: Entry) -> Bool {
+  is_credited(said, sent, entry, heard: [])
+}
+
+// Whether the authorization has the batch and the revision that this response is credited to.
 spec fn is_due_to(granted: Authorization, said: Response, entry: Entry) -> Bool {
   any sent in entry.attempts {
     sent.batch == granted.batch
       and sent.revision == granted.revision
-      and is_credited(said, sent, entry, [])
+      and is_credited_on_record(said, sent, entry)
   }
 }
 
@@ -139,16 +146,7 @@ spec fn disputes_so_far(
       and (now.disputed_after == was.disputed_after
         or (now.disputed_after is none
           and was.disputed_after is some(query)
-          and any i in 0..count { settles(heard[i], before, query, heard) })))
-}
-
-spec fn has_same_other_authorizations(before: Entry, after: Entry) -> Bool {
-  every i, sent in before.attempts {
-    after.attempts[i].other_authorizations.size == sent.other_authorizations.size
-      and every j, other in sent.other_authorizations {
-        after.attempts[i].other_authorizations[j].query == other.query
-      }
-  }
+          and any i in 0..count { ends_dispute(heard[i], before, query, heard) })))
 }
 
 // An unanswered sending is lost only as of a query that's later than every sign of its arrival.
@@ -238,7 +236,7 @@ proof fn heard_one(entry: Entry, next: Entry, said: Response) {
   }
 
   claim if entry.authorization is not none and said.outcome is not :rejected {
-    has_same_answers(entry, next)
+    has_same_outcomes(entry, next)
   }
 
   claim if entry.authorization is none {
@@ -277,7 +275,7 @@ proof fn heard_one(entry: Entry, next: Entry, said: Response) {
     } else {
       has_same_other_authorizations(entry, next)
         and now.disputed_after
-          == if was.disputed_after is some(query) and settles(said, entry, query, []) {
+          == if was.disputed_after is some(query) and ends_dispute(said, entry, query, [said]) {
             none
           } else {
             was.disputed_after
@@ -319,7 +317,7 @@ pub proof fn heard_all(before: Entry, after: Entry, heard: [Response], given: [R
     prove every said in given { is_overruled(said, after) == is_late(said, before, given) }
     prove every said in given {
       every i, sent in before.attempts {
-        if is_credited(said, after.attempts[i], after, []) {
+        if is_credited_on_record(said, after.attempts[i], after) {
           is_credited(said, sent, before, given)
         }
       }
