@@ -394,6 +394,9 @@ pub fn Entry.hear(edit self, response: Response) {
   if not @attempts[index].is_named_in(response.query) { fail Refusal.never_queried }
   if response.outcome is :not_received and response.query == 0 { fail Refusal.needs_query }
 
+  // No other sending was in that batch.
+  prove every i in 0..@attempts.size { (@attempts[i].batch == response.batch) == (i == index) }
+
   match response.outcome {
     :authorized => @hear_authorization(index, response)
 
