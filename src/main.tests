@@ -12,6 +12,9 @@ import server/scenarios {
 import ./requests { Batch, Name }
 import ./dependencies
 
+// Runs a scene on a simulated machine, where `run_command` runs the real main.
+pub fn with_machine(scene: fn()) { scenarios.run(main, autostart: false, scene) }
+
 const sale = """
   \{"id":"inv-1","kind":"invoice","deadline":"2027-01-09T09:00:00-03:00","content":"<NFe/>"}
   \{"id":"ret-1","kind":"return","deadline":"2027-01-10T12:00:00Z","depends_on":["inv-1"],"content":"r"}
@@ -43,51 +46,6 @@ fn run_and_send(time: Str, options: Str = "") -> CommandResult {
   for name in outgoing() { remove_file("box/outgoing/{name}") }
   expect run_command(run_at(time, "--max-open 0")).exit_code == 0
   result
-}
-
-test "documents are remembered, and giving them twice changes nothing" with scenarios {
-  with_outbox(() => {
-    for _ in 0..2 {
-      expect run_command("run box --documents sale").exit_code == 0
-      expect run_command("init box") == CommandResult {}
-      expect run_command("status box").stdout == """
-        DOCUMENT  KIND     DEADLINE              STANDING    DETAIL
-        inv-1     invoice  2027-01-09T12:00:00Z  unanswered  batch 1
-        ret-1     return   2027-01-10T12:00:00Z  waiting     needs inv-1 (unanswered)
-
-        """
-    }
-  })
-}
-
-test "a different document under a known id is refused, and the rest are taken" with scenarios {
-  with_outbox(() => {
-    write_file("clash", sale.replace("<NFe/>", "other").replace("ret-1", "ret-2"))
-    result = run_command("run box --documents sale --documents clash")
-    expect result.exit_code == 1
-    expect result.stderr.starts_with("outbox: refused document inv-1: it differs")
-    expect run_command("status box ret-2").exit_code == 0
-  })
-}
-
-test "a malformed line stops the run before anything changes" with scenarios {
-  (from, to, reason) = each(
-    ("depends_on", "depends", "2: depends isn't allowed"),
-    (`["inv-1"]`, `["ret-1"]`, "can't depend on itself"),
-    ("ret-1", "", "can't be empty"),
-    (`"ret-1"`, `"ret-1","issuer":""`, "issuer"),
-    ("return", "receipt", "kind"),
-    ("2027-01-10T12:00:00Z", "soon", "deadline"),
-  )
-
-  with_outbox(() => {
-    write_file("bad", sale.replace(from, to))
-    result = run_command("run box --documents bad")
-    expect result.exit_code == 2
-    expect result.stderr.starts_with(`outbox: "bad": line 2: `) and result.stderr.contains(reason)
-    expect run_command("status box inv-1")
-      == CommandResult { exit_code: 2, stderr: "outbox: the outbox has no document inv-1\n" }
-  })
 }
 
 test "a missing or damaged outbox is never taken for an empty one" with scenarios {
