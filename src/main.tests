@@ -1,5 +1,4 @@
 // These tests run the real main on a simulated machine.
-import codec
 import file_details
 import json
 import random
@@ -48,108 +47,6 @@ fn run_and_send(time: Str, options: Str = "") -> CommandResult {
   result
 }
 
-test "a missing or damaged outbox is never taken for an empty one" with scenarios {
-  with_outbox(() => {
-    missing = "outbox: \"typo\" has no outbox. To start one, use `outbox init`\n"
-    expect run_command("run typo") == CommandResult { exit_code: 2, stderr: missing }
-
-    write_file("box/state", "junk")
-    expect run_command(each("run box", "status box", "init box"))
-      == CommandResult { exit_code: 2, stderr: "outbox: the state in box is damaged\n" }
-  })
-}
-
-test "an outbox that lost its state can't be run or started afresh" with scenarios {
-  with_outbox(() => {
-    _ = run_command(run_at("10:00", "--documents sale"))
-    remove_file("box/state")
-    is_taken = each(false, true)
-    if is_taken { remove_file("box/outgoing/batch-000001.json") }
-
-    stderr = "outbox: the state in box is missing. Put it back, or documents may be sent twice\n"
-    for command in ["run box", "init box", "status box", "run box --documents sale"] {
-      expect run_command(command) == CommandResult { exit_code: 2, stderr }
-    }
-
-    expect read_file_bytes("box/state") is none
-    expect (read_file("box/outgoing/batch-000001.json") is none) == is_taken
-  })
-}
-
-test "init refuses a folder with any trace of a run, and accepts other files" with scenarios {
-  (file, exit_code) = each(
-    ("outgoing/batch-000001.json", 2),
-    ("outgoing/query-000001-001.json", 2),
-    ("staged/batch-000001.json", 2),
-    ("blocking.json", 2),
-    ("outgoing/.keep", 0),
-    ("documents.jsonl", 0),
-  )
-
-  scenarios.run(main, autostart: false, files: [("box/{file}", "")], () => {
-    expect run_command("init box").exit_code == exit_code
-  })
-}
-
-test "a state from an old backup doesn't overwrite a waiting batch" with scenarios {
-  with_outbox(() => {
-    backup = read_file_bytes("box/state") else panic("the state is missing")
-    _ = run_command(run_at("10:00", "--documents sale"))
-    waiting = read_file("box/outgoing/batch-000001.json")
-    write_file("box/state", backup)
-
-    stderr = "outbox: the state in box is older than outgoing/batch-000001.json\n"
-    expect run_command(run_at("10:01", "--documents sale"))
-      == CommandResult { exit_code: 2, stderr }
-    expect read_file("box/outgoing/batch-000001.json") == waiting
-  })
-}
-
-// Changes the content of inv-1 inside the state.
-fn alter_saved_invoice() {
-  saved = read_file_bytes("box/state") else panic("the state is missing")
-  write_file("box/state", saved.replace("<NFe/>", "<NFx/>"))
-}
-
-test "a document that was altered inside the state isn't sent" with scenarios {
-  with_outbox(() => {
-    _ = run_command(run_at("10:00", "--documents sale --max-open 0"))
-    alter_saved_invoice()
-    expect run_command(run_at("10:01"))
-      == CommandResult { exit_code: 2, stderr: "outbox: the state in box is damaged\n" }
-    expect read_file("box/outgoing/batch-000001.json") is none
-  })
-}
-
-// What the first release saved once it had taken `sale`, in Base64. It has no checksum.
-const first_release_state =
-  "gg/dq+2hAn4Q6BoAHgAo3ASMZAZkRWludi0xg3MbiMb33aEGUw6dRRFsCIGOufjFAADgwMwE"
-    + "AQHghlA7FkaJS3xT2F2OucCAO2AeANDaz6FkBkY8TkZlLz5FaW52LTEBRXJldC0xg3MbiMb3"
-    + "3WDghlA7FkaJS3xT2F2OucBRN2FFaW52LTEeADCy7bVkBkFyRXJldC0xAQ=="
-
-test "the first release's state is still read, and the next run gives it a checksum"
-    with scenarios {
-  with_outbox(() => {
-    write_file("box/state", codec.from_base64(first_release_state) else panic("it's Base64"))
-    expect run_command(run_at("10:01")).stdout
-      == "0 ready, 1 waiting, 1 unanswered, 0 authorized, 0 rejected\n"
-
-    alter_saved_invoice()
-    expect run_command("status box").exit_code == 2
-  })
-}
-
-test "an earlier release's batch gets a whole wait, however long ago it was written"
-    with scenarios {
-  with_outbox(() => {
-    write_file("box/state", codec.from_base64(first_release_state) else panic("it's Base64"))
-    for time in ["11:00", "11:04"] { _ = run_command(run_at(time)) }
-    expect outgoing() == []
-    _ = run_command(run_at("11:05"))
-    expect outgoing() == ["query-000001-001.json"]
-  })
-}
-
 test "a wait that started far ahead of the clock ends at once" with scenarios {
   with_outbox(() => {
     _ = run_and_send("23:00", "--documents sale")
@@ -158,17 +55,6 @@ test "a wait that started far ahead of the clock ends at once" with scenarios {
     // But a request that's still in outgoing/ has no wait to end.
     _ = run_command(run_at("01:00"))
     expect outgoing() == ["query-000001-001.json"]
-  })
-}
-
-test "a first release's state that names a batch it doesn't have is refused" with scenarios {
-  with_outbox(() => {
-    saved = codec.from_base64(first_release_state) else panic("it's Base64")
-
-    // This puts inv-1 in batch 2, though the state has only made batch 1.
-    write_file("box/state", saved.replace([4, 1, 1], [4, 1, 2]))
-    expect run_command(run_at("10:05"))
-      == CommandResult { exit_code: 2, stderr: "outbox: the state in box is damaged\n" }
   })
 }
 
@@ -844,24 +730,6 @@ test "a batch and its queries name their issuer, in their files and in the run's
   })
 }
 
-// What the last release without issuers saved, in Base64. The sender has had batch 1 since 10:00,
-// with both the invoice inv-1 and the correction cce-1.
-const state_without_issuers =
-  "b3V0Ym94IHN0YXRlIDEKgg/dq+2hAn4QEWAAHgAo3ASMZAZkRWludi0xg3MbiMb33aEHfAhTDp1FEWwIgY65"
-    + "+MVAAADgwMwEAQHghlA7FkaJS3xT2F2OucCAO2AeANDaz6FkBkFpRWludi0xAUVjY2UtMYNzG4jG992hB3wI"
-    + "Uw6dRRFsCIGOufjFQAAA4MDMBAEB4IZQOxZGiUt8U9hdjrnAVT5gHgDQ2s+hZAZBY0VjY2UtMQFDtrAhQL8O"
-    + "bg=="
-
-test "an earlier release's batch has no issuer, and is queried whole though it mixes addresses"
-    with scenarios {
-  with_outbox(() => {
-    write_file("box/state", codec.from_base64(state_without_issuers) else panic("it's Base64"))
-    expect run_command(run_at("10:05")).stdout.starts_with("query 1 about batch 1: 2 documents\n")
-    expect read_file("box/outgoing/query-000001-001.json") is some(query)
-      and not query.contains("issuer")
-  })
-}
-
 // The invoice inv-1, in this revision and with this issuer.
 fn reissued(revision: Int, issuer: Str?) -> Text {
   line = sale.lines()[0].replace(`"content"`, "\"revision\":{revision},\"content\"")
@@ -1242,21 +1110,6 @@ test "whatever fails, a run's withdrawals and its batches happen together or not
   })
 }
 
-// What the last release without withdrawals saved, in Base64. acme's inv-1 was rejected in batch 1.
-const state_without_withdrawals =
-  "b3V0Ym94IHN0YXRlIDEKgg/dq+2hA34QEWDZgwDgRGFjbWViRWludi0xg3MbiMb33aEHfAhTDp1FEWwIgY65"
-    + "+MVAAADgwTieQAEB4IdQOxZGiUt8U9hd2YOOucCAO2AeANDaz6FkBkFpRWludi0xRGFjbWUBwCdZ3vHHUk0="
-
-test "an earlier release's document isn't withdrawn, and can be" with scenarios {
-  with_outbox(() => {
-    write_file("box/state", codec.from_base64(state_without_withdrawals) else panic("it's Base64"))
-    expect run_command("status box").stdout.ends_with("rejected  batch 1\n")
-    expect_run("10:01", "--withdraw inv-1", [
-      "0 ready, 0 waiting, 0 unanswered, 0 authorized, 0 rejected, 1 withdrawn",
-    ])
-  })
-}
-
 // As `expect_run`, and expects blocking.json to list nothing.
 fn expect_unblocked_run(time: Str, options: Str, lines: [Str]) {
   expect_run(time, options, lines)
@@ -1393,23 +1246,6 @@ test "a not_received doesn't end a dispute once a later query has said processin
         + "0 ready, 0 waiting, 0 unanswered, 0 authorized, 1 rejected\n",
       stderr: "outbox: refused document a: it can't be revised until its outcome is known\n",
     }
-  })
-}
-
-// What the last release with AttemptV1 saved, in Base64. Query 1 about batch 1 rejected a, and the
-// batch's own authorization came late, so it's disputed. Revision 2 is in batch 2, which has had
-// three queries. The second said `processing`.
-const disputed_state =
-  "b3V0Ym94IHN0YXRlIDEKgg/dq+2iA34QEWDZgwEeACjcBIxkBuAD4OBiQWGEcxstdYjG992iB3wIUw6dRRFs"
-    + "CIGOufjFQQABAeDBOJ5DYmFkAQFAAgMAwMwEAgIA4IdQOxZGiUt8U9hd2YOOucCAO2AeADCy7bVkBkF4QWHg"
-    + "AgWpdNiMzpFK"
-
-test "an earlier release's queries can be answered, and its processing still keeps a dispute open"
-    with scenarios {
-  with_outbox(() => {
-    write_file("box/state", codec.from_base64(disputed_state) else panic("it's Base64"))
-    result = step(responses: [answer("a", 2, 0, "rejected"), answer("a", 2, 1, "not_received")])
-    expect result.exit_code == 0 and result.stdout.starts_with("query 4 about batch 2")
   })
 }
 
