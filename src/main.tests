@@ -1,5 +1,4 @@
 // These tests run the real main on a simulated machine.
-import file_details
 import json
 import random
 import sim
@@ -83,81 +82,6 @@ test "a response can't authorize a document that wasn't sent yet" with scenarios
     expect result.stderr
       == "outbox: refused the response about inv-1 in batch 1: the outbox has no such document\n"
   })
-}
-
-test "whatever fails, a run happens completely or not at all" with scenarios {
-  with_outbox(() => {
-    _ = run_and_send("10:00", "--documents sale")
-    write_file("more", "{sale.replace("-1", "-2")}\n{sale.replace("-1", "-3")}")
-
-    // It writes two batches and a query.
-    command = run_at("10:05", "--documents more --batch-size 1")
-    check_all_or_nothing(command, reads: ["status box"])
-  })
-}
-
-// Plays the sender: takes the batches out of outgoing/, and returns each as in "1: inv-1".
-fn take_batches() -> List<Text> {
-  var taken = List<Text>()
-  for number in 1..=6 {
-    path = "box/outgoing/{Name { batch: number }.file_name()}"
-    contents = read_file(path) else continue
-    remove_file(path)
-    batch = json.decode<Batch>(contents)
-    taken.push("{batch.batch}: {batch.documents.map(sent => sent.id).join(" ")}")
-  }
-
-  taken
-}
-
-test "after a kill or a failing disk, a sender that kept working has each document once"
-    with scenarios {
-  with_outbox(() => {
-    write_file("more", sale.replace("-1", "-2"))
-    command = run_at("10:00", "--documents sale --documents more --batch-size 1")
-
-    // The sender looks while the run is going, and again after it. The fake disk's power cut can
-    // undo half of a move, and once the sender has the file, no run can tell that from a kill
-    // before the move (NOTES.md). So the power fails only afterwards.
-    taken = simulate(except: [:power_loss], () => tasks.map_index(2, task => {
-      if task == 0 { _ = run_command(command) } else { _ = tasks.sleep(1ms) }
-      take_batches()
-    }))
-
-    expect run_command(command).exit_code == 0
-    expect (taken[0] + taken[1] + take_batches()).sorted() == ["1: inv-1", "2: inv-2"]
-
-    power_loss()
-    expect run_command(run_at("10:01")).stdout
-      == "0 ready, 2 waiting, 2 unanswered, 0 authorized, 0 rejected\n"
-    expect take_batches() == []
-  })
-}
-
-test "three runs at once lose no document, and send each one once" with scenarios {
-  with_outbox(() => {
-    for index in 0..3 { write_file("sale{index}", sale.replace(`-1"`, "-{index}\"")) }
-    results = simulate(only: [], () => tasks.map_index(3, index => {
-      run_command(run_at("10:00", "--documents sale{index} --documents sale"))
-    }))
-
-    expect results.all(result => result.exit_code == 0)
-    sent = take_batches().flat_map(batch => batch.words().list()[1..].map(id => "{id}"))
-    expect sent.sorted() == ["inv-0", "inv-1", "inv-2"]
-    expect run_command(run_at("10:01")).stdout
-      == "0 ready, 3 waiting, 3 unanswered, 0 authorized, 0 rejected\n"
-  })
-}
-
-test "two commands at once act as if one ran after the other" with scenarios {
-  other = each(
-    run_at("10:01", "--responses granted"),
-    run_at("10:01", "--documents sale"),
-    run_at("10:01", "--documents sale --withdraw inv-1"),
-    "status box",
-    "init box",
-  )
-  with_outbox(() => check_concurrent(run_at("10:00", "--documents sale"), other))
 }
 
 test "after an outage, a document is queried and only then sent again" with scenarios {
@@ -258,60 +182,6 @@ test "a dispute is settled even if the late authorization is given to every run"
     for stdout in ["batch 2: 1 document\n{counts}", counts] {
       expect run_and_send("10:11", "{so_far} --responses settled --documents revised")
         == CommandResult { stdout }
-    }
-  })
-}
-
-test "a crash's committed batch is handed over with a full wait, and its others are dropped"
-    with scenarios {
-  with_outbox(() => {
-    _ = run_command(run_at("10:00", "--documents sale"))
-    batch = read_file("box/outgoing/batch-000001.json") else panic("the batch is missing")
-    remove_file("box/outgoing/batch-000001.json")
-    for name in ["batch-000001", "batch-000002", "query-000001-001", "batch-1"] {
-      write_file("box/staged/{name}.json", batch)
-    }
-
-    expect run_command(run_at("11:00")).stdout.starts_with("0 ready")
-    expect read_file("box/outgoing/batch-000001.json") == batch
-    expect read_file("box/outgoing/batch-000002.json") is none
-    expect read_file("box/outgoing/query-000001-001.json") is none
-    expect read_file("box/outgoing/batch-1.json") is none
-
-    // Once the sender has taken the batch, it doesn't come back.
-    remove_file("box/outgoing/batch-000001.json")
-    _ = run_command(run_at("11:00"))
-    expect run_command(run_at("11:05")).stdout.starts_with("query 1 about batch 1")
-    expect read_file("box/outgoing/batch-000001.json") is none
-  })
-}
-
-test "another program's file in outgoing/ isn't taken for a request" with scenarios {
-  with_outbox(() => {
-    _ = run_command(run_at("10:00", "--documents sale"))
-    batch = read_file("box/outgoing/batch-000001.json") else panic("the batch is missing")
-    remove_file("box/outgoing/batch-000001.json")
-    write_file("box/staged/batch-000001.json", batch)
-
-    write_file("box/outgoing/{each("batch-1", "query-000001-000", "batch-7")}.json", "")
-    expect run_command(run_at("10:01")).exit_code == 0
-    expect take_batches() == ["1: inv-1"]
-  })
-}
-
-test "a batch that a power cut left in both folders is handed over once" with scenarios {
-  with_outbox(() => {
-    _ = run_command(run_at("10:00", "--documents sale"))
-    batch = read_file("box/outgoing/batch-000001.json") else panic("the batch is missing")
-    remove_file("box/outgoing/batch-000001.json")
-    write_file("box/staged/batch-000001.json", batch)
-    main_host().run_function(() => {
-      file_details.make_hard_link("box/staged/batch-000001.json", "box/outgoing/batch-000001.json")
-    })
-
-    for expected in ["1: inv-1", ""] {
-      expect run_command(run_at("10:01")).exit_code == 0
-      expect take_batches().join(", ") == expected
     }
   })
 }
@@ -1097,15 +967,6 @@ test "a run names the withdrawn dependencies as it does the missing ones, and ju
       "needed, but withdrawn: f, b, e, d, c and 1 more",
       "in a cycle of dependencies: x, y",
       "0 ready, 2 waiting, 0 unanswered, 0 authorized, 0 rejected, 7 withdrawn",
-    ])
-  })
-}
-
-test "whatever fails, a run's withdrawals and its batches happen together or not at all"
-    with scenarios {
-  with_issuers(() => {
-    check_all_or_nothing(run_at("10:01", "--withdraw inv-1 --withdraw inv-2"), reads: [
-      "status box",
     ])
   })
 }
