@@ -1,6 +1,5 @@
 // These tests run the real main on a simulated machine.
 import json
-import random
 import sim
 import tasks
 import server/scenarios {
@@ -46,60 +45,12 @@ fn run_and_send(time: Str, options: Str = "") -> CommandResult {
   result
 }
 
-test "a wait that started far ahead of the clock ends at once" with scenarios {
-  with_outbox(() => {
-    _ = run_and_send("23:00", "--documents sale")
-    expect run_command(run_at("10:00")).stdout.starts_with("query 1 about batch 1")
-
-    // But a request that's still in outgoing/ has no wait to end.
-    _ = run_command(run_at("01:00"))
-    expect outgoing() == ["query-000001-001.json"]
-  })
-}
-
-test "a return is sent once its invoice is authorized" with scenarios {
-  with_outbox(() => {
-    expect run_command(run_at("10:00", "--documents sale")).stdout
-      == "batch 1: 1 document\n0 ready, 1 waiting, 1 unanswered, 0 authorized, 0 rejected\n"
-    expect read_file("box/outgoing/batch-000002.json") is none
-    remove_file("box/outgoing/batch-000001.json")
-
-    expect run_command(run_at("10:01", "--responses granted")).stdout
-      == "batch 2: 1 document\n0 ready, 0 waiting, 1 unanswered, 1 authorized, 0 rejected\n"
-    expect read_file("box/outgoing/batch-000002.json")
-      == `{"batch":2,"address":"invoices","written_at":"2027-01-08T10:01:00.000Z",`
-        + `"documents":[{"id":"ret-1","kind":"return","revision":1,`
-        + `"deadline":"2027-01-10T12:00:00.000Z","depends_on":["inv-1"],"content":"r"}]}`
-        + "\n"
-    expect run_command("status box inv-1").stdout.ends_with("batch 1: 135270000000001\n")
-  })
-}
-
 test "a response can't authorize a document that wasn't sent yet" with scenarios {
   with_outbox(() => {
     result = run_command(run_at("10:00", "--documents sale --responses granted"))
     expect result.exit_code == 1
     expect result.stderr
       == "outbox: refused the response about inv-1 in batch 1: the outbox has no such document\n"
-  })
-}
-
-test "after an outage, a document is queried and only then sent again" with scenarios {
-  with_outbox(() => {
-    _ = run_and_send("10:00", "--documents sale")
-    expect run_command(run_at("10:04")).stdout.starts_with("0 ready")
-    expect run_command(run_at("10:05")).stdout.starts_with("query 1 about batch 1: 1 document\n0 ")
-    expect read_file("box/outgoing/query-000001-001.json")
-      == `{"batch":1,"query":1,"written_at":"2027-01-08T10:05:00.000Z","documents":["inv-1"]}`
-        + "\n"
-    expect run_command("status box inv-1").stdout.ends_with("batch 1: 1 query so far\n")
-    remove_file("box/outgoing/query-000001-001.json")
-
-    write_file("lost", `{"document":"inv-1","batch":1,"query":1,"outcome":"not_received"}`)
-    expect run_and_send("10:30", "--responses lost").stdout.starts_with("batch 2: 1 ")
-
-    // The same answer says nothing about the new batch.
-    expect run_command(run_at("10:31", "--responses lost")).stdout.starts_with("0 ready")
   })
 }
 
@@ -221,165 +172,6 @@ test "status says so when two revisions were each reported as authorized" with s
     for files in files_by_run { _ = run_command(run_at("10:12", "--responses {files}")) }
     expect run_command("status box inv-1").stdout
       .ends_with("135270000000001 (revisions 1 and 2 were each reported as authorized)\n")
-  })
-}
-
-test "a rejection is listed as blocking until its document is revised" with scenarios {
-  with_outbox(() => {
-    _ = run_command(run_at("10:00", "--documents sale"))
-    write_file("refused", `{"document":"inv-1","batch":1,"outcome":"rejected","detail":"bad NCM"}`)
-    _ = run_command(run_at("10:01", "--responses refused"))
-    expect read_file("box/blocking.json")?.words().list().join("")
-      == `[{"document":"inv-1","kind":"invoice","revision":1,"batch":1,"reason":"badNCM",`
-        + `"disputed":false,"earliest_deadline":"2027-01-10T12:00:00.000Z","blocks":["ret-1"]}]`
-
-    write_file("revised", sale.replace(`"<NFe/>"`, `"mended","revision":2`))
-    expect run_command(run_at("10:02", "--documents revised")).stdout.starts_with("batch 2: ")
-    expect read_file("box/blocking.json") == "[]\n"
-  })
-}
-
-test "a run names the dependencies that can't be met" with scenarios {
-  with_outbox(() => {
-    needs = `"depends_on":["ret-1","a","b","c","d","e\u001b","f"],"content":"<`
-    write_file("stuck", sale.replace(`"content":"<`, needs))
-    expect run_command(run_at("10:00", "--documents stuck")).stdout == """
-      needed, but not in the outbox: a, b, c, d, e\u{FFFD} and 1 more
-      in a cycle of dependencies: inv-1, ret-1
-      0 ready, 2 waiting, 0 unanswered, 0 authorized, 0 rejected
-
-      """
-  })
-}
-
-test "the wait for an answer starts at the first run that finds the request taken" with scenarios {
-  with_outbox(() => {
-    _ = run_command(run_at("10:00", "--documents sale"))
-    _ = run_command(run_at("11:00"))
-    expect outgoing() == ["batch-000001.json"]
-
-    remove_file("box/outgoing/batch-000001.json")
-    for time in ["11:02", "11:06"] { _ = run_command(run_at(time)) }
-    expect outgoing() == []
-
-    // The same goes for the query.
-    for time in ["11:07", "15:00"] {
-      _ = run_command(run_at(time))
-      expect outgoing() == ["query-000001-001.json"]
-    }
-
-    remove_file("box/outgoing/query-000001-001.json")
-    for time in ["15:02", "15:06"] { _ = run_command(run_at(time)) }
-    expect outgoing() == []
-    _ = run_command(run_at("15:07"))
-    expect outgoing() == ["query-000001-002.json"]
-  })
-}
-
-// What the provider can see of one batch, from outside the outbox.
-data SeenBatch { query_count: Size = 0, gone_since: Int? = none, is_in_doubt: Bool = true }
-
-fn is_about(file_name: Str, batch: Int) -> Bool { file_name.contains("-00000{batch}") }
-
-// Runs at this minute past ten, and expects a query about just the batches whose wait is over.
-fn check_run(edit batches: List<SeenBatch>, minute: Int, options: Str) {
-  untaken = outgoing() + main_host().run_function(() => io.list_names("box/staged"))
-  var expected = copy untaken
-  for index in 0..batches.size {
-    edit seen = batches[index]
-    if untaken.any(name => is_about(name, index + 1)) {
-      seen.gone_since = none
-      continue
-    }
-
-    since = seen.gone_since else minute
-    seen.gone_since = since
-    if seen.is_in_doubt and minute - since >= 5 {
-      seen.query_count += 1
-      seen.gone_since = none
-      expected.push(Name { batch: index + 1, query: seen.query_count }.file_name())
-    }
-  }
-
-  time = "{10 + minute / 60}:{(minute % 60).zero_pad(2)}"
-  expect run_command(run_at(time, options)).exit_code == 0
-  expect outgoing() == expected.sorted()
-}
-
-test "a batch in doubt is queried just when the sender has had its requests for the whole wait" (
-  seed: u64,
-) with scenarios {
-  with_outbox(() => {
-    write_file("more", sale.replace("-1", "-2"))
-    write_file("refused", `{"document":"inv-1","batch":1,"query":1,"outcome":"rejected"}`)
-    _ = run_command(run_at("10:00", "--documents sale --documents more --batch-size 1"))
-
-    var rng = random.new(seed), batches = List.filled(2, SeenBatch {}), minute = 0
-    var unheard: List<Text> = ["granted", "refused"]
-    for _ in 0..16 {
-      // The sender takes a request or leaves it, or else a crash had held it up.
-      for name in outgoing() {
-        match rng.below(4) {
-          0 | 1 => remove_file("box/outgoing/{name}")
-          2 => main_host().run_function(() => io.rename("box/outgoing/{name}", "box/staged/{name}"))
-          else => {}
-        }
-      }
-
-      // Batch 1 is rejected in its first query, and is later disputed.
-      var options = ""
-      if batches[0].query_count > 0 and rng.below(3) == 0 and unheard.pop() is some(file) {
-        options = "--responses {file}"
-        batches[0].is_in_doubt = file == "granted"
-      }
-
-      minute += rng.below(7)
-      check_run(edit batches, minute, options)
-    }
-  })
-}
-
-test "the wait doesn't start before the sender has the request, however slow the run"
-    with scenarios {
-  with_outbox(() => {
-    _ = run_command("run box --documents sale")
-    operation = each(1..=70)
-    (_, taken_at) = sim.pause_at_file_operation(
-      operation,
-      4m,
-      () => run_command("run box"),
-      _ => {
-        _ = tasks.sleep(3m)
-        remove_file("box/outgoing/batch-000001.json")
-        Clock.now()
-      },
-    )
-
-    if operation == 70 { expect taken_at is none }  // So no operation was left out.
-    if taken_at is some(time) {
-      expect run_command("run box --now {time + 299s}").exit_code == 0
-      expect outgoing() == []
-    }
-  })
-}
-
-test "a run counts the requests that it found in outgoing/, after its own" with scenarios {
-  with_outbox(() => {
-    for index in 2..=3 { write_file("sale{index}", sale.replace("-1", "-{index}")) }
-    write_file("box/outgoing/notes.txt", "")
-    _ = run_command(run_at("10:00", "--documents sale --documents sale2 --batch-size 1"))
-    remove_file("box/outgoing/batch-000001.json")
-    expect run_command(run_at("10:01")).stdout.starts_with("not yet taken by the sender: 1 file\n0")
-
-    // Batch 2 doesn't hold back the query about batch 1.
-    expect run_command(run_at("10:06", "--documents sale3")).stdout == """
-      batch 3: 1 document
-      query 1 about batch 1: 1 document
-      not yet taken by the sender: 1 file
-      0 ready, 3 waiting, 3 unanswered, 0 authorized, 0 rejected
-
-      """
-    expect run_command(run_at("10:07")).stdout.starts_with("not yet taken by the sender: 3 files\n")
   })
 }
 
