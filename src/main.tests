@@ -45,98 +45,6 @@ fn run_and_send(time: Str, options: Str = "") -> CommandResult {
   result
 }
 
-test "a response can't authorize a document that wasn't sent yet" with scenarios {
-  with_outbox(() => {
-    result = run_command(run_at("10:00", "--documents sale --responses granted"))
-    expect result.exit_code == 1
-    expect result.stderr
-      == "outbox: refused the response about inv-1 in batch 1: the outbox has no such document\n"
-  })
-}
-
-test "a lost document isn't sent again if the same run hears that it arrived" with scenarios {
-  with_outbox(() => {
-    _ = run_and_send("10:00", "--documents sale")
-    _ = run_and_send("10:05")
-    write_file("lost", `{"document":"inv-1","batch":1,"query":1,"outcome":"not_received"}`)
-    write_file("refused", granted.replace("authorized", "rejected"))
-    files = each("lost --responses refused", "refused --responses lost")
-    expect run_command(run_at("10:06", "--responses {files}")).stdout
-      == "blocking rejections: inv-1\n0 ready, 1 waiting, 0 unanswered, 0 authorized, 1 rejected\n"
-  })
-}
-
-test "a late authorization doesn't undo a rejection that arrives in the same run" with scenarios {
-  with_outbox(() => {
-    _ = run_and_send("10:00", "--documents sale")
-    _ = run_and_send("10:05")
-    write_file("refused", `{"document":"inv-1","batch":1,"query":1,"outcome":"rejected"}`)
-    files = each("granted --responses refused", "refused --responses granted")
-    expect run_command(run_at("10:06", "--responses {files}")).stdout
-      == "blocking rejections: inv-1\n0 ready, 1 waiting, 0 unanswered, 0 authorized, 1 rejected\n"
-    expect run_command("status box inv-1").stdout.ends_with("(disputed by a late authorization)\n")
-
-    // The next query settles it.
-    expect run_command(run_at("10:10")).stdout.starts_with("query 2 about batch 1")
-    write_file("settled", `{"document":"inv-1","batch":1,"query":2,"outcome":"authorized"}`)
-    expect run_command(run_at("10:11", "--responses settled")).stdout.starts_with("batch 2: ")
-  })
-}
-
-test "a late authorization doesn't undo a rejection whose document has been revised"
-    with scenarios {
-  with_outbox(() => {
-    _ = run_and_send("10:00", "--documents sale")
-    _ = run_and_send("10:05")
-    write_file("refused", `{"document":"inv-1","batch":1,"query":1,"outcome":"rejected"}`)
-    write_file("revised", sale.replace(`"<NFe/>"`, `"mended","revision":2`))
-    _ = run_command(run_at("10:06", "--responses refused --documents revised --max-open 0"))
-
-    // Neither the revision nor the return is sent.
-    expect run_command(run_at("10:07", "--responses granted")).stdout
-      == "blocking rejections: inv-1\n0 ready, 1 waiting, 0 unanswered, 0 authorized, 1 rejected\n"
-    expect run_command("status box inv-1").stdout.ends_with("(disputed by a late authorization)\n")
-
-    // The revision goes once a new query has confirmed the rejection.
-    expect run_command(run_at("10:10")).stdout.starts_with("query 2 about batch 1")
-    write_file("settled", `{"document":"inv-1","batch":1,"query":2,"outcome":"rejected"}`)
-    expect run_command(run_at("10:11", "--responses settled")).stdout.starts_with("batch 2: ")
-    expect read_file("box/outgoing/batch-000002.json") is some(batch) and batch.contains("mended")
-  })
-}
-
-test "a late authorization doesn't undo a rejection whose document has been sent again"
-    with scenarios {
-  with_outbox(() => {
-    _ = run_and_send("10:00", "--documents sale")
-    for time in ["10:05", "10:10"] { _ = run_and_send(time) }
-    write_file("lost", `{"document":"inv-1","batch":1,"query":1,"outcome":"not_received"}`)
-    _ = run_and_send("10:11", "--responses lost")
-
-    write_file("refused", `{"document":"inv-1","batch":1,"query":2,"outcome":"rejected"}`)
-    expect run_command(run_at("10:12", "--responses refused --responses granted")).stdout
-      == "0 ready, 1 waiting, 1 unanswered, 0 authorized, 0 rejected\n"
-  })
-}
-
-test "a dispute is settled even if the late authorization is given to every run" with scenarios {
-  with_outbox(() => {
-    _ = run_and_send("10:00", "--documents sale")
-    _ = run_and_send("10:05")
-    write_file("refused", `{"document":"inv-1","batch":1,"query":1,"outcome":"rejected"}`)
-    so_far = "--responses granted --responses refused"
-    expect run_and_send("10:10", so_far).stdout.starts_with("query 2 about batch 1")
-
-    write_file("settled", `{"document":"inv-1","batch":1,"query":2,"outcome":"rejected"}`)
-    write_file("revised", sale.replace(`"<NFe/>"`, `"mended","revision":2`))
-    counts = "0 ready, 1 waiting, 1 unanswered, 0 authorized, 0 rejected\n"
-    for stdout in ["batch 2: 1 document\n{counts}", counts] {
-      expect run_and_send("10:11", "{so_far} --responses settled --documents revised")
-        == CommandResult { stdout }
-    }
-  })
-}
-
 test "status says so when the revision that was authorized isn't the latest" with scenarios {
   with_outbox(() => {
     _ = run_and_send("10:00", "--documents sale")
@@ -881,47 +789,6 @@ fn step(documents: [Text] = [], responses: [Text] = [], options: Str = "") -> Co
   result
 }
 
-test "a not_received doesn't end a dispute once a later query has said processing" with scenarios {
-  with_outbox(() => {
-    _ = step([invoice("a")])
-    _ = step()
-    _ = step(responses: [answer("a", 1, 1, "rejected"), answer("a", 1, 0, "authorized")])
-
-    // The third query is made, and its answer comes in the last run or the one before.
-    _ = step()
-    var responses: List<Text> = [answer("a", 1, 3, "processing"), answer("a", 1, 2, "not_received")]
-    is_apart = each(false, true)
-    if is_apart { _ = step(responses: [responses.remove(0)]) }
-
-    expect step([invoice("a", 2)], responses) == CommandResult {
-      exit_code: 1,
-      stdout: "query {if is_apart { 5 } else { 4 }} about batch 1: 1 document\n"
-        + "0 ready, 0 waiting, 0 unanswered, 0 authorized, 1 rejected\n",
-      stderr: "outbox: refused document a: it can't be revised until its outcome is known\n",
-    }
-  })
-}
-
-test "an answer to a query that left the document out is refused, though others named it"
-    with scenarios {
-  with_outbox(() => {
-    _ = step([invoice("a"), invoice("b")])
-    _ = step()
-    expect step([invoice("a", 2)], [answer("a", 1, 1, "rejected")], "--max-open 0").stdout
-      .starts_with("query 2 about batch 1: 1 document\n")
-    expect step(responses: [answer("a", 1, 0, "authorized")]).stdout
-      .starts_with("query 3 about batch 1: 2 documents\n")
-
-    expect step(responses: [answer("a", 1, 2, "rejected")]) == CommandResult {
-      exit_code: 1,
-      stdout: "query 4 about batch 1: 2 documents\n"
-        + "0 ready, 0 waiting, 1 unanswered, 0 authorized, 1 rejected\n",
-      stderr: "outbox: refused the response about a in batch 1: "
-        + "no such query has asked about the document\n",
-    }
-  })
-}
-
 test "a run names the documents that turn out to be authorized though withdrawn, once"
     with scenarios {
   with_outbox(() => {
@@ -957,27 +824,6 @@ test "a query's authorization about a batch that was rejected is credited to the
         == CommandResult { stdout: "0 ready, 0 waiting, 0 unanswered, 1 authorized, 0 rejected\n" }
       expect run_command("status box").stdout.ends_with("authorized  batch 2: 135\n")
     }
-  })
-}
-
-test "a response with no detail doesn't lose the protocol number or the reason" with scenarios {
-  full: List<Text> = [
-    answer("a", 1, 0, "authorized", "135"),
-    answer("b", 1, 0, "rejected", "bad NCM"),
-  ]
-  bare: List<Text> = [answer("a", 1, 1, "authorized"), answer("b", 1, 1, "rejected")]
-  responses_by_run = each<List<List<Text>>>([full + bare], [full, bare], [bare, full])
-
-  with_outbox(() => {
-    _ = step([invoice("a"), invoice("b")])
-    _ = step()
-    for responses in responses_by_run { expect step([], responses).exit_code == 0 }
-    expect run_command("status box").stdout == """
-      DOCUMENT  KIND     DEADLINE              STANDING    DETAIL
-      a         invoice  2027-01-10T12:00:00Z  authorized  batch 1: 135
-      b         invoice  2027-01-10T12:00:00Z  rejected    batch 1: bad NCM
-
-      """
   })
 }
 

@@ -17,6 +17,16 @@ pub fn with_outbox(scene: fn()) {
   })
 }
 
+// Runs a scene in which inv-1 went in batch 1 at 10:00, and was then queried this many times, every
+// five minutes. The sender has taken all of that, and ret-1 is waiting.
+pub fn with_queried_sale(query_count: Int, scene: fn()) {
+  with_outbox(() => {
+    _ = run("10:00", sale(), sender: :up)
+    for query in 1..=query_count { _ = run("10:{(5 * query).zero_pad(2)}", sender: :up) }
+    scene()
+  })
+}
+
 // A line of input for a document. It leaves out each optional field that isn't given.
 pub fn document(
   id: Str,
