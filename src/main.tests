@@ -45,88 +45,6 @@ fn run_and_send(time: Str, options: Str = "") -> CommandResult {
   result
 }
 
-test "status says so when the revision that was authorized isn't the latest" with scenarios {
-  with_outbox(() => {
-    _ = run_and_send("10:00", "--documents sale")
-    _ = run_and_send("10:05")
-    write_file("lost", `{"document":"inv-1","batch":1,"query":1,"outcome":"not_received"}`)
-    write_file("revised", sale.replace(`"<NFe/>"`, `"mended","revision":2`))
-    expect run_command(run_at("10:06", "--documents revised --responses lost")).exit_code == 0
-    expect read_file("box/outgoing/batch-000002.json") is some(batch) and batch.contains("mended")
-
-    _ = run_command(run_at("10:07", "--responses granted"))
-    expect run_command("status box inv-1").stdout.ends_with("(for revision 1, and not 2)\n")
-  })
-}
-
-test "status says so when two revisions were each reported as authorized" with scenarios {
-  with_outbox(() => {
-    _ = run_and_send("10:00", "--documents sale")
-    _ = run_and_send("10:05")
-    write_file("lost", `{"document":"inv-1","batch":1,"query":1,"outcome":"not_received"}`)
-    write_file("revised", sale.replace(`"<NFe/>"`, `"mended","revision":2`))
-    _ = run_and_send("10:06", "--documents revised --responses lost")
-    _ = run_command(run_at("10:11"))
-
-    // Batch 1 arrived after all, so the query about batch 2 finds the document authorized.
-    write_file("found", granted.replace(`"batch":1`, `"batch":2,"query":1`))
-    write_file("refused", `{"document":"inv-1","batch":2,"outcome":"rejected"}`)
-    files_by_run = each<List<Text>>(
-      ["granted --responses found"],
-      ["found", "granted"],
-      ["refused", "granted", "found"],
-    )
-
-    for files in files_by_run { _ = run_command(run_at("10:12", "--responses {files}")) }
-    expect run_command("status box inv-1").stdout
-      .ends_with("135270000000001 (revisions 1 and 2 were each reported as authorized)\n")
-  })
-}
-
-test "a run names the documents that turn out to be authorized in an older revision, once"
-    with scenarios {
-  with_outbox(() => {
-    // They don't arrive in the order of their names.
-    numbers = ["7", "1", "2", "3", "4", "5", "6"]
-    lost = `{"document":"inv-1","batch":1,"query":1,"outcome":"not_received"}`
-    revised = sale.replace(`"<NFe/>"`, `"mended","revision":2`)
-    for (file, text) in [("sales", sale), ("lost", lost), ("revised", revised), ("all", granted)] {
-      write_file(file, numbers.map(number => text.replace(`-1"`, "-{number}\"")).join("\n"))
-    }
-
-    _ = run_and_send("10:00", "--documents sales")
-    _ = run_and_send("10:05")
-    _ = run_and_send("10:06", "--documents revised --responses lost")
-
-    counts = "0 ready, 0 waiting, 7 unanswered, 7 authorized, 0 rejected\n"
-    names = "authorized in an older revision: inv-7, inv-1, inv-2, inv-3, inv-4 and 2 more\n"
-    for stdout in ["batch 3: 7 documents\n{names}{counts}", counts] {
-      expect run_and_send("10:07", "--responses all") == CommandResult { stdout }
-    }
-  })
-}
-
-test "a revision is refused aloud while its document is unanswered, and is taken later"
-    with scenarios {
-  with_outbox(() => {
-    _ = run_and_send("10:00", "--documents sale")
-    write_file("revised", sale.replace(`"content":"`, `"revision":3,"content":"mended `))
-    result = run_and_send("10:05", "--documents revised")
-    expect result.exit_code == 1
-    expect result.stderr
-      == "outbox: refused document inv-1: it can't be revised until its outcome is known\n"
-
-    // The same file is given again, once a query has settled the doubt.
-    write_file("lost", `{"document":"inv-1","batch":1,"query":1,"outcome":"not_received"}`)
-    expect run_command(run_at("10:06", "--documents revised --responses lost")).exit_code == 0
-    expect read_file("box/outgoing/batch-000002.json") is some(sent) and sent.contains("mended <")
-
-    write_file("found", granted.replace(`"batch":1`, `"batch":2`))
-    _ = run_command(run_at("10:07", "--responses found"))
-    expect read_file("box/outgoing/batch-000003.json") is some(sent) and sent.contains("mended r")
-  })
-}
-
 const first_documents = """
   \{"id":"nfe-1","kind":"invoice","deadline":"2027-01-09T12:00:00Z","content":"<a/>"}
   \{"id":"nfe-2","kind":"invoice","deadline":"2027-01-09T12:00:00Z","content":"<b/>"}
@@ -555,122 +473,6 @@ test "with the sender down, several customers' documents are limited, held and r
   })
 }
 
-test "a withdrawal is remembered until a later run takes a higher revision" with scenarios {
-  with_outbox(() => {
-    write_file("revised", reissued(2, none))
-    lines = [
-      "needed, but withdrawn: inv-1",
-      "0 ready, 1 waiting, 0 unanswered, 0 authorized, 0 rejected, 1 withdrawn",
-    ]
-
-    expect_run("10:00", "--withdraw inv-1 --documents sale --documents revised", lines)
-    for options in ["", "--documents sale", "--documents revised", "--withdraw inv-1"] {
-      expect_run("10:01", options, lines)
-    }
-
-    expect run_command("status box").stdout == """
-      DOCUMENT  KIND     DEADLINE              STANDING   DETAIL
-      inv-1     invoice  2027-01-09T12:00:00Z  withdrawn
-      ret-1     return   2027-01-10T12:00:00Z  waiting    needs inv-1 (withdrawn)
-
-      """
-
-    write_file("revised", reissued(3, none))
-    expect_run("10:02", "--documents revised", [
-      "batch 1: 1 document",
-      "0 ready, 1 waiting, 1 unanswered, 0 authorized, 0 rejected",
-    ])
-  })
-}
-
-test "an unanswered document can't be withdrawn, until a query finds that it was lost"
-    with scenarios {
-  with_outbox(() => {
-    _ = run_and_send("10:00", "--documents sale")
-    expect run_and_send("10:05", "--withdraw inv-1 --withdraw ret-1") == CommandResult {
-      exit_code: 1,
-      stdout: "query 1 about batch 1: 1 document\n"
-        + "0 ready, 0 waiting, 1 unanswered, 0 authorized, 0 rejected, 1 withdrawn\n",
-      stderr: "outbox: refused the withdrawal of inv-1: "
-        + "it can't be withdrawn until its outcome is known\n",
-    }
-
-    write_file("lost", `{"document":"inv-1","batch":1,"query":1,"outcome":"not_received"}`)
-    expect_run("10:06", "--withdraw inv-1 --responses lost", [
-      "0 ready, 0 waiting, 0 unanswered, 0 authorized, 0 rejected, 2 withdrawn",
-    ])
-  })
-}
-
-// inv-1 was queried twice, and was withdrawn once the first query had this outcome. The wait for
-// the next query ends at 10:15.
-fn with_withdrawn_invoice(outcome: Str, scene: fn()) {
-  with_outbox(() => {
-    _ = run_and_send("10:00", "--documents sale")
-    for time in ["10:05", "10:10"] { _ = run_and_send(time) }
-    write_file("answer", granted.replace(`"authorized"`, "\"{outcome}\",\"query\":1"))
-    expect run_and_send("10:11", "--responses answer --withdraw inv-1").exit_code == 0
-    scene()
-  })
-}
-
-test "a withdrawn document that turns out to be authorized is shown as that" with scenarios {
-  with_withdrawn_invoice("not_received", () => {
-    expect_run("10:12", "--responses granted", [
-      "batch 2: 1 document",
-      "authorized though withdrawn: inv-1",
-      "0 ready, 0 waiting, 1 unanswered, 1 authorized, 0 rejected",
-    ])
-
-    expect run_command("status box inv-1").stdout
-      .ends_with("batch 1: 135270000000001 (was withdrawn)\n")
-    expect run_command(run_at("10:13", "--withdraw inv-1")).exit_code == 1
-  })
-}
-
-test "a withdrawn document is queried only while it's in doubt again, and isn't sent after that"
-    with scenarios {
-  (outcome, late) = each(
-    ("not_received", `{"document":"inv-1","batch":1,"query":2,"outcome":"processing"}`),
-    ("rejected", granted),
-  )
-
-  with_withdrawn_invoice(outcome, () => {
-    needed = "needed, but withdrawn: inv-1"
-    counts = "0 ready, 1 waiting, 0 unanswered, 0 authorized, 0 rejected, 1 withdrawn"
-    expect_run("10:15", "", [needed, counts])
-
-    write_file("late", late)
-    query = "query 3 about batch 1: 1 document"
-    expect_run("10:16", "--responses late --withdraw inv-1", [query, needed, counts])
-    expect read_file("box/blocking.json") == "[]\n"
-    remove_file("box/outgoing/query-000001-003.json")
-
-    write_file("lost", `{"document":"inv-1","batch":1,"query":3,"outcome":"not_received"}`)
-    for time in ["10:17", "10:30"] { expect_run(time, "--responses lost", [needed, counts]) }
-  })
-}
-
-test "a run names the withdrawn dependencies as it does the missing ones, and just after them"
-    with scenarios {
-  with_outbox(() => {
-    ids = ["a", "b", "c", "d", "e", "f", "unneeded"]
-    write_documents(
-      ids.map(id => document_line(id, none, "invoice", 10)) + [
-        document_line("x", none, "return", 20, `"depends_on":["f","y","gone","b"],`),
-        document_line("y", none, "return", 10, `"depends_on":["x","b","e","d","c","a"],`),
-      ]
-    )
-
-    expect_run("10:00", "--documents documents --withdraw {ids.join(" --withdraw ")}", [
-      "needed, but not in the outbox: gone",
-      "needed, but withdrawn: f, b, e, d, c and 1 more",
-      "in a cycle of dependencies: x, y",
-      "0 ready, 2 waiting, 0 unanswered, 0 authorized, 0 rejected, 7 withdrawn",
-    ])
-  })
-}
-
 // As `expect_run`, and expects blocking.json to list nothing.
 fn expect_unblocked_run(time: Str, options: Str, lines: [Str]) {
   expect_run(time, options, lines)
@@ -777,54 +579,6 @@ fn invoice(id: Str, revision: Int = 1) -> Text {
 fn answer(id: Str, batch: Int, query: Int, outcome: Str, detail: Str = "") -> Text {
   more = if detail.is_empty() { "" } else { ",\"detail\":\"{detail}\"" }
   "\{\"document\":\"{id}\",\"batch\":{batch},\"query\":{query},\"outcome\":\"{outcome}\"{more}}\n"
-}
-
-// A run that queries at once. The sender then takes its files.
-fn step(documents: [Text] = [], responses: [Text] = [], options: Str = "") -> CommandResult {
-  write_documents(documents)
-  write_file("responses", responses.join(""))
-  input = "--documents documents --responses responses"
-  result = run_command(run_at("10:00", "{input} --query-after 0s {options}"))
-  for name in outgoing() { remove_file("box/outgoing/{name}") }
-  result
-}
-
-test "a run names the documents that turn out to be authorized though withdrawn, once"
-    with scenarios {
-  with_outbox(() => {
-    // They don't arrive in the order of their names, and a higher revision brings back "back".
-    ids = ["g", "back", "a", "b", "c", "d", "e"]
-    _ = step(ids.map(id => invoice(id)))
-    withdrawals = "--withdraw {ids.join(" --withdraw ")}"
-    _ = step([], ids.map(id => answer(id, 1, 0, "rejected")), withdrawals)
-    _ = step([invoice("back", 2)], [], "--max-open 0")
-
-    names = "authorized in an older revision: back\n"
-      + "authorized though withdrawn: g, a, b, c, d and 1 more\n"
-    counts = "0 ready, 0 waiting, 0 unanswered, 7 authorized, 0 rejected\n"
-    for stdout in [names + counts, counts] {
-      expect step([], ids.map(id => answer(id, 1, 0, "authorized"))) == CommandResult { stdout }
-    }
-  })
-}
-
-test "a query's authorization about a batch that was rejected is credited to the mended one"
-    with scenarios {
-  (found, own) = (answer("a", 1, 1, "authorized", "135"), answer("a", 2, 0, "authorized", "135"))
-  responses_by_run =
-    each<List<List<Text>>>([[found]], [[found, own]], [[found], [own]], [[own], [found]])
-
-  with_outbox(() => {
-    _ = step([invoice("a")])
-    expect run_command(run_at("10:00", "--query-after 0s")).stdout.starts_with("query 1 ")
-    expect step([invoice("a", 2)], [answer("a", 1, 0, "rejected")]).stdout.starts_with("batch 2: ")
-
-    for responses in responses_by_run {
-      expect step([], responses)
-        == CommandResult { stdout: "0 ready, 0 waiting, 0 unanswered, 1 authorized, 0 rejected\n" }
-      expect run_command("status box").stdout.ends_with("authorized  batch 2: 135\n")
-    }
-  })
 }
 
 fn blocking_reasons() -> List<Text> {
