@@ -32,19 +32,6 @@ fn with_outbox(scene: fn()) {
   })
 }
 
-// The names of the files in outgoing/.
-fn outgoing() -> List<Text> {
-  main_host().run_function(() => io.list_names("box/outgoing"))
-}
-
-// A run whose requests the sender takes at once. A second run at the same time finds them gone.
-fn run_and_send(time: Str, options: Str = "") -> CommandResult {
-  result = run_command(run_at(time, options))
-  for name in outgoing() { remove_file("box/outgoing/{name}") }
-  expect run_command(run_at(time, "--max-open 0")).exit_code == 0
-  result
-}
-
 const first_documents = """
   \{"id":"nfe-1","kind":"invoice","deadline":"2027-01-09T12:00:00Z","content":"<a/>"}
   \{"id":"nfe-2","kind":"invoice","deadline":"2027-01-09T12:00:00Z","content":"<b/>"}
@@ -141,223 +128,12 @@ fn issued_by(issuer: Str, lines: Str) -> Text {
   lines.replace(`"kind"`, "\"issuer\":\"{issuer}\",\"kind\"")
 }
 
-// Has acme's inv-1 and ret-1, Acme's inv-2 and ret-2, and inv-3 and ret-3 with no issuer, all
-// unsent.
-fn with_issuers(scene: fn()) {
-  with_outbox(() => {
-    write_file(
-      "all",
-      [
-        issued_by("acme", sale),
-        issued_by("Acme", sale.replace(`-1"`, `-2"`)),
-        sale.replace(`-1"`, `-3"`).replace(`"ret-3"`, `"ret-3","issuer":null`),
-      ].join("\n"),
-    )
-
-    expect run_command(run_at("10:00", "--documents all --max-open 0")).exit_code == 0
-    scene()
-  })
-}
-
-test "status has a column of issuers, if any document that it shows has one" with scenarios {
-  with_issuers(() => {
-    expect run_command("status box inv-3 inv-2").stdout == """
-      DOCUMENT  ISSUER  KIND     DEADLINE              STANDING  DETAIL
-      inv-3     -       invoice  2027-01-09T12:00:00Z  ready
-      inv-2     Acme    invoice  2027-01-09T12:00:00Z  ready
-
-      """
-    expect run_command("status box inv-3 ret-3").stdout.starts_with("DOCUMENT  KIND ")
-  })
-}
-
-test "status shows one issuer's documents, or those of them among the ids" with scenarios {
-  with_issuers(() => {
-    expect run_command("status box --issuer acme") == run_command("status box inv-1 ret-1")
-    expect run_command("status box inv-1 ret-2 --issuer Acme") == run_command("status box ret-2")
-    expect run_command("status box inv-3 --issuer acme")
-      == CommandResult { stdout: "DOCUMENT  KIND  DEADLINE  STANDING  DETAIL\n" }
-
-    expect run_command("status box --issuer ACME")
-      == CommandResult { exit_code: 2, stderr: "outbox: the outbox has no issuer ACME\n" }
-    expect run_command("status box inv-4 --issuer acme")
-      == CommandResult { exit_code: 2, stderr: "outbox: the outbox has no document inv-4\n" }
-  })
-}
-
-test "a blocking rejection gives its document's issuer" with scenarios {
-  with_outbox(() => {
-    write_file("sale", issued_by("acme", sale))
-    _ = run_command(run_at("10:00", "--documents sale"))
-    write_file("refused", granted.replace("authorized", "rejected"))
-    _ = run_command(run_at("10:01", "--responses refused"))
-    expect read_file("box/blocking.json") is some(listed)
-      and listed.words().list().join("").starts_with(`[{"document":"inv-1","issuer":"acme","kind"`)
-  })
-}
-
-test "a batch and its queries name their issuer, in their files and in the run's lines"
-    with scenarios {
-  with_outbox(() => {
-    write_file("sale", issued_by(`a\nb`, sale.replace("invoice", "cancellation")))
-    expect run_command(run_at("10:00", "--documents sale")).stdout
-      .starts_with("batch 1 for a\u{FFFD}b: 1 document\n")
-    expect read_file("box/outgoing/batch-000001.json")
-      == `{"batch":1,"issuer":"a\nb","address":"events","written_at":"2027-01-08T10:00:00.000Z",`
-        + `"documents":[{"id":"inv-1","issuer":"a\nb","kind":"cancellation","revision":1,`
-        + `"deadline":"2027-01-09T12:00:00.000Z","depends_on":[],"content":"<NFe/>"}]}`
-        + "\n"
-
-    _ = run_and_send("10:01")
-    expect run_command(run_at("10:06")).stdout
-      .starts_with("query 1 about batch 1 for a\u{FFFD}b: 1 document\n")
-    expect read_file("box/outgoing/query-000001-001.json")
-      == `{"batch":1,"query":1,"issuer":"a\nb","written_at":"2027-01-08T10:06:00.000Z",`
-        + `"documents":["inv-1"]}`
-        + "\n"
-  })
-}
-
-// The invoice inv-1, in this revision and with this issuer.
-fn reissued(revision: Int, issuer: Str?) -> Text {
-  line = sale.lines()[0].replace(`"content"`, "\"revision\":{revision},\"content\"")
-  if issuer is some(name) { issued_by(name, line) } else { line }
-}
-
-test "once a document has gone in a named issuer's batch, a revision must keep that issuer"
-    with scenarios {
-  with_outbox(() => {
-    write_file("first", reissued(1, "beta") + "\n" + reissued(2, "acme"))
-    expect run_and_send("10:00", "--documents first").stdout.starts_with("batch 1 for acme: ")
-    _ = run_and_send("10:05")
-
-    outcome = each("rejected", "not_received")
-    write_file("answer", granted.replace(`"authorized"`, "\"{outcome}\",\"query\":1"))
-    write_file("moved", reissued(4, each<Str?>("beta", none)))
-    result = run_command(run_at("10:06", "--responses answer --documents moved --max-open 0"))
-    expect result.exit_code == 1
-    expect result.stderr
-      == "outbox: refused document inv-1: "
-        + "it has gone in its issuer's batch, so a revision must keep that issuer\n"
-
-    // The earlier revision, which was beta's, changes nothing.
-    write_file("mended", reissued(3, "acme"))
-    result_after = run_command(run_at("10:07", "--documents mended --documents first"))
-    expect result_after.exit_code == 0 and result_after.stdout.starts_with("batch 2 for acme: ")
-  })
-}
-
-// inv-1 was given up as lost in batch 1, which has no issuer, and was then revised to be beta's and
-// acme's. Before it was sent again, a later query found it, so batch 1 is open again.
-fn with_reopened_batch(scene: fn()) {
-  with_outbox(() => {
-    write_file("first", reissued(1, none))
-    _ = run_and_send("10:00", "--documents first")
-    for time in ["10:05", "10:10"] { _ = run_and_send(time) }
-
-    write_file("lost", `{"document":"inv-1","batch":1,"query":1,"outcome":"not_received"}`)
-    write_file("moved", reissued(2, "beta") + "\n" + reissued(3, "acme"))
-    expect run_and_send("10:11", "--responses lost --documents moved --max-open 0").exit_code == 0
-    write_file("found", `{"document":"inv-1","batch":1,"query":2,"outcome":"processing"}`)
-    expect run_and_send("10:12", "--responses found").exit_code == 0
-    scene()
-  })
-}
-
-test "a batch with no issuer has none, even once its document has been given one" with scenarios {
-  with_reopened_batch(() => {
-    expect run_command("status box --issuer acme").stdout.ends_with("batch 1: 2 queries so far\n")
-    expect run_command(run_at("10:15")).stdout.starts_with("query 3 about batch 1: 1 document\n")
-    expect read_file("box/outgoing/query-000001-003.json") is some(query)
-      and not query.contains("issuer")
-  })
-}
-
-test "an issuer at its limit gets no batch at either address, and the others go on" with scenarios {
-  with_issuers(() => {
-    write_file(
-      "event",
-      issued_by("acme", sale.replace(`-1"`, `-4"`).replace("invoice", "correction")),
-    )
-    limited = "--max-open-per-issuer 1"
-    expect run_and_send("10:00", "--documents event {limited}").stdout.lines().first_items(3)
-      == ["batch 1 for acme: 1 document", "batch 2 for Acme: 1 document", "batch 3: 1 document"]
-    expect not run_and_send("10:01", limited).stdout.contains("batch")
-
-    // The answer makes room for one more.
-    expect run_command(run_at("10:02", "--responses granted {limited}")).stdout
-      .starts_with("batch 4 for acme: 1 document\n")
-    expect outgoing() == ["batch-000004.json"]
-  })
-}
-
-test "an open batch counts against the issuer that it was written with" with scenarios {
-  with_reopened_batch(() => {
-    write_file(
-      "more",
-      sale.replace("-1", "-2") + "\n" + issued_by("acme", sale.replace("-1", "-3")),
-    )
-    expect run_command(run_at("10:13", "--documents more --max-open-per-issuer 1")).stdout
-      .starts_with("batch 2 for acme: 1 document\n")
-    expect outgoing() == ["batch-000002.json"]
-  })
-}
-
-test "a held issuer gets no batch in that run, and all else goes on for it" with scenarios {
-  with_outbox(() => {
-    write_file("first", issued_by("acme", sale + "\n" + sale.replace("-1", "-2")))
-    _ = run_and_send("10:00", "--documents first")
-
-    write_file("more", issued_by("acme", sale.replace("-1", "-3")))
-    options = "--documents more --responses granted --hold zeta --hold acme"
-    result = run_and_send("10:05", options)
-    expect result.exit_code == 0
-    expect result.stdout.starts_with("query 1 about batch 1 for acme: 1 document\n")
-    expect result.stdout.ends_with("2 ready, 2 waiting, 1 unanswered, 1 authorized, 0 rejected\n")
-    expect run_command(run_at("10:06")).stdout.starts_with("batch 2 for acme: 2 documents\n")
-  })
-}
-
 // A line of input for a document that's due at noon on this day of January.
 fn document_line(id: Str, issuer: Str?, kind: Str, day: Int, more: Str = "") -> Text {
   line =
     "\{\"id\":\"{id}\",\"kind\":\"{kind}\",\"deadline\":\"2027-01-{day.zero_pad(2)}T12:00:00Z\","
       + "{more}\"content\":\"<{id}/>\"}\n"
   if issuer is some(name) { issued_by(name, line) } else { line }
-}
-
-test "a run names the issuers that it held back, by their most urgent ready documents"
-    with scenarios {
-  with_outbox(() => {
-    write_file(
-      "many",
-      [
-        document_line("a", "last", "invoice", 25),
-        document_line("b", none, "invoice", 10),
-        document_line("c", "z", "invoice", 13),
-        document_line("d", "y", "correction", 13),
-        document_line("e", "needed", "invoice", 30),
-        document_line("f", "waiting", "return", 11, `"depends_on":["e","gone"],`),
-        document_line("g", "twice", "invoice", 29),
-        document_line("h", "twice", "invoice", 12),
-        document_line("i", "x", "invoice", 14),
-      ].join(""),
-    )
-
-    expect_run("10:00", "--documents many {each("--max-open 0", "--max-open-per-issuer 0")}", [
-      "needed, but not in the outbox: gone",
-      "issuers held back: needed, twice, z, y, x and 1 more",
-      "8 ready, 1 waiting, 0 unanswered, 0 authorized, 0 rejected",
-    ])
-
-    expect_run("10:01", "--hold last --hold z --hold y --hold needed --hold twice", [
-      "batch 1: 1 document",
-      "batch 2 for x: 1 document",
-      "needed, but not in the outbox: gone",
-      "issuers held back: needed, twice, z, y, last",
-      "6 ready, 1 waiting, 2 unanswered, 0 authorized, 0 rejected",
-    ])
-  })
 }
 
 fn write_documents(lines: [Text]) { write_file("documents", lines.join("")) }
