@@ -1,6 +1,6 @@
 // A plain record of what a series of runs asked, and of what they were told. Both of this folder's
 // simulations make their runs through it, and check the outbox against it.
-import ../documents { Id }
+import ../documents { Id, Issuer }
 import ../outbox { Outbox }
 import ../responses { Response, Verdict }
 import ../runs { Input, Output }
@@ -10,7 +10,8 @@ import ./shown { check_named, row }
 // One document's part of a batch or a query.
 pub data Request { id: Id, batch: Int, query: Size }
 
-pub data Sending { id: Id, batch: Int, revision: Int }
+// One document's part of a batch, with the issuer that the batch's file gives.
+pub data Sending { id: Id, batch: Int, revision: Int, issuer: Issuer? }
 
 pub data History {
   outbox: Outbox = Outbox(),
@@ -37,8 +38,12 @@ pub fn History.answers(self, id: Str, verdict: Verdict) -> List<Response> {
   @heard.filter(said => said.document == id and said.outcome == verdict)
 }
 
-fn History.was_rejected(self, id: Str, batch: Int) -> Bool {
-  @answers(id, :rejected).any(said => said.batch == batch)
+pub fn History.has_heard(self, id: Str, batch: Int, verdict: Verdict) -> Bool {
+  @answers(id, verdict).any(said => said.batch == batch)
+}
+
+pub fn History.last_sending(self, id: Str) -> Sending? {
+  @sendings.last_where(sent => sent.id == id)
 }
 
 // Whether a later request was answered with a rejection.
@@ -50,7 +55,7 @@ pub fn History.is_overruled(self, asked: Request) -> Bool {
 fn History.credit(self, asked: Request) -> Sending {
   from_then = @sendings.filter(sent => sent.id == asked.id and sent.batch >= asked.batch)
   if asked.query == 0 { return from_then[0] }
-  from_then.first_where(sent => not @was_rejected(sent.id, sent.batch)) else from_then[0]
+  from_then.first_where(sent => not @has_heard(sent.id, sent.batch, :rejected)) else from_then[0]
 }
 
 fn History.note(edit self, responses: [Response]) {
@@ -70,14 +75,19 @@ fn History.note(edit self, responses: [Response]) {
   }
 }
 
-pub fn History.run(self, input: Input) -> Run {
+pub fn History.run(self, input: Input, now: Moment = minute(0)) -> Run {
   var after = copy self
-  output = runs.perform(edit after.outbox, input, [], minute(0))
+  output = runs.perform(edit after.outbox, input, [], now)
   after.note(input.responses)
   for batch in output.batches {
     for sent in batch.documents {
       after.requests.push(Request { id: sent.id, batch: batch.batch, query: 0 })
-      after.sendings.push(Sending { id: sent.id, batch: batch.batch, revision: sent.revision })
+      after.sendings.push(Sending {
+        id: sent.id,
+        batch: batch.batch,
+        revision: sent.revision,
+        issuer: batch.issuer,
+      })
     }
   }
 
