@@ -48,9 +48,9 @@ test "a malformed line stops the run before anything changes" {
   })
 }
 
-test "an optional field may be spelled out, and a file may be empty or lack its last line break" {
+test "an optional field may be spelled out, and a file may be blank or lack its last line break" {
   with_outbox(() => {
-    write_file("empty", "")
+    write_file("empty", each("", "\n \n"))
     write_file("full", document("a").replace(`"kind"`, `"issuer":null,"revision":1,"kind"`))
     expect run("10:00", [document("a")], options: "--documents full --documents empty") == printed([
       "batch 1: 1 document",
