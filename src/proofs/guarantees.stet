@@ -97,6 +97,7 @@ proof fn requests_disturb_nothing(
   claim is_undisturbed(unqueried, after)
   claim were_ready(batches, unqueried)
 
+  // Querying changes no document, and leaves the same ones in doubt and the same ones ready.
   prove every id, was in unqueried.entries {
     unpacked.entries.get(id) is some(entry)
       and entry.document == was.document
@@ -108,14 +109,6 @@ proof fn requests_disturb_nothing(
   }
 
   prove every id: Text { unpacked.is_ready(id) == unqueried.is_ready(id) }
-  prove every id, was in unpacked.entries {
-    after.entries.get(id) is some(entry)
-      and (entry == was
-        or (unpacked.is_ready(id)
-          and entry.open_batch() is some(batch)
-          and batch > unqueried.batches.size
-          and entry.is_after_sending(was, batch)))
-  }
 }
 
 proof fn outcomes_stand(before: Outbox, unqueried: Outbox, after: Outbox, heard: [Response]) {
@@ -147,8 +140,6 @@ proof fn withdrawals_stand(
   require is_undisturbed(unqueried, after), were_ready(batches, unqueried)
   claim makes_withdrawals(before, after, ids, refusals)
   claim sends_nothing_withdrawn(before, ids, batches)
-
-  prove every id in ids { not unqueried.is_ready(id) }
 }
 
 proof fn requests_are_recorded(
@@ -165,6 +156,7 @@ proof fn requests_are_recorded(
   claim every query in queries { after.knows_query(query) }
   claim records_sendings(before, after, batches)
 
+  // The queries add no sending, and packing leaves alone whatever is in doubt.
   prove records_named_documents(before, unpacked, queries)
   prove every id, entry in unpacked.entries {
     entry.attempts.size == (before.entries.get(id)?.attempts.size else 0)
@@ -186,6 +178,7 @@ proof fn ready_may_be_sent(
   require is_undisturbed(unqueried, after), were_ready(batches, unqueried)
   claim sends_safely(before, after, heard, batches)
 
+  // Whatever the responses left queued may be sent.
   prove every id, was in before.entries {
     unqueried.entries.get(id) is some(entry)
       and if entry.standing() is :queued { rules.may_send(entry.document, was, heard) }
